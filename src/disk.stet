@@ -1,0 +1,84 @@
+// Writes and reads files of frames. Segments and index files are both made of these.
+import io
+import leb128
+import ./frame
+
+const write_buffer_bytes = 256 << 10
+const page_bytes = 4096
+
+// A file doesn't hold what was saved in it.
+pub data Damaged { file: Text, offset: Int }
+
+pub Damaged is Shown {
+  fn text(self) -> LogLine { "{@file} is damaged at byte {@offset}" }
+}
+
+// A file that frames are being added to. `size` includes what's still in the buffer.
+pub type Output { file: io.File, buffer: List<u8> = [], pub readonly size: Size }
+
+// Opens or creates a file, to add to its first `size` bytes. Anything after those is cut off, since
+// it was left by a run that didn't commit.
+pub fn Output.open(path: Path, size: Size) -> Output {
+  file = io.open_to_write(path, create: size == 0)
+  found = file.size()
+  if found < size { fail Damaged { file: file.name, offset: found } }
+  if found > size { file.resize(size) }
+  Output { file, size }
+}
+
+pub fn Output.add(edit self, body: [u8], place: Int) {
+  before = @buffer.size
+  frame.put(edit @buffer, body, place)
+  @size += @buffer.size - before
+  if @buffer.size >= write_buffer_bytes { @flush() }
+}
+
+// Makes what has been added readable, but not durable.
+pub fn Output.flush(edit self) {
+  if @buffer.is_empty() { return }
+  @file.write_at(@size - @buffer.size, @buffer)
+  @buffer.clear()
+}
+
+// Makes the file durable, and closes it.
+pub fn Output.finish(take self) {
+  @flush()
+  @file.sync()
+}
+
+// A file that frames are read from. It keeps the pages that it read last, so that reading
+// neighbors, in either direction, takes few calls. Nothing past `size` is ever read.
+pub type Input { file: io.File, pub size: Size, window: List<u8> = [], window_start: Size = 0 }
+
+pub fn Input.open(path: Path, size: Size) -> Input { Input { file: io.open(path), size } }
+
+pub fn Input.damaged(self, offset: Int) -> Damaged { Damaged { file: @file.name, offset } }
+
+// Calls `use` with the body of the frame at `offset`, and the size of the whole frame.
+pub fn Input.with_frame<R: Owned, E>(
+  edit self,
+  offset: Size,
+  place: Int,
+  use: fn([u8], Size) -> R fails E,
+) -> R {
+  if offset >= @size { fail @damaged(offset) }
+  @load(offset, min(offset + leb128.max_size, @size))
+  size = frame.size_of(@window[offset - @window_start..]) else fail @damaged(offset)
+  if size > @size - offset { fail @damaged(offset) }
+
+  @load(offset, offset + size)
+  body = frame.body_of(@window[offset - @window_start..], place) else fail @damaged(offset)
+  use(body, size)
+}
+
+// Makes the window cover the bytes from `start` up to `end`.
+fn Input.load(edit self, start: Size, end: Size) {
+  if @window_start <= start and end <= @window_start + @window.size { return }
+  @window_start = start - start % page_bytes
+  size = min(max(end, @window_start + 2 * page_bytes), @size) - @window_start
+  @window.truncate(size)
+  @window.grow_to(size, 0)
+  found = @file.read_at(@window_start, edit @window)
+  @window.truncate(found)
+  if @window_start + found < end { fail @damaged(@window_start + found) }
+}
