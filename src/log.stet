@@ -65,7 +65,7 @@ pub fn SharedLog.with_record<R: Owned, E>(
   use: fn([u8]) -> R fails E,
 ) -> R {
   after = @state.segments.partition_point(segment => segment.start <= position)
-  if after == 0 { fail @damaged(position) }
+  if after == 0 { fail damaged(position) }
   segment = @state.segments[after - 1]
   @input_of(segment).with_frame(position - segment.start, position, (record, _) => use(record))
 }
@@ -88,7 +88,7 @@ pub fn SharedLog.scan<E>(edit self, start: Position, visit: fn(Position, [u8]) f
 }
 
 // The failure for a position that doesn't have the record that it should.
-pub fn SharedLog.damaged(self, position: Position) -> disk.Damaged {
+pub fn damaged(position: Position) -> disk.Damaged {
   disk.Damaged { file: "the log", offset: position }
 }
 

@@ -1,0 +1,49 @@
+import system { FakeDisk }
+
+with Fs, Disk, FileInfo, FileControl = FakeDisk.new()
+
+fn new_store() -> Store {
+  Store.open(".", Manifest { settings: Settings { segment_bytes: 64 } })
+}
+
+fn Store.reopen(edit self) { self = Store.open(".", @commit()) }
+
+fn Store.add(edit self, stream: Str, expected: Size, texts: [Str]) -> Size {
+  @append(stream, expected, texts.map(data => NewEvent { kind: "noted", data })).version
+}
+
+fn Store.texts(edit self, stream: Str, query: Query = Query {}) -> Text {
+  var found = List<Text>()
+  @read(stream, query, event => found.push("{event.number}{event.data}"))
+  found.join(" ")
+}
+
+test "streams share the log, and each has its own numbers" {
+  var store = new_store()
+  expect store.add("order-1", 0, ["a", "b"]) == 2
+  expect store.add("order-2", 0, ["c"]) == 1
+  expect store.add("order-1", 2, ["d"]) == 3
+  if each(false, true) { store.reopen() }
+  expect store.texts("order-1") == "1a 2b 3d"
+  expect store.texts("order-2") == "1c"
+  expect store.texts("order-3") == ""
+}
+
+test "a refused append writes nothing" {
+  var store = new_store()
+  _ = store.add("order-1", 0, ["a"])
+  before = store.commit()
+  expect store.add("order-1", each(0, 2), ["b"]) fails stream.Refusal.wrong_version(1)
+  expect store.commit() == before
+}
+
+test "a reader goes either way, from anywhere" {
+  var store = new_store()
+  _ = store.add("order-1", 0, ["a", "b", "c", "d"])
+  expect store.texts("order-1", Query { from: 2, limit: 2 }) == "2b 3c"
+  expect store.texts("order-1", Query { from: 5 }) == ""
+  expect store.texts("order-1", Query { is_backward: true, limit: 3 }) == "4d 3c 2b"
+  expect store.texts("order-1", Query { is_backward: true, from: 2 }) == "2b 1a"
+  expect store.texts("order-1", Query { is_backward: true, from: 9, limit: 1 }) == "4d"
+  expect store.texts("order-1", Query { is_backward: true, from: 0 }) == ""
+}
