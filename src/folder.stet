@@ -1,0 +1,79 @@
+// A store's folder, and how runs of the program share it.
+//
+//     DIR/manifest   names the files, and how much of each counts. Saving it commits a change
+//     DIR/files/     has the segments and the index files
+//
+// Writers take turns, by locking DIR. A reader doesn't wait for them: it sees the store as the
+// manifest had it when the reader began.
+import bytes
+import io
+import ./disk
+import ./frame
+import ./store { Manifest, Settings, Store }
+
+pub type Problem = no_store | exists
+
+pub Problem is Shown {
+  fn text(self) -> LogLine {
+    match self {
+      :no_store => "there's no store in that folder. Make one with init"
+      :exists => "there's a store in that folder already"
+    }
+  }
+}
+
+pub fn create(folder: Path, settings: Settings) {
+  io.make_folders(files_in(folder))
+  _turn = io.lock("{folder}/")
+
+  // Files with no manifest are a damaged store, and a new one would overwrite them.
+  if io.exists(manifest_in(folder)) or not io.list_names(files_in(folder)).is_empty() {
+    fail Problem.exists
+  }
+
+  save_manifest(folder, Manifest { settings })
+}
+
+// Calls `use` with the store as it is now. Nothing that it writes is committed.
+pub fn inspect<R: Owned, E>(folder: Path, use: fn(edit Store) -> R fails E) -> R {
+  var store = Store.open(files_in(folder), load_manifest(folder))
+  use(edit store)
+}
+
+// Calls `use` in a writer's turn, and commits all that it did, or nothing if it fails.
+pub fn change<R: Owned, E>(folder: Path, use: fn(edit Store) -> R fails E) -> R {
+  _turn = lock("{folder}/")
+  before = load_manifest(folder)
+  var store = Store.open(files_in(folder), before)
+  result = use(edit store)
+  after = store.commit()
+  if after != before { save_manifest(folder, after) }
+  result
+}
+
+fn files_in(folder: Path) -> Path { "{folder}/files/" }
+
+fn manifest_in(folder: Path) -> Path { "{folder}/manifest" }
+
+fn lock(path: Path) -> io.Lock {
+  io.lock(path) catch io.Error { reason: :missing, .. } { fail Problem.no_store }
+}
+
+fn load_manifest(folder: Path) -> Manifest {
+  saved = io.read(manifest_in(folder)) catch io.Error { reason: :missing, .. } {
+    fail Problem.no_store
+  }
+
+  // Whoever saved it may have been killed before it was durable. If we showed or built on a commit
+  // that a power cut then undid, its event numbers would be used again.
+  io.sync(folder)
+
+  body = frame.body_of(saved, 0) else fail disk.Damaged { file: "the manifest", offset: 0 }
+  bytes.try_decode<Manifest>(body) else fail disk.Damaged { file: "the manifest", offset: 0 }
+}
+
+fn save_manifest(folder: Path, manifest: Manifest) {
+  var framed = List<u8>()
+  frame.put(edit framed, bytes.encode(manifest), 0)
+  io.save(manifest_in(folder), framed)
+}
