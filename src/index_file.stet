@@ -1,0 +1,160 @@
+// A sealed index file. It's written once, and maps a stream and an event number to a position.
+//
+// It has blocks of runs, sorted by stream and then by number, and ends with a summary, which has
+// the first key of each block and a filter of the streams. Only the summary is kept in memory, so a
+// lookup reads at most one block. Keys are whole names, so two streams can't be confused.
+import bytes { Bytes }
+import cursor
+import leb128
+import ./disk
+import ./filter { Filter }
+import ./log { Position }
+import ./stream { Head, Number }
+
+const block_bytes = 2048
+pub const max_run_size = 256
+
+// The positions of consecutive events of one stream, from number `first` on. `head` is the stream's
+// head as of the file that the run is in.
+pub data Run { head: Head, first: Number, positions: List<Position> }
+
+pub fn Run.has(self, number: Int) -> Bool { @first <= number < @first + @positions.size }
+
+// What the manifest keeps of a file. The summary starts at `summary_at`.
+pub data Sealed { id: Size, streams: Size, summary_at: Size, size: Size }
+
+pub fn file_name(id: Size) -> Text { "{id.zero_pad(8)}.index" }
+
+// Where a block is, and its first key.
+data Fence { stream: Text, first: Number, offset: Size }
+
+data Summary is Bytes { fences: List<Fence>, filter: Filter }
+
+// In a block, each run is its stream, its first number and this. A search skips it unread.
+type Value = run(Head, List<Position>)
+
+Value is Bytes
+
+// Makes a frame's checksum depend on which file it's in.
+fn place_of(id: Size, offset: Size) -> Int { offset ^ (Int(u32.wrap(id)) << 30) }
+
+pub type Writer {
+  id: Size,
+  output: disk.Output,
+  summary: Summary,
+  streams: Size = 0,
+  last_stream: Text? = none,
+  block: List<u8> = [],
+  value: List<u8> = [],
+}
+
+pub fn Writer.new(folder: Path, id: Size, max_streams: Size) -> Writer {
+  output = disk.Output.open("{folder}/{file_name(id)}", 0)
+  Writer { id, output, summary: Summary { fences: [], filter: Filter.new(max_streams) } }
+}
+
+// Runs have to be added in order. A long one is split.
+pub fn Writer.add(edit self, stream: Str, run: Run) {
+  if @last_stream != stream {
+    @last_stream = Text(stream)
+    @summary.filter.add(filter.hash_of(stream))
+    @streams += 1
+  }
+
+  for start in 0..max(run.positions.size, 1) by max_run_size {
+    first = run.first + start
+    if @block.is_empty() {
+      @summary.fences.push(Fence { stream, first, offset: @output.size })
+    }
+
+    @value.clear()
+    bytes.encode_to(
+      Value.run(run.head, run.positions[start..].first_items(max_run_size)),
+      edit @value,
+    )
+    cursor.put_length_prefixed(edit @block, stream)
+    leb128.put(edit @block, u64(first))
+    cursor.put_length_prefixed(edit @block, @value)
+    if @block.size >= block_bytes { @end_block() }
+  }
+}
+
+fn Writer.end_block(edit self) {
+  @output.add(@block, place_of(@id, @output.size))
+  @block.clear()
+}
+
+// Makes the file durable.
+pub fn Writer.finish(take self) -> Sealed {
+  if not @block.is_empty() { @end_block() }
+  summary_at = @output.size
+  @output.add(bytes.encode(@summary), place_of(@id, summary_at))
+  sealed = Sealed { id: @id, streams: @streams, summary_at, size: @output.size }
+  @output.finish()
+  sealed
+}
+
+// A run in a block, with its value still encoded.
+data Entry { stream: [u8], first: Size, value: [u8] }
+
+fn next_entry(edit block: cursor.Cursor) -> Entry {
+  stream = block.length_prefixed()
+  first = block.varint_size()
+  Entry { stream, first, value: block.length_prefixed() }
+}
+
+// A block whose checksum is right doesn't hold runs.
+data Malformed {}
+
+fn Entry.run(self) -> Run {
+  :run(head, positions) = bytes.try_decode<Value>(@value) else fail Malformed {}
+  Run { head, first: Number.of(@first) else fail Malformed {}, positions }
+}
+
+pub type IndexFile { pub readonly sealed: Sealed, input: disk.Input, summary: Summary }
+
+pub fn IndexFile.open(folder: Path, sealed: Sealed) -> IndexFile {
+  var input = disk.Input.open("{folder}/{file_name(sealed.id)}", sealed.size)
+  place = place_of(sealed.id, sealed.summary_at)
+  summary = input.with_frame(sealed.summary_at, place, (body, _) => bytes.try_decode<Summary>(body))
+    else fail input.damaged(sealed.summary_at)
+
+  IndexFile { sealed, input, summary }
+}
+
+// Returns the stream's last run that starts at or before `number`. `hash` is that of its name.
+pub fn IndexFile.find(edit self, stream: Str, hash: u64, number: Int) -> Run? {
+  if not @summary.filter.may_have(hash) { return none }
+  blocks = @summary.fences.partition_point(
+    fence => (fence.stream[..], Int(fence.first)) <= (stream, number)
+  )
+  if blocks == 0 { return none }
+
+  @with_block(blocks - 1, (edit block) => {
+    var found: Entry? = none
+    while not block.is_at_end() {
+      entry = next_entry(edit block)
+      if entry.stream == stream.bytes and entry.first <= number {
+        found = entry
+      } else if found is not none {
+        break
+      }
+    }
+
+    if found is some(entry) { entry.run() } else { none }
+  })
+}
+
+fn IndexFile.with_block<R: Owned>(
+  edit self,
+  block: Size,
+  use: fn(edit cursor.Cursor) -> R fails cursor.Error | Malformed,
+) -> R {
+  offset = @summary.fences[block].offset
+  result = @input.with_frame(offset, place_of(@sealed.id, offset), (body, _) => {
+    var reader = cursor.new(body)
+    some(use(edit reader)) catch _ { none }
+  })
+
+  result else fail @input.damaged(offset)
+}
