@@ -1,11 +1,16 @@
 // Finds a stream's head, and the position of each of its events.
+//
+// Sealed files cover the log up to some position, each a later stretch of it than the one before.
+// The tail covers the rest. It's only in memory, and is rebuilt from the log when a store is
+// opened. The newest of these that has a stream has its current head.
+import ./filter
+import ./index_file { IndexFile, Run, Sealed, Writer }
 import ./log { Position }
 import ./stream { Head, Number }
 
-// The positions of consecutive events of one stream, from number `first` on.
-pub data Run { head: Head, first: Number, positions: List<Position> }
-
-pub fn Run.has(self, number: Int) -> Bool { @first <= number < @first + @positions.size }
+// What the manifest keeps of the index. The files cover the log up to `end`, and the oldest is
+// first.
+pub data State { files: List<Sealed> = [], end: Position = 0, next_id: Size = 1 }
 
 // The index has no position for an event that the stream's head says is there.
 pub data Lost { stream: Text, number: Int }
@@ -14,15 +19,42 @@ pub Lost is Shown {
   fn text(self) -> LogLine { "the index has lost event {@number} of {@stream}" }
 }
 
-pub type Index { tail: Map<Text, Run> = Map() }
+pub type Index {
+  folder: Path,
+  files: List<IndexFile>,
+  pub readonly sealed_end: Position,
+  next_id: Size,
+  tail: Map<Text, Run> = Map(),
+}
 
-pub fn Index.new() -> Index { Index {} }
+pub fn Index.open(folder: Path, state: State) -> Index {
+  files = state.files.map(sealed => IndexFile.open(folder, sealed))
+  Index { folder, files, sealed_end: state.end, next_id: state.next_id }
+}
 
-pub fn Index.head(self, stream: Str) -> Head { @tail.get(stream)?.head else Head.new() }
+pub fn Index.state(self) -> State {
+  State { files: @files.map(file => file.sealed), end: @sealed_end, next_id: @next_id }
+}
 
-// Returns a run that has this event.
-pub fn Index.run_with(self, stream: Str, number: Number) -> Run? {
-  if @tail.get(stream) is some(run) and run.has(number) { run } else { none }
+pub fn Index.head(edit self, stream: Str) -> Head {
+  if @tail.get(stream) is some(run) { return run.head }
+  @newest_sealed_run(stream, Int.max_value())?.head else Head.new()
+}
+
+// Returns a run that has this event, which the stream's head has to have.
+pub fn Index.run_with(edit self, stream: Str, number: Int) -> Run {
+  if @tail.get(stream) is some(run) and run.has(number) { return run }
+  if take @newest_sealed_run(stream, number) is some(run) and run.has(number) { return run }
+  fail Lost { stream, number }
+}
+
+fn Index.newest_sealed_run(edit self, stream: Str, number: Int) -> Run? {
+  hash = filter.hash_of(stream)
+  for i in reverse 0..@files.size {
+    if take @files[i].find(stream, hash, number) is some(run) { return run }
+  }
+
+  none
 }
 
 // Records a stream's new head, and the positions of the events that have just brought it there.
@@ -31,4 +63,22 @@ pub fn Index.put(edit self, stream: Str, head: Head, positions: [Position]) {
   edit run = @tail.get_or_insert(stream, Run { head, first, positions: [] })
   run.head = head
   run.positions.extend(positions)
+}
+
+// Moves the tail to a new file. It has to cover the log up to `end`.
+pub fn Index.seal(edit self, end: Position) {
+  var writer = @new_file(@tail.size)
+  var runs = List<(Str, read Run)>()
+  for stream, run in @tail { runs.push((stream, run)) }
+  runs.sort_by(((stream, _)) => stream)
+  for (stream, run) in runs { writer.add(stream, run) }
+
+  @files.push(IndexFile.open(@folder, writer.finish()))
+  @tail.clear()
+  @sealed_end = end
+}
+
+fn Index.new_file(edit self, max_streams: Size) -> Writer {
+  @next_id += 1
+  Writer.new(@folder, @next_id - 1, max_streams)
 }

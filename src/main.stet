@@ -20,6 +20,7 @@ type Name = Text where not it.is_empty(), "can't be empty"
 
 data Init {
   segment_bytes: ByteCount = 64 << 20,  // start a new segment at this size
+  tail_bytes: ByteCount = 256 << 10,    // seal an index file after this much of the log
 }
 
 data Append {
@@ -53,7 +54,10 @@ fn exact(argument: Str) -> Text {
 
 fn run(path: Path, command: Command) {
   match command {
-    :init(init) => folder.create(path, Settings { segment_bytes: init.segment_bytes })
+    :init(init) => folder.create(path, Settings {
+      segment_bytes: init.segment_bytes,
+      tail_bytes: init.tail_bytes,
+    })
     :append(name, append) => {
       stream = exact(name)
       events =

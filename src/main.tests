@@ -16,7 +16,7 @@ fn failure(exit_code: Int, message: Str) -> CommandResult {
 // Runs a scene with a store of tiny files, in which order-1 has two events and order-2 has one.
 fn with_orders(scene: fn()) {
   scenarios.run(main, autostart: false, () => {
-    _ = ok("init --segment-bytes 100")
+    _ = ok("init --segment-bytes 100 --tail-bytes 50")
     _ = ok("append order-1 --expect 0 -e placed tea -e paid 4.50")
     _ = ok("append order-2 --expect 0 -e placed jam")
     scene()

@@ -10,11 +10,16 @@ import ./stream { Head, Number, Query }
 
 pub type ByteCount = Size where it >= 1
 
-// `segment_bytes` is the size at which a segment is full.
-pub data Settings { segment_bytes: ByteCount }
+// `segment_bytes` is the size at which a segment is full. `tail_bytes` is how much of the log it
+// takes for a commit to seal a new index file, and so bounds what opening a store has to replay.
+pub data Settings { segment_bytes: ByteCount, tail_bytes: ByteCount }
 
 // Names all the files of a store, and how much of each counts.
-pub data Manifest { settings: Settings, log: log.State = log.State {} }
+pub data Manifest {
+  settings: Settings,
+  log: log.State = log.State {},
+  index: index.State = index.State {},
+}
 
 pub Manifest is Bytes { is_saved = true }
 
@@ -29,7 +34,7 @@ pub fn Store.open(files: Path, manifest: Manifest) -> Store {
   var store = Store {
     settings,
     log: SharedLog.new(files, settings.segment_bytes, manifest.log),
-    index: Index.new(),
+    index: Index.open(files, manifest.index),
   }
 
   store.replay()
@@ -38,7 +43,7 @@ pub fn Store.open(files: Path, manifest: Manifest) -> Store {
 
 // Brings the index up to the end of the log.
 fn Store.replay(edit self) {
-  @log.scan(0, (position, encoded) => {
+  @log.scan(@index.sealed_end, (position, encoded) => {
     match bytes.try_decode<Record>(encoded) else fail log.damaged(position) {
       :event(stream, number, _, _) => {
         var head = @index.head(stream)
@@ -53,7 +58,8 @@ fn Store.replay(edit self) {
 // Makes all that has been written durable, and returns the manifest that names it.
 pub fn Store.commit(edit self) -> Manifest {
   @log.sync()
-  Manifest { settings: @settings, log: @log.state }
+  if @log.state.end - @index.sealed_end >= @settings.tail_bytes { @index.seal(@log.state.end) }
+  Manifest { settings: @settings, log: @log.state, index: @index.state() }
 }
 
 pub fn Store.head(edit self, stream: Str) -> Head { @index.head(stream) }
@@ -84,8 +90,6 @@ pub fn Store.read<E>(edit self, stream: Str, query: Query, visit: fn(Event) fail
   var done = 0
   while done < span.count {
     run = @index.run_with(stream, span.number_at(done))
-      else fail index.Lost { stream, number: span.number_at(done) }
-
     while done < span.count and run.has(span.number_at(done)) {
       number = span.number_at(done)
       visit(@event_at(run.positions[number - run.first], stream, number))

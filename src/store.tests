@@ -2,8 +2,8 @@ import system { FakeDisk }
 
 with Fs, Disk, FileInfo, FileControl = FakeDisk.new()
 
-fn new_store() -> Store {
-  Store.open(".", Manifest { settings: Settings { segment_bytes: 64 } })
+fn new_store(segment_bytes: ByteCount = 64) -> Store {
+  Store.open(".", Manifest { settings: Settings { segment_bytes, tail_bytes: 50 } })
 }
 
 fn Store.reopen(edit self) { self = Store.open(".", @commit()) }
@@ -46,4 +46,17 @@ test "a reader goes either way, from anywhere" {
   expect store.texts("order-1", Query { is_backward: true, from: 2 }) == "2b 1a"
   expect store.texts("order-1", Query { is_backward: true, from: 9, limit: 1 }) == "4d"
   expect store.texts("order-1", Query { is_backward: true, from: 0 }) == ""
+}
+
+test "a long stream is read across index files and the tail" {
+  var store = new_store(4000), all = List<Text>()
+  for count in [300, 1, 2, 300, 1] {
+    _ = store.add("order-1", all.size, List.filled(count, Str("x")))
+    for _ in 0..count { all.push("{all.size + 1}x") }
+    store.reopen()
+  }
+
+  expect store.index.state().files.size == 3 and store.index.sealed_end < store.log.state.end
+  expect store.texts("order-1") == all.join(" ")
+  expect store.texts("order-1", Query { is_backward: true }) == all.reversed().join(" ")
 }

@@ -1,0 +1,144 @@
+// Compares the store with a plain model of the spec, over generated histories. The model keeps
+// every event in a list for ever, and calls none of the store's code.
+import random
+import system { FakeDisk }
+import ./store { Manifest, NewEvent, Settings, Store }
+import ./stream { Query }
+
+with Fs, Disk, FileInfo, FileControl = FakeDisk.new()
+
+// Some names begin with others, to catch a careless comparison of keys.
+table Name | text: Str {
+  order_1  | "order-1"
+  order_10 | "order-10"
+  user     | "user-1"
+  plain    | "order"
+}
+
+type Few = Size where it <= 4
+
+type Step =
+  | append(Name, extra_events: Few)
+  | append_expecting(Name, version: Few)
+  | read(Name, from: Few?, is_backward: Bool, limit: Few?)
+  | commit
+  | reopen
+  | crash
+
+// `position` is what the store said when the event was first read, and it may never say another.
+data ModelEvent { text: Text, position: Int? = none }
+
+data ModelStream { events: List<ModelEvent> = [] }
+
+type World {
+  store: Store,
+  model: Map<Text, ModelStream> = Map(),
+  saved: Manifest,
+  saved_model: Map<Text, ModelStream> = Map(),
+  events_made: Int = 0,
+}
+
+fn World.new(segment_bytes: u8, tail_bytes: u8) -> World {
+  settings = Settings { segment_bytes: segment_bytes + Size(1), tail_bytes: tail_bytes + Size(1) }
+  saved = Manifest { settings }
+  World { store: Store.open(".", saved), saved }
+}
+
+fn World.stream(edit self, name: Str) -> edit ModelStream {
+  @model.get_or_insert(name, ModelStream {})
+}
+
+fn World.append(edit self, name: Str, expected: Size, count: Size) {
+  events = List.filled_by(count, i => NewEvent { kind: "made", data: "{@events_made + i}" })
+  @events_made += count
+  if expected != @stream(name).events.size {
+    expect @store.append(name, expected, events) fails stream.Refusal.wrong_version(_)
+    return
+  }
+
+  expect @store.append(name, expected, events).version == expected + count
+  for event in events { @stream(name).events.push(ModelEvent { text: event.data }) }
+}
+
+fn World.check_read(edit self, name: Str, query: Query) {
+  var numbers = List.filled_by(@stream(name).events.size, i => i + 1)
+  if query.is_backward { numbers.reverse() }
+  if query.from is some(from) {
+    numbers.retain(n => if query.is_backward { n <= from } else { n >= from })
+  }
+
+  if query.limit is some(limit) { numbers.truncate(limit) }
+
+  var found = List<store.Event>()
+  @store.read(name, query, event => found.push(event))
+  expect found.map(event => Int(event.number)) == numbers
+  for event in found {
+    edit expected = @stream(name).events[event.number - 1]
+    expect event.stream == name and event.kind == "made" and event.data == expected.text
+    expect (expected.position else event.position) == event.position
+    expected.position = event.position
+  }
+}
+
+fn World.commit(edit self) {
+  @saved = @store.commit()
+  @saved_model = @model
+}
+
+fn World.take_step(edit self, step: Step) {
+  match step {
+    :append(name, extra) => @append(name.text, @stream(name.text).events.size, extra + 1)
+    :append_expecting(name, version) => @append(name.text, version, 1)
+    :read(name, from, is_backward, limit) =>
+      @check_read(name.text, Query { from, is_backward, limit })
+    :commit => @commit()
+    :reopen => {
+      @commit()
+      @store = Store.open(".", @saved)
+    }
+    :crash => {
+      @store = Store.open(".", @saved)
+      @model = @saved_model
+    }
+  }
+}
+
+fn World.check_all(edit self) {
+  for name in Name.all {
+    expect @store.head(name.text).version == @stream(name.text).events.size
+    @check_read(name.text, Query {})
+  }
+}
+
+test "the store agrees with the model" (steps: List<Step>, segment_bytes: u8, tail_bytes: u8) {
+  var world = World.new(segment_bytes, tail_bytes)
+  for step in steps {
+    world.take_step(step)
+    world.check_all()
+  }
+}
+
+fn random_step(edit rng: random.Rng) -> Step {
+  name = Name.all[rng.below(Name.all.size)]
+  match rng.below(20) {
+    0..=8 => :append(name, rng.below(3))
+    9 => :read(name, rng.below(5), rng.chance(0.5), rng.below(5))
+    10 => :reopen
+    11 => :crash
+    else => :commit
+  }
+}
+
+// Generated lists are too short to pile up many index files.
+test "the store agrees with the model over a long history" (
+  seed: u64,
+  segment_bytes: u8,
+  tail_bytes: u8,
+) {
+  set_time_limit(120s)
+  var world = World.new(segment_bytes, tail_bytes), rng = random.new(seed)
+  for _ in 0..8 {
+    for _ in 0..20 { world.take_step(random_step(edit rng)) }
+    world.check_all()
+  }
+}
