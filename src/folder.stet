@@ -4,7 +4,8 @@
 //     DIR/files/     has the segments and the index files
 //
 // Writers take turns, by locking DIR. A reader doesn't wait for them: it sees the store as the
-// manifest had it when the reader began.
+// manifest had it when the reader began. It holds a shared lock on DIR/files/, so that the files of
+// that manifest aren't removed from under it.
 import bytes
 import io
 import ./disk
@@ -36,6 +37,7 @@ pub fn create(folder: Path, settings: Settings) {
 
 // Calls `use` with the store as it is now. Nothing that it writes is committed.
 pub fn inspect<R: Owned, E>(folder: Path, use: fn(edit Store) -> R fails E) -> R {
+  _reading = lock(files_in(folder), shared: true)
   var store = Store.open(files_in(folder), load_manifest(folder))
   use(edit store)
 }
@@ -48,15 +50,36 @@ pub fn change<R: Owned, E>(folder: Path, use: fn(edit Store) -> R fails E) -> R 
   result = use(edit store)
   after = store.commit()
   if after != before { save_manifest(folder, after) }
+
+  // The change has been committed, so this mustn't make it look as if it had failed.
+  sweep(folder, after) catch e { Log.line("streamlog: unused files were left for later: {e}") }
   result
 }
+
+// Removes the files that a durable manifest doesn't name: those that were replaced, and those of a
+// run that didn't commit. If there's a reader, it may need them, so they're left for the next
+// writer.
+fn sweep(folder: Path, manifest: Manifest) {
+  in_use = manifest.file_names()
+  unused = io.list_names(files_in(folder)).filter(name => is_ours(name) and not in_use.has(name))
+  if unused.is_empty() { return }
+
+  // The lock needn't be held, since a reader who starts from now on gets this manifest.
+  no_readers = io.lock(files_in(folder), wait: 0s) catch io.Error { reason: :busy, .. } { return }
+  _ = take no_readers
+
+  for name in unused { io.remove("{folder}/files/{name}", durable: false) }
+  io.sync(files_in(folder))
+}
+
+fn is_ours(name: Str) -> Bool { name.ends_with(".segment") or name.ends_with(".index") }
 
 fn files_in(folder: Path) -> Path { "{folder}/files/" }
 
 fn manifest_in(folder: Path) -> Path { "{folder}/manifest" }
 
-fn lock(path: Path) -> io.Lock {
-  io.lock(path) catch io.Error { reason: :missing, .. } { fail Problem.no_store }
+fn lock(path: Path, shared: Bool = false) -> io.Lock {
+  io.lock(path, shared: shared) catch io.Error { reason: :missing, .. } { fail Problem.no_store }
 }
 
 fn load_manifest(folder: Path) -> Manifest {

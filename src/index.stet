@@ -6,7 +6,12 @@
 import ./filter
 import ./index_file { IndexFile, Run, Sealed, Writer }
 import ./log { Position }
+import ./merge
 import ./stream { Head, Number }
+
+// This many files of one level are merged into one of the next. So both the number of files and the
+// number of times that a position is rewritten grow only with the logarithm of the index's size.
+const files_per_merge = 4
 
 // What the manifest keeps of the index. The files cover the log up to `end`, and the oldest is
 // first.
@@ -73,9 +78,24 @@ pub fn Index.seal(edit self, end: Position) {
   runs.sort_by(((stream, _)) => stream)
   for (stream, run) in runs { writer.add(stream, run) }
 
-  @files.push(IndexFile.open(@folder, writer.finish()))
+  @files.push(IndexFile.open(@folder, writer.finish(level: 0)))
   @tail.clear()
   @sealed_end = end
+
+  while @files.size >= files_per_merge {
+    start = @files.size - files_per_merge
+    level = @files[start].sealed.level
+    if not @files[start..].all(file => file.sealed.level == level) { break }
+    @merge_from(start, level + 1)
+  }
+}
+
+// Replaces the files from `start` on with one.
+fn Index.merge_from(edit self, start: Size, level: Size) {
+  var writer = @new_file(@files[start..].sum(file => file.sealed.streams))
+  merge.each_run(edit @files[start..], (stream, run) => writer.add(stream, run))
+  @files.truncate(start)
+  @files.push(IndexFile.open(@folder, writer.finish(level)))
 }
 
 fn Index.new_file(edit self, max_streams: Size) -> Writer {

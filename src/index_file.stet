@@ -20,8 +20,17 @@ pub data Run { head: Head, first: Number, positions: List<Position> }
 
 pub fn Run.has(self, number: Int) -> Bool { @first <= number < @first + @positions.size }
 
-// What the manifest keeps of a file. The summary starts at `summary_at`.
-pub data Sealed { id: Size, streams: Size, summary_at: Size, size: Size }
+// Adds the positions of a later run of the same stream.
+pub fn Run.extend(edit self, later: Run) {
+  if later.positions.is_empty() { return }
+  if @positions.is_empty() { @first = later.first }
+  if later.first != @first + @positions.size { panic("a stream's runs have no gaps between them") }
+  @positions.extend(later.positions)
+}
+
+// What the manifest keeps of a file. `level` counts the rounds of merging that went into it. The
+// summary starts at `summary_at`.
+pub data Sealed { id: Size, level: Size, streams: Size, summary_at: Size, size: Size }
 
 pub fn file_name(id: Size) -> Text { "{id.zero_pad(8)}.index" }
 
@@ -85,11 +94,11 @@ fn Writer.end_block(edit self) {
 }
 
 // Makes the file durable.
-pub fn Writer.finish(take self) -> Sealed {
+pub fn Writer.finish(take self, level: Size) -> Sealed {
   if not @block.is_empty() { @end_block() }
   summary_at = @output.size
   @output.add(bytes.encode(@summary), place_of(@id, summary_at))
-  sealed = Sealed { id: @id, streams: @streams, summary_at, size: @output.size }
+  sealed = Sealed { id: @id, level, streams: @streams, summary_at, size: @output.size }
   @output.finish()
   sealed
 }
@@ -142,6 +151,20 @@ pub fn IndexFile.find(edit self, stream: Str, hash: u64, number: Int) -> Run? {
     }
 
     if found is some(entry) { entry.run() } else { none }
+  })
+}
+
+pub fn IndexFile.blocks(self) -> Size { @summary.fences.size }
+
+pub fn IndexFile.runs_in(edit self, block: Size) -> List<(Text, Run)> {
+  @with_block(block, (edit reader) => {
+    var runs = List<(Text, Run)>()
+    while not reader.is_at_end() {
+      entry = next_entry(edit reader)
+      runs.push((entry.stream.utf8() else fail Malformed {}, entry.run()))
+    }
+
+    runs
   })
 }
 

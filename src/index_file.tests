@@ -11,7 +11,7 @@ fn run_of(count: Size, first_position: Position) -> Run {
 fn write(id: Size, runs: [(Text, Run)]) -> Sealed {
   var writer = Writer.new(".", id, runs.size)
   for (stream, run) in runs { writer.add(stream, run) }
-  writer.finish()
+  writer.finish(level: 0)
 }
 
 fn IndexFile.position(edit self, stream: Str, number: Int) -> Position? {

@@ -79,3 +79,51 @@ test "two commands at once act as if one ran after the other" (first: Example, s
 test "whatever fails, an append is there whole or not at all" with scenarios {
   with_orders(() => check_all_or_nothing(Example.append.arguments, reads: reads))
 }
+
+// Leaves three index files, so that the next one starts a merge.
+fn fill_level() {
+  for name in ["a", "b"] {
+    _ = ok("append {name} --expect 0 -e one 1 -e two 2 -e three 3")
+  }
+
+  expect index_files().size == 3
+}
+
+fn index_files() -> List<Text> {
+  scenarios.main_host()
+    .run_function(() => io.list_names("db/files"))
+    .filter(name => name.ends_with(".index"))
+}
+
+test "whatever fails in a merge, the append that began it is there whole or not at all"
+    with scenarios {
+  with_orders(() => {
+    fill_level()
+
+    // The merge replaces these. If removing them fails, they stay until the next writer's turn.
+    replaced = List.filled_by(4, i => "db/files/0000000{i + 1}.index")
+    check_all_or_nothing(Example.append.arguments, reads: reads, ignored_files: replaced)
+  })
+}
+
+test "a reader isn't disturbed by a merge" with scenarios {
+  with_orders(() => {
+    fill_level()
+    check_concurrent(Example.read.arguments, Example.append.arguments, reads: reads)
+  })
+}
+
+test "merged files are removed, but not while there's a reader" with scenarios {
+  with_orders(() => {
+    fill_level()
+    scenarios.write_file("db/files/README", "This isn't the store's.")
+    scenarios.main_host().run_function(() => folder.inspect("db", _ => {
+      expect run_command(Example.append.arguments).exit_code == 0
+      expect index_files().size == 5
+    }))
+
+    _ = ok("append c --expect 0 -e a b")
+    expect index_files() == ["00000005.index"]
+    expect scenarios.read_file("db/files/README") is not none
+  })
+}

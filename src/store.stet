@@ -4,6 +4,7 @@
 // has been saved (see folder.stet). After any failure but a `Refusal`, a Store has to be dropped.
 import bytes { Bytes }
 import ./index { Index }
+import ./index_file
 import ./log { Position, SharedLog }
 import ./record { Record }
 import ./stream { Head, Number, Query }
@@ -22,6 +23,13 @@ pub data Manifest {
 }
 
 pub Manifest is Bytes { is_saved = true }
+
+pub fn Manifest.file_names(self) -> Set<Text> {
+  Set.of(
+    @log.segments.map(segment => segment.file_name())
+      + @index.files.map(file => index_file.file_name(file.id))
+  )
+}
 
 pub data NewEvent { kind: Text, data: Text }
 

@@ -60,3 +60,16 @@ test "a long stream is read across index files and the tail" {
   expect store.texts("order-1") == all.join(" ")
   expect store.texts("order-1", Query { is_backward: true }) == all.reversed().join(" ")
 }
+
+test "four index files of one level are merged into one of the next" {
+  var store = new_store(4000)
+  for round in 0..21 {
+    _ = store.add("order-{round}", 0, ["a"])
+    _ = store.add("long", 40 * round, List.filled(40, Str("x")))
+    _ = store.commit()
+  }
+
+  expect store.index.state().files.map(file => file.level) == [2, 1, 0]
+  for round in 0..21 { expect store.texts("order-{round}") == "1a" }
+  expect store.texts("long") == List.filled_by(840, i => "{i + 1}x").join(" ")
+}
