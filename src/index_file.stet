@@ -20,6 +20,13 @@ pub data Run { head: Head, first: Number, positions: List<Position> }
 
 pub fn Run.has(self, number: Int) -> Bool { @first <= number < @first + @positions.size }
 
+// Drops the positions of events up to and including `number`.
+pub fn Run.drop_through(edit self, number: Size) {
+  count = (number + 1 - @first).clamp(0, @positions.size)
+  @positions.remove_range(0, count)
+  @first += count
+}
+
 // Adds the positions of a later run of the same stream.
 pub fn Run.extend(edit self, later: Run) {
   if later.positions.is_empty() { return }

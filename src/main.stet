@@ -5,16 +5,20 @@ import system
 import ./folder
 import ./output
 import ./store { ByteCount, NewEvent, Settings }
-import ./stream { Query, Refusal }
+import ./stream { Change, Number, Query, Refusal }
 
 // Keeps many streams of events in one log, in the folder DIR.
 data Options { folder: cli.File, command: Command }
 
 type Command =
-  | init(Init)                    // make a new store
-  | append(stream: Name, Append)  // add events to a stream, all or none
-  | read(stream: Name, Read)      // print a stream's events
-  | info(stream: Name)            // print a stream's version
+  | init(Init)                             // make a new store
+  | append(stream: Name, Append)           // add events to a stream, all or none
+  | read(stream: Name, Read)               // print a stream's events
+  | info(stream: Name)                     // print a stream's version, and how many events it has
+  | cap(stream: Name, count: Number)       // keep only a stream's newest events, from now on
+  | uncap(stream: Name)                    // lift a stream's cap
+  | truncate(stream: Name, through: Size)  // remove a stream's events, up to and including this one
+  | close(stream: Name)                    // refuse appends to a stream, for good
 
 type Name = Text where not it.is_empty(), "can't be empty"
 
@@ -79,7 +83,16 @@ fn run(path: Path, command: Command) {
         output.head_line(stream, folder.inspect(path, (edit store) => store.head(stream)))
       )
     }
+    :cap(name, count) => change_stream(path, exact(name), :cap(count))
+    :uncap(name) => change_stream(path, exact(name), :cap(none))
+    :truncate(name, through) => change_stream(path, exact(name), :truncate(through))
+    :close(name) => change_stream(path, exact(name), :close)
   }
+}
+
+fn change_stream(path: Path, stream: Str, change: Change) {
+  head = folder.change(path, (edit store) => store.change(stream, change))
+  Console.print(output.head_line(stream, head))
 }
 
 fn main() -> u8 {

@@ -28,12 +28,28 @@ const reads: List<Text> = ["db read order-1", "db info order-1", "db read order-
 test "events are appended and read" with scenarios {
   with_orders(() => {
     expect ok(`append order-1 --expect 2 -e sent '"é"'`)
-      == `{"stream":"order-1","version":3}` + "\n"
+      == `{"stream":"order-1","version":3,"count":3,"closed":false}` + "\n"
     expect ok("read order-1 --backward --limit 2").lines() == [
       `{"stream":"order-1","number":3,"position":83,"type":"sent","data":"\"é\""}`,
       `{"stream":"order-1","number":2,"position":28,"type":"paid","data":"4.50"}`,
     ]
     expect ok("read order-1 --from 4") == ""
+  })
+}
+
+test "a stream is capped, truncated and closed" with scenarios {
+  with_orders(() => {
+    expect ok("cap order-1 1").trim()
+      == `{"stream":"order-1","version":2,"count":1,"cap":1,"closed":false}`
+    expect ok("uncap order-1").trim() == `{"stream":"order-1","version":2,"count":1,"closed":false}`
+    expect run_command("db truncate order-1 3")
+      == failure(1, "refused: the stream only goes up to event 2")
+    expect ok("truncate order-1 2").trim()
+      == `{"stream":"order-1","version":2,"count":0,"closed":false}`
+    expect ok("close order-1").trim() == `{"stream":"order-1","version":2,"count":0,"closed":true}`
+    expect run_command("db append order-1 --expect 2 -e a b")
+      == failure(1, "refused: the stream is closed")
+    expect run_command("db cap order-2 0").exit_code == 2
   })
 }
 
@@ -68,6 +84,8 @@ test "of several writers who expect the same version, one wins" with scenarios {
 table Example  | arguments: Str {
   append       | "db append order-1 --expect 2 -e sent post -e received thanks"
   append_other | "db append order-2 --expect 1 -e paid 3.00"
+  truncate     | "db truncate order-1 2"
+  close        | "db close order-1"
   read         | "db read order-1"
 }
 
@@ -76,8 +94,8 @@ test "two commands at once act as if one ran after the other" (first: Example, s
   with_orders(() => check_concurrent(first.arguments, second.arguments, reads: reads))
 }
 
-test "whatever fails, an append is there whole or not at all" with scenarios {
-  with_orders(() => check_all_or_nothing(Example.append.arguments, reads: reads))
+test "whatever fails, a change is there whole or not at all" with scenarios {
+  with_orders(() => check_all_or_nothing(each(Example.append, :truncate).arguments, reads: reads))
 }
 
 // Leaves three index files, so that the next one starts a merge.

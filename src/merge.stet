@@ -17,7 +17,8 @@ fn Source.refill(edit self, edit file: IndexFile) {
 }
 
 // Calls `visit` with at least one run for each stream in `files`, in order of stream and number.
-// Every run has the stream's newest head. The files have to be neighbors, with the oldest first.
+// Every run has the stream's newest head, and none of the events that this says are removed.
+// The files have to be neighbors, with the oldest first.
 pub fn each_run<E>(edit files: [IndexFile], visit: fn(Str, Run) fails E) {
   var sources = List.filled_by(files.size, _ => Source {})
   for i in 0..files.size { sources[i].refill(edit files[i]) }
@@ -27,7 +28,8 @@ pub fn each_run<E>(edit files: [IndexFile], visit: fn(Str, Run) fails E) {
     var merged = Run { head: newest_run.head, first: newest_run.head.version + 1, positions: [] }
     for i in 0..=newest {
       while sources[i].stream() == stream {
-        (_, run) = sources[i].runs.pop() else panic("the source has a run")
+        var run = (sources[i].runs.pop() else panic("the source has a run")).1
+        run.drop_through(merged.head.removed)
         if merged.positions.size >= max_run_size and not run.positions.is_empty() {
           visit(stream, merged)
           merged.positions.clear()

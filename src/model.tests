@@ -21,14 +21,25 @@ type Step =
   | append(Name, extra_events: Few)
   | append_expecting(Name, version: Few)
   | read(Name, from: Few?, is_backward: Bool, limit: Few?)
+  | cap(Name, count: Few)  // 0 lifts the cap.
+  | truncate(Name, events_left: Few)
+  | close(Name)
   | commit
   | reopen
   | crash
 
 // `position` is what the store said when the event was first read, and it may never say another.
-data ModelEvent { text: Text, position: Int? = none }
+data ModelEvent { text: Text, position: Int? = none, is_removed: Bool = false }
 
-data ModelStream { events: List<ModelEvent> = [] }
+data ModelStream { events: List<ModelEvent> = [], cap: Int? = none, is_closed: Bool = false }
+
+fn ModelStream.numbers(self) -> List<Int> {
+  List.filled_by(@events.size, i => i + 1).filter(number => not @events[number - 1].is_removed)
+}
+
+fn ModelStream.apply_cap(edit self) {
+  while @cap is some(cap) and @numbers().size > cap { @events[@numbers()[0] - 1].is_removed = true }
+}
 
 type World {
   store: Store,
@@ -51,6 +62,11 @@ fn World.stream(edit self, name: Str) -> edit ModelStream {
 fn World.append(edit self, name: Str, expected: Size, count: Size) {
   events = List.filled_by(count, i => NewEvent { kind: "made", data: "{@events_made + i}" })
   @events_made += count
+  if @stream(name).is_closed {
+    expect @store.append(name, expected, events) fails stream.Refusal.closed
+    return
+  }
+
   if expected != @stream(name).events.size {
     expect @store.append(name, expected, events) fails stream.Refusal.wrong_version(_)
     return
@@ -58,10 +74,22 @@ fn World.append(edit self, name: Str, expected: Size, count: Size) {
 
   expect @store.append(name, expected, events).version == expected + count
   for event in events { @stream(name).events.push(ModelEvent { text: event.data }) }
+  @stream(name).apply_cap()
+}
+
+fn World.cap(edit self, name: Str, count: Size) {
+  _ = @store.change(name, :cap(stream.Number.of(count)))
+  @stream(name).cap = if count == 0 { none } else { count }
+  @stream(name).apply_cap()
+}
+
+fn World.truncate(edit self, name: Str, through: Size) {
+  _ = @store.change(name, :truncate(through))
+  for edit event in @stream(name).events[..through] { event.is_removed = true }
 }
 
 fn World.check_read(edit self, name: Str, query: Query) {
-  var numbers = List.filled_by(@stream(name).events.size, i => i + 1)
+  var numbers = @stream(name).numbers()
   if query.is_backward { numbers.reverse() }
   if query.from is some(from) {
     numbers.retain(n => if query.is_backward { n <= from } else { n >= from })
@@ -91,6 +119,12 @@ fn World.take_step(edit self, step: Step) {
     :append_expecting(name, version) => @append(name.text, version, 1)
     :read(name, from, is_backward, limit) =>
       @check_read(name.text, Query { from, is_backward, limit })
+    :cap(name, count) => @cap(name.text, count)
+    :truncate(name, left) => @truncate(name.text, max(@stream(name.text).events.size - left, 0))
+    :close(name) => {
+      _ = @store.change(name.text, :close)
+      @stream(name.text).is_closed = true
+    }
     :commit => @commit()
     :reopen => {
       @commit()
@@ -120,11 +154,14 @@ test "the store agrees with the model" (steps: List<Step>, segment_bytes: u8, ta
 
 fn random_step(edit rng: random.Rng) -> Step {
   name = Name.all[rng.below(Name.all.size)]
-  match rng.below(20) {
+  match rng.below(22) {
     0..=8 => :append(name, rng.below(3))
     9 => :read(name, rng.below(5), rng.chance(0.5), rng.below(5))
     10 => :reopen
     11 => :crash
+    12 => :cap(name, rng.below(5))
+    13 => :truncate(name, rng.below(5))
+    14 if rng.chance(0.2) => :close(name)
     else => :commit
   }
 }

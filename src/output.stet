@@ -3,10 +3,16 @@ import json { Json }
 import ./store { Event }
 import ./stream { Head }
 
-data HeadLine is Json { stream: Str, version: Int }
+data HeadLine is Json { stream: Str, version: Int, count: Int, cap: Int?, closed: Bool }
 
 pub fn head_line(stream: Str, head: Head) -> Text {
-  json.encode(HeadLine { stream, version: head.version })
+  json.encode(HeadLine {
+    stream,
+    version: head.version,
+    count: head.count(),
+    cap: head.cap.map(cap => Int(cap)),
+    closed: head.is_closed,
+  })
 }
 
 data EventLine { stream: Str, number: Int, position: Int, kind: Str, data: Str }

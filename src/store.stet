@@ -7,7 +7,7 @@ import ./index { Index }
 import ./index_file
 import ./log { Position, SharedLog }
 import ./record { Record }
-import ./stream { Head, Number, Query }
+import ./stream { Change, Head, Number, Query }
 
 pub type ByteCount = Size where it >= 1
 
@@ -55,10 +55,11 @@ fn Store.replay(edit self) {
     match bytes.try_decode<Record>(encoded) else fail log.damaged(position) {
       :event(stream, number, _, _) => {
         var head = @index.head(stream)
-        if number <= head.version { fail log.damaged(position) }
+        if number <= head.version or head.is_closed { fail log.damaged(position) }
         head.replay_event(number)
         @index.put(stream, head, [position])
       }
+      :changed(stream, head) => @index.put(stream, head, [])
     }
   })
 }
@@ -83,6 +84,19 @@ pub fn Store.append(edit self, stream: Str, expected: Size, events: [NewEvent]) 
   }
 
   @index.put(stream, head, positions)
+  head
+}
+
+// Caps, truncates or closes the stream, and returns its new head.
+pub fn Store.change(edit self, stream: Str, change: Change) -> Head {
+  before = @head(stream)
+  var head = before
+  head.change(change)
+  if head != before {
+    _ = @write(:changed(stream, head))
+    @index.put(stream, head, [])
+  }
+
   head
 }
 

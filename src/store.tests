@@ -73,3 +73,23 @@ test "four index files of one level are merged into one of the next" {
   for round in 0..21 { expect store.texts("order-{round}") == "1a" }
   expect store.texts("long") == List.filled_by(840, i => "{i + 1}x").join(" ")
 }
+
+test "an emptied stream goes on from its last number" {
+  var store = new_store()
+  _ = store.add("order-1", 0, ["a", "b"])
+  expect store.change("order-1", :truncate(2)).count() == 0
+  store.reopen()
+  expect store.add("order-1", 0, ["c"]) fails stream.Refusal.wrong_version(2)
+  expect store.add("order-1", 2, ["c"]) == 3
+  expect store.texts("order-1") == "3c"
+}
+
+test "a cap keeps the newest events, and lifting it brings none back" {
+  var store = new_store()
+  _ = store.change("order-1", :cap(2))
+  _ = store.add("order-1", 0, ["a", "b", "c"])
+  expect store.texts("order-1") == "2b 3c"
+  _ = store.change("order-1", :cap(none))
+  _ = store.add("order-1", 3, ["d"])
+  expect store.texts("order-1") == "2b 3c 4d"
+}

@@ -4,21 +4,43 @@ import bytes { Bytes }
 // A stream's events are numbered from 1.
 pub type Number = Size where it >= 1
 
-// All that's known of a stream, apart from where its events are. `version` is the number of the
-// last event that was ever appended, or 0.
-pub type Head { pub readonly version: Size = 0 }
-  // Event numbers are never reused.
-  claim every method { @version >= old @version }
+// All that's known of a stream, apart from where its events are.
+// - `version` is the number of the last event that was ever appended, or 0.
+// - `removed` is how many of the oldest events have been capped or truncated away.
+// - `cap` is the most events that the stream keeps.
+// - `revision` counts the changes other than appends. Each of those has a record in the log.
+pub type Head {
+  pub readonly version: Size = 0,
+  pub readonly removed: Size = 0,
+  pub readonly cap: Number? = none,
+  pub readonly is_closed: Bool = false,
+  pub readonly revision: Size = 0,
+}
+  claim @removed <= @version
+  claim if @cap is some(cap) { @version - @removed <= cap }
+
+  // Event numbers are never reused, and a removed event never comes back.
+  claim every method { @version >= old @version and @removed >= old @removed }
+
+  // A closed stream never opens again, and never gets another event.
+  claim every method {
+    if old @is_closed { @is_closed and @version == old @version }
+  }
 
 pub Head is Bytes
 
-// Why a change to a stream was refused.
-pub type Refusal = wrong_version(actual: Size)
+// What can be done to a stream besides appending. A cap of none lifts the cap.
+pub type Change = cap(Number?) | truncate(through: Size) | close
+
+// Why an append or a change was refused.
+pub type Refusal = wrong_version(actual: Size) | closed | past_end(version: Size)
 
 pub Refusal is Shown {
   fn text(self) -> LogLine {
     match self {
       :wrong_version(actual) => "the stream is at version {actual}"
+      :closed => "the stream is closed"
+      :past_end(version) => "the stream only goes up to event {version}"
     }
   }
 }
@@ -26,13 +48,61 @@ pub Refusal is Shown {
 // The head of a stream that nothing has been done to.
 pub fn Head.new() -> Head { Head {} }
 
+// Whether a reader gets the event with this number.
+pub fn Head.has(self, number: Int) -> Bool { @removed < number <= @version }
+
+// How many events a reader gets.
+pub fn Head.count(self) -> Int { @version - @removed }
+
 // Takes the next `count` numbers for a writer who expects the stream to be at version `expected`.
 pub fn Head.append(edit self, expected: Size, count: Size) {
-  claim succeeds == (old @version == expected)
+  claim succeeds == (old @version == expected and not old @is_closed)
   claim if succeeds { @version == expected + count } else { self == old self }
+  claim @cap == old @cap and @is_closed == old @is_closed and @revision == old @revision
 
+  // An append only costs the stream an event if that leaves it full to its cap.
+  claim if @removed != old @removed { @cap == @version - @removed }
+
+  if @is_closed { fail Refusal.closed }
   if @version != expected { fail Refusal.wrong_version(@version) }
   @version += count
+  @removed = removed_under(@cap, @version, @removed)
+}
+
+pub fn Head.change(edit self, change: Change) {
+  claim fails == (change is :truncate(through) and through > old @version)
+  claim if fails { self == old self }
+  claim @version == old @version and (self == old self or @revision == old @revision + 1)
+
+  // Each change does what it says, and removes no event that it needn't.
+  claim if succeeds {
+    match change {
+      :cap(cap) => @cap == cap and (@removed == old @removed or cap == @version - @removed)
+      :truncate(through) => @cap == old @cap and @removed == max(old @removed, through)
+      :close => @cap == old @cap and @removed == old @removed
+    }
+  }
+
+  claim @is_closed == (old @is_closed or change is :close)
+
+  before = self
+  match change {
+    :cap(cap) => {
+      @removed = removed_under(cap, @version, @removed)
+      @cap = cap
+    }
+    :truncate(through) => {
+      if through > @version { fail Refusal.past_end(@version) }
+      @removed = max(@removed, through)
+    }
+    :close => @is_closed = true
+  }
+
+  if self != before { @revision += 1 }
+}
+
+fn removed_under(cap: Number?, version: Size, removed: Size) -> Size {
+  if cap is some(most) { max(removed, version - most) } else { removed }
 }
 
 // Of two writers who expect the same version, the second is refused.
@@ -50,14 +120,15 @@ fn after_append(head: Head, expected: Size, count: Size) -> Head? {
 
 // Catches up with an event that's found in the log.
 pub fn Head.replay_event(edit self, number: Number) {
-  require number > @version
-  claim @version == number
+  require number > @version and not @is_closed
+  claim @version == number and @has(number)
+
+  // Replaying an event does just what appending it did.
+  claim if number == old @version + 1 { after_append(old self, old @version, 1) == self }
 
   @version = number
+  @removed = removed_under(@cap, @version, @removed)
 }
-
-// Whether a reader gets the event with this number.
-pub fn Head.has(self, number: Int) -> Bool { 1 <= number <= @version }
 
 // Which events to read. Without `from`, reading starts at the first or the last.
 pub data Query { from: Size? = none, is_backward: Bool = false, limit: Size? = none }
@@ -96,7 +167,7 @@ pub fn Query.span_in(self, head: Head) -> Span {
     }
   }
 
-  var low = 1, high = Int(head.version)
+  var low = head.removed + 1, high = Int(head.version)
   if @from is some(from) {
     if @is_backward { high = min(high, from) } else { low = max(low, from) }
   }
