@@ -4,7 +4,8 @@ import io
 import system
 import ./folder
 import ./output
-import ./store { ByteCount, NewEvent, Settings }
+import ./record { Payload }
+import ./store { ByteCount, Settings }
 import ./stream { Change, Number, Query, Refusal }
 
 // Keeps many streams of events in one log, in the folder DIR.
@@ -64,8 +65,7 @@ fn run(path: Path, command: Command) {
     })
     :append(name, append) => {
       stream = exact(name)
-      events =
-        append.events.map(((kind, data)) => NewEvent { kind: exact(kind), data: exact(data) })
+      events = append.events.map(((kind, data)) => Payload { kind: exact(kind), data: exact(data) })
       head = folder.change(path, (edit store) => store.append(stream, append.expected, events))
       Console.print(output.head_line(stream, head))
     }
@@ -74,7 +74,11 @@ fn run(path: Path, command: Command) {
       query = Query { from: read.from, is_backward: read.backward, limit: read.limit }
       folder.inspect(
         path,
-        (edit store) => store.read(stream, query, event => Console.print(output.event_line(event))),
+        (edit store) => store.read(
+          stream,
+          query,
+          (at, item) => Console.print(output.item_line(at, item)),
+        ),
       )
     }
     :info(name) => {

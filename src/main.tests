@@ -23,14 +23,16 @@ fn with_orders(scene: fn()) {
   })
 }
 
-const reads: List<Text> = ["db read order-1", "db info order-1", "db read order-2"]
+const reads: List<Text> = [
+  "db read order-1", "db info order-1", "db read order-2", "db read @order",
+]
 
 test "events are appended and read" with scenarios {
   with_orders(() => {
     expect ok(`append order-1 --expect 2 -e sent '"é"'`)
       == `{"stream":"order-1","version":3,"count":3,"closed":false}` + "\n"
     expect ok("read order-1 --backward --limit 2").lines() == [
-      `{"stream":"order-1","number":3,"position":83,"type":"sent","data":"\"é\""}`,
+      `{"stream":"order-1","number":3,"position":163,"type":"sent","data":"\"é\""}`,
       `{"stream":"order-1","number":2,"position":28,"type":"paid","data":"4.50"}`,
     ]
     expect ok("read order-1 --from 4") == ""
@@ -50,6 +52,18 @@ test "a stream is capped, truncated and closed" with scenarios {
     expect run_command("db append order-1 --expect 2 -e a b")
       == failure(1, "refused: the stream is closed")
     expect run_command("db cap order-2 0").exit_code == 2
+  })
+}
+
+test "a link is printed with its event, or as gone" with scenarios {
+  with_orders(() => {
+    _ = ok("truncate order-1 1")
+    expect ok("read @order --limit 2").lines() == [
+      `{"stream":"@order","number":1,"position":55,"link":`
+        + `{"stream":"order-1","number":1,"position":0,"gone":true}}`,
+      `{"stream":"@order","number":2,"position":81,"link":`
+        + `{"stream":"order-1","number":2,"position":28,"type":"paid","data":"4.50"}}`,
+    ]
   })
 }
 
@@ -100,9 +114,7 @@ test "whatever fails, a change is there whole or not at all" with scenarios {
 
 // Leaves three index files, so that the next one starts a merge.
 fn fill_level() {
-  for name in ["a", "b"] {
-    _ = ok("append {name} --expect 0 -e one 1 -e two 2 -e three 3")
-  }
+  _ = ok("append a --expect 0 -e one 1 -e two 2 -e three 3")
 
   expect index_files().size == 3
 }

@@ -2,17 +2,20 @@
 // every event in a list for ever, and calls none of the store's code.
 import random
 import system { FakeDisk }
-import ./store { Manifest, NewEvent, Settings, Store }
+import ./record { Address, Item, Payload }
+import ./store { Manifest, Settings, Store }
 import ./stream { Query }
 
 with Fs, Disk, FileInfo, FileControl = FakeDisk.new()
 
 // Some names begin with others, to catch a careless comparison of keys.
-table Name | text: Str {
-  order_1  | "order-1"
-  order_10 | "order-10"
-  user     | "user-1"
-  plain    | "order"
+table Name | text: Str  | category: Str? {
+  order_1  | "order-1"  | "@order"
+  order_10 | "order-10" | "@order"
+  user     | "user-1"   | "@user"
+  plain    | "order"    | none
+  orders   | "@order"   | none
+  users    | "@user"    | none
 }
 
 type Few = Size where it <= 4
@@ -28,8 +31,10 @@ type Step =
   | reopen
   | crash
 
+type ModelBody = text(Text) | link(stream: Text, number: Int)
+
 // `position` is what the store said when the event was first read, and it may never say another.
-data ModelEvent { text: Text, position: Int? = none, is_removed: Bool = false }
+data ModelEvent { body: ModelBody, position: Int? = none, is_removed: Bool = false }
 
 data ModelStream { events: List<ModelEvent> = [], cap: Int? = none, is_closed: Bool = false }
 
@@ -59,9 +64,15 @@ fn World.stream(edit self, name: Str) -> edit ModelStream {
   @model.get_or_insert(name, ModelStream {})
 }
 
-fn World.append(edit self, name: Str, expected: Size, count: Size) {
-  events = List.filled_by(count, i => NewEvent { kind: "made", data: "{@events_made + i}" })
+fn World.append(edit self, which: Name, expected: Size, count: Size) {
+  name = which.text
+  events = List.filled_by(count, i => Payload { kind: "made", data: "{@events_made + i}" })
   @events_made += count
+  if which is :orders | :users {
+    expect @store.append(name, expected, events) fails stream.Refusal.category
+    return
+  }
+
   if @stream(name).is_closed {
     expect @store.append(name, expected, events) fails stream.Refusal.closed
     return
@@ -73,8 +84,18 @@ fn World.append(edit self, name: Str, expected: Size, count: Size) {
   }
 
   expect @store.append(name, expected, events).version == expected + count
-  for event in events { @stream(name).events.push(ModelEvent { text: event.data }) }
+  for event in events {
+    @stream(name).events.push(ModelEvent { body: :text(event.data) })
+  }
+
   @stream(name).apply_cap()
+  if which.category is some(category) and not @stream(category).is_closed {
+    for i in 1..=count {
+      @stream(category).events.push(ModelEvent { body: :link(name, expected + i) })
+    }
+
+    @stream(category).apply_cap()
+  }
 }
 
 fn World.cap(edit self, name: Str, count: Size) {
@@ -97,15 +118,33 @@ fn World.check_read(edit self, name: Str, query: Query) {
 
   if query.limit is some(limit) { numbers.truncate(limit) }
 
-  var found = List<store.Event>()
-  @store.read(name, query, event => found.push(event))
-  expect found.map(event => Int(event.number)) == numbers
-  for event in found {
-    edit expected = @stream(name).events[event.number - 1]
-    expect event.stream == name and event.kind == "made" and event.data == expected.text
-    expect (expected.position else event.position) == event.position
-    expected.position = event.position
+  var found = List<(Address, Item)>()
+  @store.read(name, query, (at, item) => found.push((at, item)))
+  expect found.map(((at, _)) => Int(at.number)) == numbers
+  for (at, item) in found {
+    expect at.stream == name
+    @check_item(at, item)
   }
+}
+
+fn World.check_item(edit self, at: Address, item: Item) {
+  @check_position(at)
+  match copy @stream(at.stream).events[at.number - 1].body {
+    :text(data) => expect item == :event(Payload { kind: "made", data })
+    :link(stream, number) => {
+      :link(to, payload) = item else panic("a category has only links")
+      expect to.stream == stream and to.number == number
+      @check_position(to)
+      expect (payload is none) == @stream(stream).events[number - 1].is_removed
+      if payload is some(found) { @check_item(to, :event(found)) }
+    }
+  }
+}
+
+fn World.check_position(edit self, at: Address) {
+  edit event = @stream(at.stream).events[at.number - 1]
+  expect (event.position else at.position) == at.position
+  event.position = at.position
 }
 
 fn World.commit(edit self) {
@@ -115,8 +154,8 @@ fn World.commit(edit self) {
 
 fn World.take_step(edit self, step: Step) {
   match step {
-    :append(name, extra) => @append(name.text, @stream(name.text).events.size, extra + 1)
-    :append_expecting(name, version) => @append(name.text, version, 1)
+    :append(name, extra) => @append(name, @stream(name.text).events.size, extra + 1)
+    :append_expecting(name, version) => @append(name, version, 1)
     :read(name, from, is_backward, limit) =>
       @check_read(name.text, Query { from, is_backward, limit })
     :cap(name, count) => @cap(name.text, count)

@@ -1,6 +1,6 @@
 // The lines of JSON that the command prints.
 import json { Json }
-import ./store { Event }
+import ./record { Address, Item, Payload }
 import ./stream { Head }
 
 data HeadLine is Json { stream: Str, version: Int, count: Int, cap: Int?, closed: Bool }
@@ -15,16 +15,37 @@ pub fn head_line(stream: Str, head: Head) -> Text {
   })
 }
 
-data EventLine { stream: Str, number: Int, position: Int, kind: Str, data: Str }
+// An event has a type and data. A link has `link`, which is its event. If that's gone, it has
+// `gone` in place of the type and data.
+data EventLine { stream: Str, number: Int, position: Int, kind: Str?, data: Str?, gone: Bool? }
 
 EventLine is Json { kind as "type" }
 
-pub fn event_line(event: Event) -> Text {
-  json.encode(EventLine {
-    stream: event.stream,
-    number: event.number,
-    position: event.position,
-    kind: event.kind,
-    data: event.data,
-  })
+data LinkLine is Json { stream: Str, number: Int, position: Int, link: EventLine }
+
+pub fn item_line(at: Address, item: Item) -> Text {
+  match item {
+    :event(payload) => json.encode(event_line(at, payload))
+    :link(target, payload) => {
+      link = event_line(target, payload)
+      json.encode(LinkLine { stream: at.stream, number: at.number, position: at.position, link })
+    }
+  }
+}
+
+fn event_line(at: Address, payload: read Payload?) -> EventLine {
+  line = EventLine {
+    stream: at.stream,
+    number: at.number,
+    position: at.position,
+    kind: none,
+    data: none,
+    gone: true,
+  }
+
+  if payload is some(found) {
+    EventLine { ..line, kind: found.kind, data: found.data, gone: none }
+  } else {
+    line
+  }
 }

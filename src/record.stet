@@ -1,10 +1,44 @@
-// What the log holds.
+// What the log holds, and what a reader gets from it.
 import bytes { Bytes }
+import ./log { Position }
 import ./stream { Head, Number }
 
 pub type Record =
   | event(stream: Str, number: Number, kind: Str, data: Str)
+  | link(stream: Str, number: Number, to_stream: Str, to_number: Number, to_position: Position)
   // A stream's whole head, after a cap, a truncation or a close.
   | changed(stream: Str, head: Head)
 
 pub Record is Bytes
+
+// What a writer supplies for an event.
+pub data Payload { kind: Text, data: Text }
+
+// Says which event or link is meant, and where it is. No two ever have the same address.
+pub data Address { stream: Text, number: Number, position: Position }
+
+// What a stream has at some number. A link's payload is none if its event is gone.
+pub type Item = event(Payload) | link(to: Address, payload: Payload?)
+
+// Returns the record's payload, but only if it's the very event that `address` names.
+pub fn Record.payload_for(self, address: Address) -> Payload? {
+  claim match self {
+    :event(stream, number, kind, data) => if stream == address.stream and number == address.number {
+      result is some(payload) and payload.kind == kind and payload.data == data
+    } else {
+      result is none
+    }
+    else => result is none
+  }
+
+  :event(stream, number, kind, data) = self else return none
+  if stream != address.stream or number != address.number { return none }
+  Payload { kind, data }
+}
+
+// Returns where the record leads, but only if it's the very link that `address` names.
+pub fn Record.target_for(self, address: Address) -> Address? {
+  :link(stream, number, to_stream, to_number, to_position) = self else return none
+  if stream != address.stream or number != address.number { return none }
+  Address { stream: to_stream, number: to_number, position: to_position }
+}

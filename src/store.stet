@@ -3,11 +3,12 @@
 // Nothing that's written counts until `commit` has returned the state for the manifest, and that
 // has been saved (see folder.stet). After any failure but a `Refusal`, a Store has to be dropped.
 import bytes { Bytes }
+import ./category
 import ./index { Index }
 import ./index_file
 import ./log { Position, SharedLog }
-import ./record { Record }
-import ./stream { Change, Head, Number, Query }
+import ./record { Address, Item, Payload, Record }
+import ./stream { Change, Head, Query, Refusal }
 
 pub type ByteCount = Size where it >= 1
 
@@ -31,10 +32,6 @@ pub fn Manifest.file_names(self) -> Set<Text> {
   )
 }
 
-pub data NewEvent { kind: Text, data: Text }
-
-pub data Event { stream: Text, number: Number, position: Position, kind: Text, data: Text }
-
 pub type Store { settings: Settings, log: SharedLog, index: Index, encoded: List<u8> = [] }
 
 pub fn Store.open(files: Path, manifest: Manifest) -> Store {
@@ -53,7 +50,7 @@ pub fn Store.open(files: Path, manifest: Manifest) -> Store {
 fn Store.replay(edit self) {
   @log.scan(@index.sealed_end, (position, encoded) => {
     match bytes.try_decode<Record>(encoded) else fail log.damaged(position) {
-      :event(stream, number, _, _) => {
+      :event(stream, number, _, _) | :link(stream, number, _, _, _) => {
         var head = @index.head(stream)
         if number <= head.version or head.is_closed { fail log.damaged(position) }
         head.replay_event(number)
@@ -74,7 +71,8 @@ pub fn Store.commit(edit self) -> Manifest {
 pub fn Store.head(edit self, stream: Str) -> Head { @index.head(stream) }
 
 // Appends the events if the stream is at version `expected`, and returns its new head.
-pub fn Store.append(edit self, stream: Str, expected: Size, events: [NewEvent]) -> Head {
+pub fn Store.append(edit self, stream: Str, expected: Size, events: [Payload]) -> Head {
+  if category.is_category(stream) { fail Refusal.category }
   var head = @head(stream)
   head.append(expected, events.size)
 
@@ -84,7 +82,24 @@ pub fn Store.append(edit self, stream: Str, expected: Size, events: [NewEvent]) 
   }
 
   @index.put(stream, head, positions)
+  if category.category_of(stream) is some(name) { @link(name, stream, expected + 1, positions) }
   head
+}
+
+// Adds links to a category stream, for the events of `stream` from number `first` on. Closing a
+// category mustn't stop its streams, so then there are just no links.
+fn Store.link(edit self, name: Str, stream: Str, first: Size, targets: [Position]) {
+  var head = @head(name)
+  if head.is_closed { return }
+  version = head.version
+  head.append(version, targets.size) catch _ { panic("an open stream is at its own version") }
+
+  var positions = List<Position>()
+  for i, target in targets {
+    positions.push(@write(:link(name, version + 1 + i, stream, first + i, target)))
+  }
+
+  @index.put(name, head, positions)
 }
 
 // Caps, truncates or closes the stream, and returns its new head.
@@ -106,26 +121,40 @@ fn Store.write(edit self, record: Record) -> Position {
   @log.add(@encoded)
 }
 
-// Calls `visit` with each event that the query asks for.
-pub fn Store.read<E>(edit self, stream: Str, query: Query, visit: fn(Event) fails E) {
+// Calls `visit` with each event or link that the query asks for.
+pub fn Store.read<E>(edit self, stream: Str, query: Query, visit: fn(Address, Item) fails E) {
   span = query.span_in(@head(stream))
   var done = 0
   while done < span.count {
     run = @index.run_with(stream, span.number_at(done))
     while done < span.count and run.has(span.number_at(done)) {
       number = span.number_at(done)
-      visit(@event_at(run.positions[number - run.first], stream, number))
+      address = Address { stream, number, position: run.positions[number - run.first] }
+      visit(address, @item_at(address))
       done += 1
     }
   }
 }
 
-fn Store.event_at(edit self, position: Position, stream: Str, number: Number) -> Event {
-  @log.with_record(position, encoded => {
-    match bytes.try_decode<Record>(encoded) {
-      some(:event(in_stream, found, kind, data))
-        if in_stream == stream and found == number => Event { stream, number, position, kind, data }
-      else => fail log.damaged(position)
-    }
-  })
+fn Store.item_at(edit self, address: Address) -> Item {
+  if not category.is_category(address.stream) { return :event(@payload_at(address)) }
+  target = @find_in_record(address.position, record => record.target_for(address))
+  payload = @follow(target)
+  :link(target, payload)
+}
+
+// The event's own stream says whether it's gone. So the answer is the same before and after a
+// scavenge, and an event that's missing by mistake is damage.
+fn Store.follow(edit self, target: Address) -> Payload? {
+  if @head(target.stream).has(target.number) { @payload_at(target) } else { none }
+}
+
+fn Store.payload_at(edit self, address: Address) -> Payload {
+  @find_in_record(address.position, record => record.payload_for(address))
+}
+
+// It's damage if `find` doesn't find what it's looking for.
+fn Store.find_in_record<R: Owned>(edit self, position: Position, find: fn(Record) -> R?) -> R {
+  @log.with_record(position, encoded => find(try bytes.try_decode<Record>(encoded)))
+    else fail log.damaged(position)
 }

@@ -1,4 +1,5 @@
 import system { FakeDisk }
+import ./disk
 
 with Fs, Disk, FileInfo, FileControl = FakeDisk.new()
 
@@ -9,12 +10,16 @@ fn new_store(segment_bytes: ByteCount = 64) -> Store {
 fn Store.reopen(edit self) { self = Store.open(".", @commit()) }
 
 fn Store.add(edit self, stream: Str, expected: Size, texts: [Str]) -> Size {
-  @append(stream, expected, texts.map(data => NewEvent { kind: "noted", data })).version
+  @append(stream, expected, texts.map(data => Payload { kind: "noted", data })).version
 }
 
 fn Store.texts(edit self, stream: Str, query: Query = Query {}) -> Text {
   var found = List<Text>()
-  @read(stream, query, event => found.push("{event.number}{event.data}"))
+  @read(stream, query, (at, item) => found.push(match item {
+    :event(payload) => "{at.number}{payload.data}"
+    :link(to, payload) => "{at.number}>{to.stream}:{to.number}{payload?.data else " gone"}"
+  }))
+
   found.join(" ")
 }
 
@@ -51,14 +56,14 @@ test "a reader goes either way, from anywhere" {
 test "a long stream is read across index files and the tail" {
   var store = new_store(4000), all = List<Text>()
   for count in [300, 1, 2, 300, 1] {
-    _ = store.add("order-1", all.size, List.filled(count, Str("x")))
+    _ = store.add("long", all.size, List.filled(count, Str("x")))
     for _ in 0..count { all.push("{all.size + 1}x") }
     store.reopen()
   }
 
   expect store.index.state().files.size == 3 and store.index.sealed_end < store.log.state.end
-  expect store.texts("order-1") == all.join(" ")
-  expect store.texts("order-1", Query { is_backward: true }) == all.reversed().join(" ")
+  expect store.texts("long") == all.join(" ")
+  expect store.texts("long", Query { is_backward: true }) == all.reversed().join(" ")
 }
 
 test "four index files of one level are merged into one of the next" {
@@ -92,4 +97,40 @@ test "a cap keeps the newest events, and lifting it brings none back" {
   _ = store.change("order-1", :cap(none))
   _ = store.add("order-1", 3, ["d"])
   expect store.texts("order-1") == "2b 3c 4d"
+}
+
+test "a category links to its streams' events, in the order of the log" {
+  var store = new_store()
+  _ = store.add("order-1", 0, ["a"])
+  _ = store.add("user-1", 0, ["b"])
+  _ = store.add("order-2", 0, ["c"])
+  _ = store.add("order-1", 1, ["d"])
+  expect store.texts("@order") == "1>order-1:1a 2>order-2:1c 3>order-1:2d"
+  expect store.add("@order", 3, ["e"]) fails Refusal.category
+}
+
+test "a link to a removed event is gone, even once its stream has new events" {
+  var store = new_store()
+  _ = store.add("order-1", 0, ["a"])
+  _ = store.change("order-1", :truncate(1))
+  _ = store.add("order-1", 1, ["b"])
+  expect store.texts("@order") == "1>order-1:1 gone 2>order-1:2b"
+}
+
+test "a link that leads to another event is damage" {
+  var store = new_store()
+  _ = store.add("order-1", 0, ["a", "b"])
+  _ = store.add("order-2", 0, ["c"])
+  (stream, number) = each(("order-1", 2), ("order-2", 1))
+  expect store.follow(Address { stream, number, position: 0 }) fails disk.Damaged { .. }
+}
+
+test "capping or closing a category leaves its streams alone" {
+  var store = new_store()
+  _ = store.change("@order", :cap(1))
+  _ = store.add("order-1", 0, ["a", "b"])
+  _ = store.change("@order", :close)
+  _ = store.add("order-1", 2, ["c"])
+  expect store.texts("@order") == "2>order-1:2b"
+  expect store.texts("order-1") == "1a 2b 3c"
 }

@@ -33,7 +33,7 @@ pub Head is Bytes
 pub type Change = cap(Number?) | truncate(through: Size) | close
 
 // Why an append or a change was refused.
-pub type Refusal = wrong_version(actual: Size) | closed | past_end(version: Size)
+pub type Refusal = wrong_version(actual: Size) | closed | past_end(version: Size) | category
 
 pub Refusal is Shown {
   fn text(self) -> LogLine {
@@ -41,6 +41,7 @@ pub Refusal is Shown {
       :wrong_version(actual) => "the stream is at version {actual}"
       :closed => "the stream is closed"
       :past_end(version) => "the stream only goes up to event {version}"
+      :category => "only the store appends to a category stream"
     }
   }
 }

@@ -1,0 +1,19 @@
+// Category streams. `@order` has a link to each event of every stream whose name starts with
+// `order-`.
+
+// Only the store adds to these, so they hold nothing but links, and a link never leads to a link.
+pub fn is_category(stream: Str) -> Bool { stream.starts_with("@") }
+
+// Returns the category stream that links to this stream's events.
+pub fn category_of(stream: Str) -> Text? {
+  (prefix, rest) = stream.cut('-')
+  if rest is none or prefix.is_empty() { none } else { "@{prefix}" }
+}
+
+test category_of {
+  "order-17"   => "@order"
+  "order-17-b" => "@order"
+  "order-"     => "@order"
+  "order"      => none
+  "-17"        => none
+}
