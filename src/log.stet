@@ -1,16 +1,21 @@
 // The one log that all streams share. It's a list of segment files, and only the last is added to.
 //
-// A record's position is the number of bytes that had ever been added to the log before it.
+// A record's position is the number of bytes that had ever been added to the log before it. It
+// stays the same when a scavenge moves the record to another file, and is never used again.
 import io
 import lru
 import ./disk
+import ./layout { Layout }
 
 const max_open_segments = 64
 
 pub type Position = Size
 
-// `start` is the position of the segment's first record, and `size` is how many bytes it has.
-pub data Segment { id: Size, start: Position, size: Size }
+// `end` is the position after the segment's last record, and `size` is how many bytes its records
+// take. In a segment that a scavenge wrote, they're followed by a layout.
+pub data Segment { id: Size, end: Position, size: Size, layout_bytes: Size = 0 }
+
+fn Segment.is_scavenged(self) -> Bool { @layout_bytes > 0 }
 
 // What the manifest keeps of the log.
 pub data State { segments: List<Segment> = [], end: Position = 0, next_id: Size = 1 }
@@ -21,37 +26,49 @@ pub type SharedLog {
   segment_bytes: Size,
   pub readonly state: State,
   output: disk.Output? = none,
-  inputs: lru.Lru<Size, disk.Input>,
+  readers: lru.Lru<Size, Reader>,
 }
 
 pub fn SharedLog.new(folder: Path, segment_bytes: Size, take state: State) -> SharedLog {
-  inputs: lru.Lru<Size, disk.Input> = lru.Lru.new(max_entries: max_open_segments, max_weight: 0)
-  SharedLog { folder, segment_bytes, state, inputs }
+  readers: lru.Lru<Size, Reader> = lru.Lru.new(max_entries: max_open_segments, max_weight: 0)
+  SharedLog { folder, segment_bytes, state, readers }
 }
 
-pub fn Segment.file_name(self) -> Text { "{@id.zero_pad(8)}.segment" }
+pub fn file_name(id: Size) -> Text { "{id.zero_pad(8)}.segment" }
 
-fn SharedLog.path_of(self, segment: Segment) -> Path { "{@folder}/{segment.file_name()}" }
+fn SharedLog.path_of(self, id: Size) -> Path { "{@folder}/{file_name(id)}" }
+
+fn SharedLog.new_id(edit self) -> Size {
+  @state.next_id += 1
+  @state.next_id - 1
+}
 
 // Adds a record, and returns its position. It can be read at once, and is durable after `sync`.
 pub fn SharedLog.add(edit self, record: [u8]) -> Position {
-  if not (@state.segments.last() is some(last) and last.size < @segment_bytes) {
+  position = @state.end
+  if not @can_add_to_last() {
     @sync()
-    @state.segments.push(Segment { id: @state.next_id, start: @state.end, size: 0 })
-    @state.next_id += 1
+    id = @new_id()
+    @state.segments.push(Segment { id, end: position, size: 0 })
   }
 
   at = @state.segments.size - 1
   if @output is none {
-    @output = disk.Output.open(@path_of(@state.segments[at]), @state.segments[at].size)
+    @output = disk.Output.open(@path_of(@state.segments[at].id), @state.segments[at].size)
   }
 
   edit output = @output else panic("the last segment was just opened")
-  position = @state.end
   output.add(record, position)
-  @state.end += output.size - @state.segments[at].size
-  @state.segments[at].size = output.size
+  edit segment = @state.segments[at]
+  segment.end += output.size - segment.size
+  segment.size = output.size
+  @state.end = segment.end
   position
+}
+
+fn SharedLog.can_add_to_last(self) -> Bool {
+  last = @state.segments.last() else return false
+  last.end == @state.end and not last.is_scavenged() and last.size < @segment_bytes
 }
 
 pub fn SharedLog.sync(edit self) {
@@ -64,27 +81,102 @@ pub fn SharedLog.with_record<R: Owned, E>(
   position: Position,
   use: fn([u8]) -> R fails E,
 ) -> R {
-  after = @state.segments.partition_point(segment => segment.start <= position)
-  if after == 0 { fail damaged(position) }
-  segment = @state.segments[after - 1]
-  @input_of(segment).with_frame(position - segment.start, position, (record, _) => use(record))
+  segment = @state.segments.get(@state.segments.partition_point(segment => segment.end <= position))
+    else fail damaged(position)
+
+  edit reader = @reader_of(copy segment)
+  offset = reader.layout.offset_of(position) else fail damaged(position)
+  reader.input.with_frame(offset, position, (record, _) => use(record))
 }
 
-// Calls `visit` with each record from `start` on, in order. A record has to begin at `start`,
-// unless that's the end of the log.
+// Calls `visit` with each record from `start` on, in order. `start` can't be inside a record.
 pub fn SharedLog.scan<E>(edit self, start: Position, visit: fn(Position, [u8]) fails E) {
-  for segment in copy @state.segments {
-    var offset: Size = max(start - segment.start, 0)
-    if offset >= segment.size { continue }
-    edit input = @input_of(segment)
-    while offset < segment.size {
-      position = segment.start + offset
-      offset += input.with_frame(offset, position, (record, size) => {
-        visit(position, record)
+  for segment in @state.segments.filter(segment => segment.end > start) {
+    @scan_segment(segment, start, (position, record, _) => visit(position, record))
+  }
+}
+
+// `visit` also gets the size of the record's frame.
+fn SharedLog.scan_segment<E>(
+  edit self,
+  segment: Segment,
+  start: Position,
+  visit: fn(Position, [u8], Size) fails E,
+) {
+  edit reader = @reader_of(segment)
+  for extent in reader.layout.extents {
+    var position = max(extent.position, start)
+    while position < extent.end() {
+      offset = extent.offset + position - extent.position
+      position += reader.input.with_frame(offset, position, (record, size) => {
+        visit(position, record, size)
         size
       })
     }
   }
+}
+
+// Neighboring segments, whose wanted records take `kept_bytes`, and that are to become one.
+pub data Group { segments: List<Segment>, kept_bytes: Size }
+
+// Reads the whole log, and returns the groups that are worth rewriting, with the oldest first.
+pub fn SharedLog.plan_rewrites<E>(
+  edit self,
+  is_wanted: fn(Position, [u8]) -> Bool fails E,
+) -> List<Group> {
+  var groups = List<Group>()
+  for segment in copy @state.segments {
+    var kept_bytes: Size = 0
+    @scan_segment(segment, 0, (position, record, size) => if is_wanted(position, record) {
+      kept_bytes += size
+    })
+
+    if edit groups.last() is some(group) and group.kept_bytes + kept_bytes <= @segment_bytes {
+      group.segments.push(segment)
+      group.kept_bytes += kept_bytes
+    } else {
+      groups.push(Group { segments: [segment], kept_bytes })
+    }
+  }
+
+  groups.filter(group => group.segments.size > 1 or group.kept_bytes < group.segments[0].size)
+}
+
+// Replaces a group with a new segment that has just its wanted records, at the same positions. The
+// old files stay as they are.
+pub fn SharedLog.rewrite<E>(
+  edit self,
+  group: Group,
+  is_wanted: fn(Position, [u8]) -> Bool fails E,
+) {
+  @sync()
+  at = @state.segments.find(group.segments[0]) else panic("a group is planned from this log")
+  if group.kept_bytes > 0 {
+    @state.segments.insert(at + group.segments.size, @copy_wanted(group, is_wanted))
+  }
+
+  @state.segments.remove_range(at, at + group.segments.size)
+  for segment in group.segments { @readers.remove(segment.id) }
+}
+
+fn SharedLog.copy_wanted<E>(
+  edit self,
+  group: Group,
+  is_wanted: fn(Position, [u8]) -> Bool fails E,
+) -> Segment {
+  id = @new_id()
+  var output = disk.Output.open(@path_of(id), 0), kept = Layout.new()
+  for segment in group.segments {
+    @scan_segment(segment, 0, (position, record, size) => if is_wanted(position, record) {
+      output.add(record, position)
+      kept.add(position, size)
+    })
+  }
+
+  output.add(kept.encode(), kept.end)
+  layout_bytes = output.size - kept.size
+  output.finish()
+  Segment { id, end: kept.end, size: kept.size, layout_bytes }
 }
 
 // The failure for a position that doesn't have the record that it should.
@@ -92,13 +184,33 @@ pub fn damaged(position: Position) -> disk.Damaged {
   disk.Damaged { file: "the log", offset: position }
 }
 
-fn SharedLog.input_of(edit self, segment: Segment) -> edit disk.Input fails io.Error {
+fn SharedLog.reader_of(edit self, segment: Segment) -> edit Reader fails io.Error | disk.Damaged {
   if edit @output is some(output) { output.flush() }
-  if @inputs.find_index(segment.id) is none {
-    _ = @inputs.put(segment.id, disk.Input.open(@path_of(segment), segment.size), weight: 0)
+  if @readers.find_index(segment.id) is none {
+    _ = @readers.put(segment.id, Reader.open(@path_of(segment.id), segment), weight: 0)
   }
 
-  edit input = @inputs.lookup(segment.id) else panic("the segment was just opened")
-  input.size = segment.size  // The last segment grows.
-  input
+  edit reader = @readers.lookup(segment.id) else panic("the segment was just opened")
+  reader.catch_up(segment)
+  reader
+}
+
+type Reader { input: disk.Input, layout: Layout }
+
+fn Reader.open(path: Path, segment: Segment) -> Reader {
+  if not segment.is_scavenged() {
+    return Reader { input: disk.Input.open(path, 0), layout: Layout.new() }
+  }
+
+  var input = disk.Input.open(path, segment.size + segment.layout_bytes)
+  saved = input.with_frame(segment.size, segment.end, (body, _) => layout.decode(body))
+  Reader { layout: saved else fail input.damaged(segment.size), input }
+}
+
+// A segment that hasn't been scavenged is one extent, and may have grown.
+fn Reader.catch_up(edit self, segment: Segment) {
+  added = segment.size - @layout.size
+  if added == 0 { return }
+  @layout.add(segment.end - added, added)
+  @input.size = segment.size
 }

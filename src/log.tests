@@ -34,8 +34,8 @@ test "records read back at once, and after reopening" (records: List<List<u8>>, 
 test "a full segment is followed by a new one" {
   var log = SharedLog.new(".", 20, State {})
   for i in 0..5 { expect log.add("12345") == 10 * i }
-  expect log.state.segments.map(segment => (segment.start, segment.size))
-    == [(0, 20), (20, 20), (40, 10)]
+  expect log.state.segments.map(segment => (segment.end, segment.size))
+    == [(20, 20), (40, 20), (50, 10)]
   expect io.list_names(".") == ["00000001.segment", "00000002.segment", "00000003.segment"]
 }
 
@@ -54,4 +54,48 @@ test "there's no record in the middle of one, or at the end" {
   expect record_at(edit log, 0) fails disk.Damaged { .. }
   _ = log.add("12345")
   expect record_at(edit log, each(1..=10)) fails disk.Damaged { .. }
+}
+
+fn drop_all_but(edit log: SharedLog, wanted: Set<Position>) {
+  for group in log.plan_rewrites((position, _) => wanted.has(position)) {
+    log.rewrite(group, (position, _) => wanted.has(position))
+  }
+}
+
+test "a rewrite keeps each wanted record at its position, and no position is used again" (
+  rounds: List<List<(u8, Bool)>>,
+  limit: u8,
+) {
+  var log = SharedLog.new(".", limit + Size(1), State {})
+  var kept = List<(Position, List<u8>)>(), dropped = Set<Position>()
+  for round in rounds.first_items(3) {
+    for (size, is_wanted) in round {
+      record = List.filled(size % 32, size)
+      position = log.add(record)
+      expect not dropped.has(position)
+      if is_wanted { kept.push((position, record)) } else { _ = dropped.add(position) }
+    }
+
+    drop_all_but(edit log, Set.of(kept.map(((position, _)) => position)))
+    expect records_from(edit log, 0) == kept
+    for (position, record) in kept { expect record_at(edit log, position) == record }
+    for position in dropped {
+      expect record_at(edit log, position) fails disk.Damaged { .. }
+    }
+  }
+}
+
+test "a rewrite joins segments that have shrunk, and leaves the others alone" {
+  var log = SharedLog.new(".", 20, State {})
+  for _ in 0..8 { _ = log.add("12345") }
+  drop_all_but(edit log, Set.of([0, 30, 40, 50]))
+  expect log.state.segments.map(segment => (segment.end, segment.size)) == [(40, 20), (60, 20)]
+  expect log.add("12345") == 80
+}
+
+test "a segment with nothing wanted is just dropped" {
+  var log = SharedLog.new(".", 15, State {})
+  for _ in 0..4 { _ = log.add("12345") }
+  drop_all_but(edit log, Set.of([0, 10]))
+  expect log.state.segments.map(segment => segment.id) == [1]
 }

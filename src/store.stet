@@ -27,7 +27,7 @@ pub Manifest is Bytes { is_saved = true }
 
 pub fn Manifest.file_names(self) -> Set<Text> {
   Set.of(
-    @log.segments.map(segment => segment.file_name())
+    @log.segments.map(segment => log.file_name(segment.id))
       + @index.files.map(file => index_file.file_name(file.id))
   )
 }
