@@ -8,6 +8,7 @@
 // that manifest aren't removed from under it.
 import bytes
 import io
+import json { Json }
 import ./disk
 import ./frame
 import ./store { Manifest, Settings, Store }
@@ -45,31 +46,56 @@ pub fn inspect<R: Owned, E>(folder: Path, use: fn(edit Store) -> R fails E) -> R
 // Calls `use` in a writer's turn, and commits all that it did, or nothing if it fails.
 pub fn change<R: Owned, E>(folder: Path, use: fn(edit Store) -> R fails E) -> R {
   _turn = lock("{folder}/")
-  before = load_manifest(folder)
-  var store = Store.open(files_in(folder), before)
+  var saved = load_manifest(folder), store = Store.open(files_in(folder), saved)
   result = use(edit store)
-  after = store.commit()
-  if after != before { save_manifest(folder, after) }
+  commit(folder, edit saved, store.commit())
+  result
+}
+
+// `files_left` counts the replaced files that couldn't be removed yet, because there's a reader.
+pub data Scavenged is Json { removed_bytes: Int, log_bytes: Int, files_left: Int }
+
+// The whole scavenge is one writer's turn.
+pub fn scavenge(folder: Path) -> Scavenged {
+  _turn = lock("{folder}/")
+  var saved = load_manifest(folder), store = Store.open(files_in(folder), saved)
+  removed_bytes = store.scavenge(manifest => commit(folder, edit saved, manifest))
+
+  // Here removing the old files is the point, so it has to succeed, and to last.
+  files_left = sweep(folder, saved)
+  io.sync(files_in(folder))
+  Scavenged { removed_bytes, log_bytes: store.log_bytes(), files_left }
+}
+
+// Makes `manifest` the store's state, in place of `saved`.
+fn commit(folder: Path, edit saved: Manifest, manifest: Manifest) {
+  if manifest != saved {
+    save_manifest(folder, manifest)
+    saved = manifest
+  }
 
   // The change has been committed, so this mustn't make it look as if it had failed.
-  sweep(folder, after) catch e { Log.line("streamlog: unused files were left for later: {e}") }
-  result
+  _ = sweep(folder, saved) catch e { Log.line("streamlog: unused files were left for later: {e}") }
 }
 
 // Removes the files that a durable manifest doesn't name: those that were replaced, and those of a
 // run that didn't commit. If there's a reader, it may need them, so they're left for the next
 // writer.
-fn sweep(folder: Path, manifest: Manifest) {
+// Returns how many were left.
+fn sweep(folder: Path, manifest: Manifest) -> Size {
   in_use = manifest.file_names()
   unused = io.list_names(files_in(folder)).filter(name => is_ours(name) and not in_use.has(name))
-  if unused.is_empty() { return }
+  if unused.is_empty() { return 0 }
 
   // The lock needn't be held, since a reader who starts from now on gets this manifest.
-  no_readers = io.lock(files_in(folder), wait: 0s) catch io.Error { reason: :busy, .. } { return }
+  no_readers = io.lock(files_in(folder), wait: 0s) catch io.Error { reason: :busy, .. } {
+    return unused.size
+  }
+
   _ = take no_readers
 
   for name in unused { io.remove("{folder}/files/{name}", durable: false) }
-  io.sync(files_in(folder))
+  0
 }
 
 fn is_ours(name: Str) -> Bool { name.ends_with(".segment") or name.ends_with(".index") }

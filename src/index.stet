@@ -72,6 +72,9 @@ pub fn Index.put(edit self, stream: Str, head: Head, positions: [Position]) {
 
 // Moves the tail to a new file. It has to cover the log up to `end`.
 pub fn Index.seal(edit self, end: Position) {
+  if @tail.is_empty() { return }
+  for _, edit run in @tail { run.drop_through(run.head.removed) }
+
   var writer = @new_file(@tail.size)
   var runs = List<(Str, read Run)>()
   for stream, run in @tail { runs.push((stream, run)) }
@@ -88,6 +91,18 @@ pub fn Index.seal(edit self, end: Position) {
     if not @files[start..].all(file => file.sealed.level == level) { break }
     @merge_from(start, level + 1)
   }
+}
+
+// Merges all the files into one, which drops the positions of all removed events.
+pub fn Index.merge_all(edit self) {
+  if @files.size > 1 { @merge_from(0, @files[0].sealed.level) }
+}
+
+// Calls `visit` with each stream's runs, in order. The tail has to have been sealed.
+pub fn Index.each_run<E>(edit self, visit: fn(Str, Run) fails E) {
+  require @tail.is_empty()
+
+  merge.each_run(edit @files, visit)
 }
 
 // Replaces the files from `start` on with one.

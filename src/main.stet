@@ -1,6 +1,7 @@
 // The command that drives a store. README.md describes it.
 import cli
 import io
+import json
 import system
 import ./folder
 import ./output
@@ -20,6 +21,7 @@ type Command =
   | uncap(stream: Name)                    // lift a stream's cap
   | truncate(stream: Name, through: Size)  // remove a stream's events, up to and including this one
   | close(stream: Name)                    // refuse appends to a stream, for good
+  | scavenge                               // free the space of removed events
 
 type Name = Text where not it.is_empty(), "can't be empty"
 
@@ -91,6 +93,7 @@ fn run(path: Path, command: Command) {
     :uncap(name) => change_stream(path, exact(name), :cap(none))
     :truncate(name, through) => change_stream(path, exact(name), :truncate(through))
     :close(name) => change_stream(path, exact(name), :close)
+    :scavenge => Console.print(json.encode(folder.scavenge(path)))
   }
 }
 

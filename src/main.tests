@@ -100,12 +100,16 @@ table Example  | arguments: Str {
   append_other | "db append order-2 --expect 1 -e paid 3.00"
   truncate     | "db truncate order-1 2"
   close        | "db close order-1"
+  scavenge     | "db scavenge"
   read         | "db read order-1"
 }
 
 test "two commands at once act as if one ran after the other" (first: Example, second: Example)
     with scenarios {
-  with_orders(() => check_concurrent(first.arguments, second.arguments, reads: reads))
+  with_orders(() => {
+    _ = ok("truncate order-1 1")  // So that a scavenge has something to do.
+    check_concurrent(first.arguments, second.arguments, reads: reads)
+  })
 }
 
 test "whatever fails, a change is there whole or not at all" with scenarios {
@@ -155,5 +159,59 @@ test "merged files are removed, but not while there's a reader" with scenarios {
     _ = ok("append c --expect 0 -e a b")
     expect index_files() == ["00000005.index"]
     expect scenarios.read_file("db/files/README") is not none
+  })
+}
+
+fn read_all() -> List<Text> { reads.map(command => run_command(command).stdout) }
+
+fn disk_has(text: Str) -> Bool {
+  scenarios.main_host().edit_disk(disk => disk.files.any((_, contents) => contents.contains(text)))
+}
+
+test "a scavenge takes removed events off the disk, and changes nothing that can be read"
+    with scenarios {
+  with_orders(() => {
+    _ = ok("truncate order-1 2")
+    before = read_all()
+    expect disk_has("4.50")
+    expect ok("scavenge").starts_with(`{"removed_bytes":55,`)
+    expect not disk_has("4.50") and read_all() == before
+    expect ok("scavenge").starts_with(`{"removed_bytes":0,`)
+
+    // The stream is empty, but its numbers go on, and the old links don't lead to the new event.
+    expect run_command("db append order-1 --expect 0 -e a b").exit_code == 1
+    _ = ok("append order-1 --expect 2 -e placed again")
+    expect ok("read @order").lines().map(line => line.contains("gone"))
+      == [true, true, false, false]
+  })
+}
+
+test "whatever fails in a scavenge, nothing that can be read changes, and the next one finishes it"
+    with scenarios {
+  with_orders(() => {
+    _ = ok("truncate order-1 2")
+    _ = ok("cap order-2 1")
+    _ = ok("append order-2 --expect 1 -e paid 3.00")
+    before = read_all()
+    simulate(() => { _ = run_command("db scavenge") })
+    expect read_all() == before
+    _ = ok("scavenge")
+    scenarios.power_loss()
+    scenarios.main_host().start()
+    expect read_all() == before and not disk_has("4.50") and not disk_has("jam")
+  })
+}
+
+test "a reader keeps the events that it began with, through a scavenge" with scenarios {
+  with_orders(() => {
+    scenarios.main_host().run_function(() => folder.inspect("db", (edit store) => {
+      _ = ok("truncate order-1 2")
+      expect not ok("scavenge").contains(`"files_left":0`)
+      var count = 0
+      store.read("order-1", Query {}, (_, _) => count += 1)
+      expect count == 2
+    }))
+
+    expect ok("scavenge").contains(`"files_left":0`) and not disk_has("4.50")
   })
 }

@@ -1,5 +1,6 @@
 // Compares the store with a plain model of the spec, over generated histories. The model keeps
 // every event in a list for ever, and calls none of the store's code.
+import io
 import random
 import system { FakeDisk }
 import ./record { Address, Item, Payload }
@@ -30,6 +31,8 @@ type Step =
   | commit
   | reopen
   | crash
+  | scavenge
+  | crash_in_scavenge(commits_made: Few)
 
 type ModelBody = text(Text) | link(stream: Text, number: Int)
 
@@ -66,7 +69,7 @@ fn World.stream(edit self, name: Str) -> edit ModelStream {
 
 fn World.append(edit self, which: Name, expected: Size, count: Size) {
   name = which.text
-  events = List.filled_by(count, i => Payload { kind: "made", data: "{@events_made + i}" })
+  events = List.filled_by(count, i => Payload { kind: "made", data: "<event {@events_made + i}>" })
   @events_made += count
   if which is :orders | :users {
     expect @store.append(name, expected, events) fails stream.Refusal.category
@@ -152,6 +155,36 @@ fn World.commit(edit self) {
   @saved_model = @model
 }
 
+data Crashed {}
+
+// Leaves the store as if the program had been killed just before one of the scavenge's commits.
+fn World.crash_in_scavenge(edit self, commits_made: Size) {
+  @commit()
+  var left = commits_made
+  _ = @store.scavenge(manifest => {
+    if left == 0 { fail Crashed {} }
+    left -= 1
+    @saved = manifest
+  }) catch Crashed(_) {
+    0
+  }
+
+  @store = Store.open(".", @saved)
+}
+
+fn World.scavenge(edit self) {
+  _ = @store.scavenge(manifest => @saved = manifest)
+  @saved_model = @model
+
+  // Just the removed events have left the disk.
+  on_disk = @saved.file_names().keys().flat_map(name => io.read("./{name}"))
+  for _, stream in @model {
+    for event in stream.events {
+      if event.body is :text(data) { expect on_disk.contains(data) == not event.is_removed }
+    }
+  }
+}
+
 fn World.take_step(edit self, step: Step) {
   match step {
     :append(name, extra) => @append(name, @stream(name.text).events.size, extra + 1)
@@ -169,6 +202,8 @@ fn World.take_step(edit self, step: Step) {
       @commit()
       @store = Store.open(".", @saved)
     }
+    :scavenge => @scavenge()
+    :crash_in_scavenge(commits_made) => @crash_in_scavenge(commits_made)
     :crash => {
       @store = Store.open(".", @saved)
       @model = @saved_model
@@ -201,6 +236,11 @@ fn random_step(edit rng: random.Rng) -> Step {
     12 => :cap(name, rng.below(5))
     13 => :truncate(name, rng.below(5))
     14 if rng.chance(0.2) => :close(name)
+    15 if rng.chance(0.5) => if rng.chance(0.5) {
+      :scavenge
+    } else {
+      :crash_in_scavenge(rng.below(5))
+    }
     else => :commit
   }
 }

@@ -11,6 +11,12 @@ pub type Record =
 
 pub Record is Bytes
 
+pub fn Record.stream(self) -> Str {
+  match self {
+    :event(stream, _, _, _) | :link(stream, _, _, _, _) | :changed(stream, _) => stream
+  }
+}
+
 // What a writer supplies for an event.
 pub data Payload { kind: Text, data: Text }
 

@@ -8,6 +8,7 @@ import ./index { Index }
 import ./index_file
 import ./log { Position, SharedLog }
 import ./record { Address, Item, Payload, Record }
+import ./scavenge { Sieve }
 import ./stream { Change, Head, Query, Refusal }
 
 pub type ByteCount = Size where it >= 1
@@ -158,3 +159,26 @@ fn Store.find_in_record<R: Owned>(edit self, position: Position, find: fn(Record
   @log.with_record(position, encoded => find(try bytes.try_decode<Record>(encoded)))
     else fail log.damaged(position)
 }
+
+// Rewrites the log without the records that nobody can read any more, and returns how many bytes
+// those took. It calls `commit` after each new segment, so it needs little spare room on the disk,
+// and a scavenge that's cut short keeps what it has done.
+pub fn Store.scavenge<E>(edit self, commit: fn(Manifest) fails E) -> Int {
+  // The tail is rebuilt from its records, so those can only be dropped once it has been sealed.
+  @index.seal(@log.state.end)
+  var sieve = Sieve.new()
+  @index.each_run((stream, run) => sieve.note(stream, run.head))
+
+  before = @log_bytes()
+  for group in @log.plan_rewrites((position, record) => sieve.keeps(position, record)) {
+    @log.rewrite(group, (position, record) => sieve.keeps(position, record))
+    commit(@commit())
+  }
+
+  @index.merge_all()
+  commit(@commit())
+  before - @log_bytes()
+}
+
+// How many bytes the log's records take.
+pub fn Store.log_bytes(self) -> Int { @log.state.segments.sum(segment => segment.size) }
