@@ -43,13 +43,30 @@ pub fn inspect<R: Owned, E>(folder: Path, use: fn(edit Store) -> R fails E) -> R
   use(edit store)
 }
 
+// Keeps the store open between turns, along with the manifest that it matches.
+pub type Writer { folder: Path, kept: (Manifest, Store)? = none }
+
+pub fn Writer.new(folder: Path) -> Writer { Writer { folder } }
+
 // Calls `use` in a writer's turn, and commits all that it did, or nothing if it fails.
-pub fn change<R: Owned, E>(folder: Path, use: fn(edit Store) -> R fails E) -> R {
-  _turn = lock("{folder}/")
-  var saved = load_manifest(folder), store = Store.open(files_in(folder), saved)
+pub fn Writer.change<R: Owned, E>(edit self, use: fn(edit Store) -> R fails E) -> R {
+  _turn = lock("{@folder}/")
+  var saved = load_manifest(@folder)
+  var store = match take @kept.take() {
+    some((manifest, open)) if manifest == saved => open
+    else => Store.open(files_in(@folder), saved)
+  }
+
   result = use(edit store)
-  commit(folder, edit saved, store.commit())
+  commit(@folder, edit saved, store.commit())
+  @kept = (saved, store)
   result
+}
+
+// Takes just one turn.
+pub fn change<R: Owned, E>(folder: Path, use: fn(edit Store) -> R fails E) -> R {
+  var writer = Writer.new(folder)
+  writer.change(use)
 }
 
 // `files_left` counts the replaced files that couldn't be removed yet, because there's a reader.

@@ -3,27 +3,27 @@ import cli
 import io
 import json
 import system
+import ./batch
 import ./folder
 import ./output
 import ./record { Payload }
 import ./store { ByteCount, Settings }
-import ./stream { Change, Number, Query, Refusal }
+import ./stream { Change, Name, Number, Query, Refusal }
 
 // Keeps many streams of events in one log, in the folder DIR.
 data Options { folder: cli.File, command: Command }
 
 type Command =
-  | init(Init)                             // make a new store
-  | append(stream: Name, Append)           // add events to a stream, all or none
-  | read(stream: Name, Read)               // print a stream's events
-  | info(stream: Name)                     // print a stream's version, and how many events it has
-  | cap(stream: Name, count: Number)       // keep only a stream's newest events, from now on
-  | uncap(stream: Name)                    // lift a stream's cap
+  | init(Init)  // make a new store
+  | append(stream: Name, Append)  // add events to a stream, all or none
+  | read(stream: Name, Read)  // print a stream's events
+  | info(stream: Name)  // print a stream's version, and how many events it has
+  | cap(stream: Name, count: Number)  // keep only a stream's newest events, from now on
+  | uncap(stream: Name)  // lift a stream's cap
   | truncate(stream: Name, through: Size)  // remove a stream's events, up to and including this one
-  | close(stream: Name)                    // refuse appends to a stream, for good
-  | scavenge                               // free the space of removed events
-
-type Name = Text where not it.is_empty(), "can't be empty"
+  | close(stream: Name)  // refuse appends to a stream, for good
+  | batch  // answer requests from standard input, each a line of JSON
+  | scavenge  // free the space of removed events
 
 data Init {
   segment_bytes: ByteCount = 64 << 20,  // start a new segment at this size
@@ -52,6 +52,7 @@ const exit_misused: u8 = 2
 const exit_storage_failed: u8 = 3
 
 data NotUtf8 {}
+data RequestsFailed { count: Int }
 
 // The argument exactly as it was typed. std/cli escapes bytes that aren't UTF-8, and saving that
 // would change them.
@@ -93,6 +94,10 @@ fn run(path: Path, command: Command) {
     :uncap(name) => change_stream(path, exact(name), :cap(none))
     :truncate(name, through) => change_stream(path, exact(name), :truncate(through))
     :close(name) => change_stream(path, exact(name), :close)
+    :batch => {
+      count = batch.run(path)
+      if count > 0 { fail RequestsFailed { count } }
+    }
     :scavenge => Console.print(json.encode(folder.scavenge(path)))
   }
 }
@@ -107,6 +112,8 @@ fn main() -> u8 {
   run(options.folder.path(), options.command) catch e {
     return match e {
       Refusal(refusal) => io.report(exit_refused, "streamlog: refused: {refusal}")
+      RequestsFailed(failed) =>
+        io.report(exit_refused, "streamlog: requests that were refused or invalid: {failed.count}")
       NotUtf8(_) => io.report(exit_misused, "streamlog: an argument isn't UTF-8")
       folder.Problem(problem) => io.report(exit_misused, "streamlog: {problem}")
       else => io.report(exit_storage_failed, "streamlog: {e}")

@@ -215,3 +215,106 @@ test "a reader keeps the events that it began with, through a scavenge" with sce
     expect ok("scavenge").contains(`"files_left":0`) and not disk_has("4.50")
   })
 }
+
+fn append_request(stream: Str, expected: Int) -> Text {
+  `{"op":"append","stream":"`
+    + stream
+    + `","expect":`
+    + "{expected}"
+    + `,"events":[{"type":"t","data":"d"}]}`
+    + "\n"
+}
+
+test "a batch answers each request in order, and goes on after a refusal" with scenarios {
+  with_orders(() => {
+    input = append_request("a", 0)
+      + append_request("a", 0)
+      + "\r\n"
+      + append_request("a", 1)
+      + [
+        `{"op":"read","stream":"a","backward":true,"limit":1}`,
+        `{"op":"cap","stream":"a","count":1}`,
+        `{"op":"uncap","stream":"a"}`,
+        `{"op":"truncate","stream":"a","through":3}`,
+        `{"op":"truncate","stream":"a","through":2}`,
+        `{"op":"close","stream":"a"}`,
+        append_request("a", 2) + append_request("@a", 0) + `{"op":"info","stream":"b"}`,
+      ].join("\n")
+
+    result = run_command("db batch", input: input)
+    expect result.exit_code == 1
+      and result.stdout.lines() == [
+        `{"stream":"a","version":1,"count":1,"closed":false}`,
+        `{"error":"wrong_version","version":1}`,
+        `{"stream":"a","version":2,"count":2,"closed":false}`,
+        `{"events":[{"stream":"a","number":2,"position":178,"type":"t","data":"d"}]}`,
+        `{"stream":"a","version":2,"count":1,"cap":1,"closed":false}`,
+        `{"stream":"a","version":2,"count":1,"closed":false}`,
+        `{"error":"past_end","version":2}`,
+        `{"stream":"a","version":2,"count":0,"closed":false}`,
+        `{"stream":"a","version":2,"count":0,"closed":true}`,
+        `{"error":"closed"}`,
+        `{"error":"category"}`,
+        `{"stream":"b","version":0,"count":0,"closed":false}`,
+      ]
+  })
+}
+
+test "a batch rejects what isn't a valid request" with scenarios {
+  with_orders(() => {
+    for line in [
+      "nonsense",
+      `{"op":"append","stream":"a","events":[{"type":"t","data":"d"}]}`,
+      `{"op":"append","stream":"a","expect":0,"events":[]}`,
+      `{"op":"read","stream":"a","limt":1}`,
+      `{"op":"info","stream":""}`,
+    ] {
+      expect run_command("db batch", input: line).stdout.starts_with(`{"error":"invalid"`)
+    }
+
+    expect run_command("db batch", input: append_request("a", -1)).exit_code == 1
+    expect ok("batch") == "" and run_command("none batch").exit_code == 2
+  })
+}
+
+test "a batch that stays open sees what other writers do meanwhile" with scenarios {
+  with_orders(() => {
+    process = scenarios.start_command("db batch")
+    process.type_text(append_request("order-2", 1))
+    expect scenarios.becomes_true(5s, () => process.stdout().lines().size == 1)
+
+    _ = ok("append order-2 --expect 2 -e paid 3.00")
+    _ = ok("truncate order-2 2")
+    _ = ok("scavenge")
+    process.type_text(append_request("order-2", 2) + append_request("order-2", 3))
+    process.close_input()
+    expect process.wait_for_exit(1m) == 1
+    expect process.stdout().lines()[1..] == [
+      `{"error":"wrong_version","version":3}`,
+      `{"stream":"order-2","version":4,"count":2,"closed":false}`,
+    ]
+  })
+}
+
+test "whatever fails in a batch, each append that got a reply lasts, with its link" with scenarios {
+  with_orders(() => {
+    replies = simulate(() => {
+      process = scenarios.start_command("db batch")
+      for version in 0..3 {
+        process.type_text(append_request("user-1", version))
+        scenarios.wait(1s)
+      }
+
+      process.close_input()
+      _ = process.wait_for_exit(1h)
+      process.stdout().lines().size
+    })
+
+    // What a reader has seen has to last too, or its numbers could be used again.
+    seen = ok("read user-1")
+    scenarios.power_loss()
+    scenarios.main_host().start()
+    expect ok("read user-1") == seen and seen.lines().size >= replies
+    expect ok("read @user").lines().size == seen.lines().size
+  })
+}

@@ -1,7 +1,7 @@
 // The lines of JSON that the command prints.
 import json { Json }
 import ./record { Address, Item, Payload }
-import ./stream { Head }
+import ./stream { Head, Refusal }
 
 data HeadLine is Json { stream: Str, version: Int, count: Int, cap: Int?, closed: Bool }
 
@@ -49,3 +49,16 @@ fn event_line(at: Address, payload: read Payload?) -> EventLine {
     line
   }
 }
+
+data ErrorLine is Json { error: Str, version: Int? = none, message: Str? = none }
+
+pub fn refusal_line(refusal: Refusal) -> Text {
+  json.encode(match refusal {
+    :wrong_version(version) => ErrorLine { error: "wrong_version", version }
+    :past_end(version) => ErrorLine { error: "past_end", version }
+    :closed => ErrorLine { error: "closed" }
+    :category => ErrorLine { error: "category" }
+  })
+}
+
+pub fn invalid_line(message: Str) -> Text { json.encode(ErrorLine { error: "invalid", message }) }

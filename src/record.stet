@@ -1,5 +1,6 @@
 // What the log holds, and what a reader gets from it.
 import bytes { Bytes }
+import json { Json }
 import ./log { Position }
 import ./stream { Head, Number }
 
@@ -19,6 +20,8 @@ pub fn Record.stream(self) -> Str {
 
 // What a writer supplies for an event.
 pub data Payload { kind: Text, data: Text }
+
+pub Payload is Json { kind as "type" }
 
 // Says which event or link is meant, and where it is. No two ever have the same address.
 pub data Address { stream: Text, number: Number, position: Position }

@@ -1,6 +1,8 @@
 // The rules of one stream. Nothing here touches a file.
 import bytes { Bytes }
 
+pub type Name = Text where not it.is_empty(), "can't be empty"
+
 // A stream's events are numbered from 1.
 pub type Number = Size where it >= 1
 
