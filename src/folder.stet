@@ -84,6 +84,13 @@ pub fn scavenge(folder: Path) -> Scavenged {
   Scavenged { removed_bytes, log_bytes: store.log_bytes(), files_left }
 }
 
+// Replaces the index, which may be damaged or missing, with one that's made from the log.
+pub fn reindex(folder: Path) {
+  _turn = lock("{folder}/")
+  var saved = load_manifest(folder), store = Store.reindexed(files_in(folder), saved)
+  commit(folder, edit saved, store.commit())
+}
+
 // Makes `manifest` the store's state, in place of `saved`.
 fn commit(folder: Path, edit saved: Manifest, manifest: Manifest) {
   if manifest != saved {

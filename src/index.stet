@@ -66,6 +66,9 @@ fn Index.newest_sealed_run(edit self, stream: Str, number: Int) -> Run? {
 pub fn Index.put(edit self, stream: Str, head: Head, positions: [Position]) {
   first = head.version + 1 - positions.size
   edit run = @tail.get_or_insert(stream, Run { head, first, positions: [] })
+
+  // There's only a gap in a replay of a scavenged log, where all that came before it is removed.
+  if run.first + run.positions.size != first { run = Run { head, first, positions: [] } }
   run.head = head
   run.positions.extend(positions)
 }
@@ -103,6 +106,13 @@ pub fn Index.each_run<E>(edit self, visit: fn(Str, Run) fails E) {
   require @tail.is_empty()
 
   merge.each_run(edit @files, visit)
+}
+
+// Reads all of every file, and fails if any is damaged.
+pub fn Index.verify(edit self) {
+  for edit file in @files {
+    for block in 0..file.blocks() { _ = file.runs_in(block) }
+  }
 }
 
 // Replaces the files from `start` on with one.

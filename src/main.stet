@@ -24,6 +24,8 @@ type Command =
   | close(stream: Name)  // refuse appends to a stream, for good
   | batch  // answer requests from standard input, each a line of JSON
   | scavenge  // free the space of removed events
+  | verify  // check all the files for damage
+  | reindex  // make the index again from the log
 
 data Init {
   segment_bytes: ByteCount = 64 << 20,  // start a new segment at this size
@@ -99,6 +101,8 @@ fn run(path: Path, command: Command) {
       if count > 0 { fail RequestsFailed { count } }
     }
     :scavenge => Console.print(json.encode(folder.scavenge(path)))
+    :verify => Console.print(json.encode(folder.inspect(path, (edit store) => store.verify())))
+    :reindex => folder.reindex(path)
   }
 }
 

@@ -101,6 +101,7 @@ table Example  | arguments: Str {
   truncate     | "db truncate order-1 2"
   close        | "db close order-1"
   scavenge     | "db scavenge"
+  reindex      | "db reindex"
   read         | "db read order-1"
 }
 
@@ -316,5 +317,68 @@ test "whatever fails in a batch, each append that got a reply lasts, with its li
     scenarios.main_host().start()
     expect ok("read user-1") == seen and seen.lines().size >= replies
     expect ok("read @user").lines().size == seen.lines().size
+  })
+}
+
+// Leaves a scavenged segment, an unscavenged one, two index files and a tail.
+fn age_store() {
+  _ = ok("truncate order-1 1")
+  _ = ok("scavenge")
+  _ = ok("append order-2 --expect 1 -e paid 3.00")
+  _ = ok("append plain --expect 0 -e a b")
+}
+
+fn stored_files() -> List<Text> {
+  scenarios.main_host().edit_disk(disk => disk.files.keys().filter(name => name.starts_with("db/")))
+}
+
+type Harm = flip(bit: u8) | cut | remove
+
+test "damage to any file is reported, and never read as something else" (
+  file: u8,
+  at: u16,
+  harm: Harm,
+) with scenarios {
+  with_orders(() => {
+    age_store()
+    before = read_all()
+    files = stored_files()
+    name = files[file % files.size]
+    scenarios.main_host().edit_disk(disk => {
+      offset = Int(at) % disk.files[name].size
+      match harm {
+        :flip(bit) => disk.files[name][offset] ^= u8(1) << (bit % 8)
+        :cut => disk.files[name].truncate(offset)
+        :remove => _ = disk.files.swap_remove(name)
+      }
+    })
+
+    code = if name == "db/manifest" and harm is :remove { 2 } else { 3 }
+    expect run_command("db verify").exit_code == code
+    for i, command in reads {
+      result = run_command(command)
+      expect if result.exit_code == 0 {
+        result.stdout == before[i]
+      } else {
+        result.exit_code == code and before[i].starts_with(result.stdout)
+      }
+    }
+
+    expect run_command("db init").exit_code == 2
+    if name.ends_with(".index") {
+      _ = ok("reindex")
+      _ = ok("verify")
+      expect read_all() == before
+    }
+  })
+}
+
+test "whatever fails in a reindex, nothing that can be read changes" with scenarios {
+  with_orders(() => {
+    age_store()
+    before = read_all()
+    simulate(() => { _ = run_command("db reindex") })
+    expect read_all() == before
+    _ = ok("verify")
   })
 }

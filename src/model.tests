@@ -31,6 +31,7 @@ type Step =
   | commit
   | reopen
   | crash
+  | reindex
   | scavenge
   | crash_in_scavenge(commits_made: Few)
 
@@ -202,6 +203,11 @@ fn World.take_step(edit self, step: Step) {
       @commit()
       @store = Store.open(".", @saved)
     }
+    :reindex => {
+      @commit()
+      @store = Store.reindexed(".", @saved)
+      @commit()
+    }
     :scavenge => @scavenge()
     :crash_in_scavenge(commits_made) => @crash_in_scavenge(commits_made)
     :crash => {
@@ -213,7 +219,10 @@ fn World.take_step(edit self, step: Step) {
 
 fn World.check_all(edit self) {
   for name in Name.all {
-    expect @store.head(name.text).version == @stream(name.text).events.size
+    head = @store.head(name.text)
+    expected = @stream(name.text)
+    expect head.version == expected.events.size and head.count() == expected.numbers().size
+    expect head.cap == expected.cap and head.is_closed == expected.is_closed
     @check_read(name.text, Query {})
   }
 }
@@ -241,6 +250,7 @@ fn random_step(edit rng: random.Rng) -> Step {
     } else {
       :crash_in_scavenge(rng.below(5))
     }
+    16 if rng.chance(0.5) => :reindex
     else => :commit
   }
 }

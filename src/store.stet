@@ -3,6 +3,7 @@
 // Nothing that's written counts until `commit` has returned the state for the manifest, and that
 // has been saved (see folder.stet). After any failure but a `Refusal`, a Store has to be dropped.
 import bytes { Bytes }
+import json { Json }
 import ./category
 import ./index { Index }
 import ./index_file
@@ -10,6 +11,9 @@ import ./log { Position, SharedLog }
 import ./record { Address, Item, Payload, Record }
 import ./scavenge { Sieve }
 import ./stream { Change, Head, Query, Refusal }
+
+// Nobody opens an index while it's being rebuilt, so its tail can be longer than usual.
+const tails_per_rebuilt_file = 32
 
 pub type ByteCount = Size where it >= 1
 
@@ -36,30 +40,53 @@ pub fn Manifest.file_names(self) -> Set<Text> {
 pub type Store { settings: Settings, log: SharedLog, index: Index, encoded: List<u8> = [] }
 
 pub fn Store.open(files: Path, manifest: Manifest) -> Store {
-  settings = manifest.settings
-  var store = Store {
-    settings,
-    log: SharedLog.new(files, settings.segment_bytes, manifest.log),
-    index: Index.open(files, manifest.index),
-  }
-
-  store.replay()
+  var store = Store.without_tail(files, manifest)
+  store.log.scan(
+    manifest.index.end,
+    (position, record) => replay(edit store.index, position, record),
+  )
   store
 }
 
-// Brings the index up to the end of the log.
-fn Store.replay(edit self) {
-  @log.scan(@index.sealed_end, (position, encoded) => {
-    match bytes.try_decode<Record>(encoded) else fail log.damaged(position) {
-      :event(stream, number, _, _) | :link(stream, number, _, _, _) => {
-        var head = @index.head(stream)
-        if number <= head.version or head.is_closed { fail log.damaged(position) }
-        head.replay_event(number)
-        @index.put(stream, head, [position])
-      }
-      :changed(stream, head) => @index.put(stream, head, [])
-    }
+// Opens a store with a new index, which is made from the log alone. It doesn't read the old one.
+pub fn Store.reindexed(files: Path, manifest: Manifest) -> Store {
+  var store = Store.without_tail(files, Manifest {
+    ..manifest,
+    index: index.State { next_id: manifest.index.next_id },
   })
+
+  store.log.scan(0, (position, record) => {
+    if (position - store.index.sealed_end) / tails_per_rebuilt_file
+        >= manifest.settings.tail_bytes {
+      store.index.seal(position)
+    }
+
+    replay(edit store.index, position, record)
+  })
+
+  store.index.seal(manifest.log.end)
+  store
+}
+
+fn Store.without_tail(files: Path, manifest: Manifest) -> Store {
+  Store {
+    settings: manifest.settings,
+    log: SharedLog.new(files, manifest.settings.segment_bytes, manifest.log),
+    index: Index.open(files, manifest.index),
+  }
+}
+
+// Adds the log's next record to the index.
+fn replay(edit index: Index, position: Position, encoded: [u8]) {
+  match bytes.try_decode<Record>(encoded) else fail log.damaged(position) {
+    :event(stream, number, _, _) | :link(stream, number, _, _, _) => {
+      var head = index.head(stream)
+      if number <= head.version or head.is_closed { fail log.damaged(position) }
+      head.replay_event(number)
+      index.put(stream, head, [position])
+    }
+    :changed(stream, head) => index.put(stream, head, [])
+  }
 }
 
 // Makes all that has been written durable, and returns the manifest that names it.
@@ -182,3 +209,18 @@ pub fn Store.scavenge<E>(edit self, commit: fn(Manifest) fails E) -> Int {
 
 // How many bytes the log's records take.
 pub fn Store.log_bytes(self) -> Int { @log.state.segments.sum(segment => segment.size) }
+
+pub data Verified is Json { records: Int, log_bytes: Int, segments: Int, index_files: Int }
+
+// Reads every record and every index block, and fails if any is damaged.
+pub fn Store.verify(edit self) -> Verified {
+  var records = 0
+  @log.scan(0, (_, _) => records += 1)
+  @index.verify()
+  Verified {
+    records,
+    log_bytes: @log_bytes(),
+    segments: @log.state.segments.size,
+    index_files: @index.state().files.size,
+  }
+}

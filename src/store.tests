@@ -134,3 +134,20 @@ test "capping or closing a category leaves its streams alone" {
   expect store.texts("@order") == "2>order-1:2b"
   expect store.texts("order-1") == "1a 2b 3c"
 }
+
+test "an index is rebuilt in pieces from a scavenged log" {
+  var store = new_store()
+  _ = store.change("@order", :cap(70))
+  for i in 0..200 {
+    _ = store.add("order-{i % 3}", i / 3, ["x"])
+    if i % 50 == 49 { _ = store.change("order-1", :truncate(i / 3)) }
+  }
+
+  _ = store.change("order-2", :truncate(66))
+  _ = store.scavenge(_ => {})
+  var rebuilt = Store.reindexed(".", store.commit())
+  expect rebuilt.index.state().files.any(file => file.level > 0)
+  for name in ["@order", "order-0", "order-1", "order-2"] {
+    expect rebuilt.head(name) == store.head(name) and rebuilt.texts(name) == store.texts(name)
+  }
+}

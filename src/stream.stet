@@ -129,6 +129,8 @@ pub fn Head.replay_event(edit self, number: Number) {
   // Replaying an event does just what appending it did.
   claim if number == old @version + 1 { after_append(old self, old @version, 1) == self }
 
+  // The events in a gap have been scavenged, and events are only ever removed from the start.
+  if number > @version + 1 { @removed = number - 1 }
   @version = number
   @removed = removed_under(@cap, @version, @removed)
 }
