@@ -71,14 +71,28 @@ pub fn Input.with_frame<R: Owned, E>(
   use(body, size)
 }
 
+// Reads just the bytes from `start` up to `end`. That's quicker than whole pages, for a caller who
+// knows where a frame ends and won't want its neighbors.
+pub fn Input.preload(edit self, start: Size, end: Size) {
+  if not @has_loaded(start, end) { @read_window(start, end) }
+}
+
 // Makes the window cover the bytes from `start` up to `end`.
 fn Input.load(edit self, start: Size, end: Size) {
-  if @window_start <= start and end <= @window_start + @window.size { return }
-  @window_start = start - start % page_bytes
-  size = min(max(end, @window_start + 2 * page_bytes), @size) - @window_start
-  @window.truncate(size)
-  @window.grow_to(size, 0)
-  found = @file.read_at(@window_start, edit @window)
+  if @has_loaded(start, end) { return }
+  page = start - start % page_bytes
+  @read_window(page, min(max(end, page + 2 * page_bytes), @size))
+}
+
+fn Input.has_loaded(self, start: Size, end: Size) -> Bool {
+  @window_start <= start and end <= @window_start + @window.size
+}
+
+fn Input.read_window(edit self, start: Size, end: Size) {
+  @window_start = start
+  @window.truncate(end - start)
+  @window.grow_to(end - start, 0)
+  found = @file.read_at(start, edit @window)
   @window.truncate(found)
-  if @window_start + found < end { fail @damaged(@window_start + found) }
+  if start + found < end { fail @damaged(start + found) }
 }

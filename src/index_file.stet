@@ -146,6 +146,8 @@ pub fn IndexFile.find(edit self, stream: Str, hash: u64, number: Int) -> Run? {
   )
   if blocks == 0 { return none }
 
+  end = @summary.fences.get(blocks)?.offset else @sealed.summary_at
+  @input.preload(@summary.fences[blocks - 1].offset, end)
   @with_block(blocks - 1, (edit block) => {
     var found: Entry? = none
     while not block.is_at_end() {
