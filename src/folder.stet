@@ -93,6 +93,11 @@ pub fn reindex(folder: Path) {
 
 // Makes `manifest` the store's state, in place of `saved`.
 fn commit(folder: Path, edit saved: Manifest, manifest: Manifest) {
+  // Old files are only removed once the manifest that does without them has been saved.
+  claim before sweep(_, swept_for) {
+    swept_for == manifest and (manifest == old saved or save_manifest(folder, manifest) returned _)
+  }
+
   if manifest != saved {
     save_manifest(folder, manifest)
     saved = manifest
@@ -104,9 +109,10 @@ fn commit(folder: Path, edit saved: Manifest, manifest: Manifest) {
 
 // Removes the files that a durable manifest doesn't name: those that were replaced, and those of a
 // run that didn't commit. If there's a reader, it may need them, so they're left for the next
-// writer.
-// Returns how many were left.
+// writer. Returns how many were left.
 fn sweep(folder: Path, manifest: Manifest) -> Size {
+  claim before remove_file(_, name) { not manifest.file_names().has(name) }
+
   in_use = manifest.file_names()
   unused = io.list_names(files_in(folder)).filter(name => is_ours(name) and not in_use.has(name))
   if unused.is_empty() { return 0 }
@@ -118,9 +124,11 @@ fn sweep(folder: Path, manifest: Manifest) -> Size {
 
   _ = take no_readers
 
-  for name in unused { io.remove("{folder}/files/{name}", durable: false) }
+  for name in unused { remove_file(folder, name) }
   0
 }
+
+fn remove_file(folder: Path, name: Str) { io.remove("{folder}/files/{name}", durable: false) }
 
 fn is_ours(name: Str) -> Bool { name.ends_with(".segment") or name.ends_with(".index") }
 

@@ -100,6 +100,11 @@ pub fn Store.head(edit self, stream: Str) -> Head { @index.head(stream) }
 
 // Appends the events if the stream is at version `expected`, and returns its new head.
 pub fn Store.append(edit self, stream: Str, expected: Size, events: [Payload]) -> Head {
+  // Nothing is written unless the index says that the stream is open and at that version.
+  claim before Store.write(_, _) {
+    last Store.head(_, stream) returned found and found.version == expected and not found.is_closed
+  }
+
   if category.is_category(stream) { fail Refusal.category }
   var head = @head(stream)
   head.append(expected, events.size)
@@ -174,6 +179,15 @@ fn Store.item_at(edit self, address: Address) -> Item {
 // The event's own stream says whether it's gone. So the answer is the same before and after a
 // scavenge, and an event that's missing by mistake is damage.
 fn Store.follow(edit self, target: Address) -> Payload? {
+  claim if succeeds {
+    last Store.head(_, target.stream) returned head
+      and (result is none) == not head.has(target.number)
+  }
+
+  claim if succeeds and result is some(payload) {
+    last Store.payload_at(_, target) returned found and found == payload
+  }
+
   if @head(target.stream).has(target.number) { @payload_at(target) } else { none }
 }
 
