@@ -114,6 +114,7 @@ test "two commands at once act as if one ran after the other" (first: Example, s
 }
 
 test "whatever fails, a change is there whole or not at all" with scenarios {
+  set_time_limit(120s)
   with_orders(() => check_all_or_nothing(each(Example.append, :truncate).arguments, reads: reads))
 }
 

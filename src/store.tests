@@ -151,3 +151,25 @@ test "an index is rebuilt in pieces from a scavenged log" {
     expect rebuilt.head(name) == store.head(name) and rebuilt.texts(name) == store.texts(name)
   }
 }
+
+test "a rebuilt index skips the gap between a cap and the events that it kept" {
+  var store = new_store()
+  _ = store.change("plain", :cap(2))
+  _ = store.add("plain", 0, ["a", "b", "c", "d"])
+  _ = store.scavenge(_ => {})
+  var rebuilt = Store.reindexed(".", store.commit())
+  expect rebuilt.texts("plain") == "3c 4d"
+}
+
+test "all that a scavenge leaves of an emptied stream is its latest change" {
+  var store = new_store()
+  _ = store.add("emptied", 0, ["a", "b"])
+  for through in 1..=2 { _ = store.change("emptied", :truncate(through)) }
+  for cap in 1..=2 { _ = store.change("never used", :cap(cap)) }
+  _ = store.scavenge(_ => {})
+  expect store.verify().records == 2
+
+  var rebuilt = Store.reindexed(".", store.commit())
+  expect rebuilt.add("emptied", 0, ["c"]) fails Refusal.wrong_version(2)
+  expect rebuilt.head("never used").cap == 2
+}

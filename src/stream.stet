@@ -121,7 +121,8 @@ fn after_append(head: Head, expected: Size, count: Size) -> Head? {
   next
 }
 
-// Catches up with an event that's found in the log.
+// Catches up with an event that's found in the log. If those before it were scavenged, the stream's
+// latest change is still in the log, and that accounts for them.
 pub fn Head.replay_event(edit self, number: Number) {
   require number > @version and not @is_closed
   claim @version == number and @has(number)
@@ -129,8 +130,6 @@ pub fn Head.replay_event(edit self, number: Number) {
   // Replaying an event does just what appending it did.
   claim if number == old @version + 1 { after_append(old self, old @version, 1) == self }
 
-  // The events in a gap have been scavenged, and events are only ever removed from the start.
-  if number > @version + 1 { @removed = number - 1 }
   @version = number
   @removed = removed_under(@cap, @version, @removed)
 }
