@@ -22,3 +22,30 @@
 5. I lose an event only to a cap or a truncation that I asked for, and then it never comes back.
 6. Scavenging and merging change nothing that I can read, and that includes every position.
 7. Damage to a file is reported. It's never passed off as an event, or as a missing one.
+
+## Other rules
+
+- A stream's name is any UTF-8 text but the empty one, and an event's type and data are any UTF-8.
+- A category is the part of a name before its first `-`. A name with nothing there, or with no `-`,
+  has none. Names that start with `@` can't be appended to.
+- Capping, truncating or closing a category affects only its links. Once it's closed, its streams
+  still take appends, and those get no links.
+- A link stays after its event is gone, until the category itself is capped or truncated.
+- A cap is at least 1. To empty a stream, truncate it. Truncating past its version is refused.
+- A stream can be capped or closed before it has any events, and capped or truncated once closed.
+- A stream that was never used is at version 0, and reads as empty.
+- A read that starts outside the stream's events gives those that lie in its direction.
+- Positions rise through the log and are never reused, but they aren't consecutive.
+- A removed event's data stays on the disk until a scavenge. A stream's name and version stay for good.
+- Writers take turns, and a scavenge, a reindex or a merge of index files is all in one turn, so other
+  writers wait for it. `read`, `info` and `verify` don't wait, and see the store as it was when they
+  began.
+- While one of those three is running, replaced files are left for a later writer to remove.
+  `scavenge` reports how many as `files_left`. An idle `batch` holds on to the space of removed files
+  until its next request.
+- Each request in a batch stands alone, so a refusal doesn't undo or stop the others. Blank lines get
+  no reply. A batch's `read` takes a writer's turn and holds its reply in memory, so give it a `limit`
+  on a long stream.
+- A damaged segment or manifest can't be repaired. Any command that needs the damaged part fails,
+  and for the manifest or the part of the log that isn't indexed yet, that's every command.
+- The sizes that are given to `init` can't be changed later.
