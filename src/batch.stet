@@ -23,11 +23,30 @@ pub fn run(path: Path) -> Size {
   loop {
     ready = wait_for_lines(edit input)
     if ready == 0 { return failures }
-    answered = writer.change((edit store) => answer_group(edit store, input.buffered()[..ready]))
-    io.write_stdout(answered.replies)
-    input.skip(answered.used)
-    failures += answered.failures
+    failures += serve_group(edit writer, edit input, ready)
   }
+}
+
+// Answers the first `ready` bytes of the input, or as many of their lines as fit in one group.
+// Returns how many requests were invalid or refused.
+fn serve_group(edit writer: Writer, edit input: io.Reader, ready: Size) -> Size {
+  // Replies are only printed once the turn that made them has been committed.
+  claim before io.write_stdout(printed) {
+    last Writer.change<Answered> returned answered and printed == answered.replies.bytes
+  }
+
+  // They are printed, and the input moves on by just the lines that they're for.
+  claim if succeeds {
+    io.write_stdout.calls.size == 1
+      and last Writer.change<Answered> returned answered
+      and input.position() == old input.position() + answered.used
+      and result == answered.failures
+  }
+
+  answered = writer.change((edit store) => answer_group(edit store, input.buffered()[..ready]))
+  io.write_stdout(answered.replies)
+  input.skip(answered.used)
+  answered.failures
 }
 
 // Returns how many of the buffered bytes are whole lines. That's 0 only at the end of the input.

@@ -262,6 +262,26 @@ test "a batch answers each request in order, and goes on after a refusal" with s
   })
 }
 
+test "a batch answers every request, when the replies are too large for one group" with scenarios {
+  set_time_limit(120s)
+  with_orders(() => {
+    _ = ok("append large --expect 0 -e t {"z".repeat(100_000)}")
+    var input = ""
+    for version in 0..50 {
+      input.add(`{"op":"read","stream":"large"}` + "\n" + append_request("a", version))
+    }
+
+    result = run_command("db batch", input: input)
+    expect result.exit_code == 0 and result.stdout.size > 4 << 20
+    replies = result.stdout.lines()
+    expect replies.size == 100
+    for i in 0..50 {
+      expect replies[2 * i] == replies[0]
+      expect replies[2 * i + 1].starts_with(`{"stream":"a","version":` + "{i + 1},")
+    }
+  })
+}
+
 test "a batch rejects what isn't a valid request" with scenarios {
   with_orders(() => {
     for line in [

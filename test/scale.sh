@@ -39,6 +39,13 @@ expect "$(awk -F '[":,{}]+' '{
   if ($5 == NR && (id % 2 == 0 ? $15 == "gone" : $18 == id "/" $12)) right++
 } END { print right }' before)" $((2 * streams))
 
+# These replies fill several groups, and every request still gets its own.
+awk 'BEGIN {
+  for (i = 0; i < 100; i++)
+    printf "{\"op\":\"read\",\"stream\":\"@order\",\"from\":%d,\"limit\":1000}\n", i + 1
+}' | "$PROGRAM" db batch > replies
+expect "$(cut -d , -f 2 replies | cut -d : -f 2)" "$(seq 100)"
+
 size_before=$(cat db/files/*.segment | wc -c)
 "$PROGRAM" db scavenge
 [ "$(cat db/files/*.segment | wc -c)" -lt $((size_before * 5 / 6)) ]
