@@ -47,6 +47,19 @@ pub fn Record.payload_for(self, address: Address) -> Payload? {
 
 // Returns where the record leads, but only if it's the very link that `address` names.
 pub fn Record.target_for(self, address: Address) -> Address? {
+  claim match self {
+    :link(stream, number, to_stream, to_number, to_position) => if stream == address.stream
+        and number == address.number {
+      result is some(target)
+        and target.stream == to_stream
+        and target.number == to_number
+        and target.position == to_position
+    } else {
+      result is none
+    }
+    else => result is none
+  }
+
   :link(stream, number, to_stream, to_number, to_position) = self else return none
   if stream != address.stream or number != address.number { return none }
   Address { stream: to_stream, number: to_number, position: to_position }

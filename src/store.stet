@@ -170,8 +170,22 @@ pub fn Store.read<E>(edit self, stream: Str, query: Query, visit: fn(Address, It
 }
 
 fn Store.item_at(edit self, address: Address) -> Item {
+  // A category has only links, and each is followed to the event that its own record names.
+  claim if succeeds {
+    match result {
+      :event(payload) => not category.is_category(address.stream)
+        and last Store.payload_at(_, address) returned found
+        and found == payload
+      :link(to, payload) => category.is_category(address.stream)
+        and last Store.target_at(_, address) returned target
+        and target == to
+        and last Store.follow(_, to) returned followed
+        and followed == payload
+    }
+  }
+
   if not category.is_category(address.stream) { return :event(@payload_at(address)) }
-  target = @find_in_record(address.position, record => record.target_for(address))
+  target = @target_at(address)
   payload = @follow(target)
   :link(target, payload)
 }
@@ -192,7 +206,19 @@ fn Store.follow(edit self, target: Address) -> Payload? {
 }
 
 fn Store.payload_at(edit self, address: Address) -> Payload {
+  claim if succeeds {
+    last Record.payload_for(_, address) returned found and found == result
+  }
+
   @find_in_record(address.position, record => record.payload_for(address))
+}
+
+fn Store.target_at(edit self, address: Address) -> Address {
+  claim if succeeds {
+    last Record.target_for(_, address) returned found and found == result
+  }
+
+  @find_in_record(address.position, record => record.target_for(address))
 }
 
 // It's damage if `find` doesn't find what it's looking for.

@@ -125,6 +125,24 @@ test "a link that leads to another event is damage" {
   expect store.follow(Address { stream, number, position: 0 }) fails disk.Damaged { .. }
 }
 
+test "an index that leads to any record but the one that's wanted is damage" {
+  var store = new_store(), addresses = List<Address>()
+  _ = store.add("order-1", 0, ["a", "b"])
+  _ = store.add("user-1", 0, ["c", "d"])
+  for name in ["order-1", "user-1", "@order", "@user"] {
+    store.read(name, Query {}, (at, _) => addresses.push(at))
+  }
+
+  change_position = store.log.state.end
+  _ = store.change("order-1", :close)
+  for wanted in addresses {
+    for position in addresses.map(at => at.position) + [change_position] {
+      if position == wanted.position { continue }
+      expect store.item_at(Address { ..wanted, position }) fails disk.Damaged { .. }
+    }
+  }
+}
+
 test "capping or closing a category leaves its streams alone" {
   var store = new_store()
   _ = store.change("@order", :cap(1))
