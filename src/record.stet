@@ -18,6 +18,22 @@ pub fn Record.stream(self) -> Str {
   }
 }
 
+// Brings the head of the record's stream up to the record. Returns false if the stream's rules
+// wouldn't have let it be written then, which means that the log or the index is damaged.
+pub fn Record.replay(self, edit head: Head) -> Bool {
+  claim match self {
+    :event(_, number, _, _) | :link(_, number, _, _, _) => result
+        == (number > old head.version and not old head.is_closed)
+      and if result { head.version == number }
+    :changed(_, saved) => if result { head == saved }
+  }
+
+  match self {
+    :event(_, number, _, _) | :link(_, number, _, _, _) => head.replay_event(number)
+    :changed(_, saved) => head.replay_change(saved)
+  }
+}
+
 // What a writer supplies for an event.
 pub data Payload { kind: Text, data: Text }
 

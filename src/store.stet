@@ -78,14 +78,17 @@ fn Store.without_tail(files: Path, manifest: Manifest) -> Store {
 
 // Adds the log's next record to the index.
 fn replay(edit index: Index, position: Position, encoded: [u8]) {
-  match bytes.try_decode<Record>(encoded) else fail log.damaged(position) {
-    :event(stream, number, _, _) | :link(stream, number, _, _, _) => {
-      var head = index.head(stream)
-      if number <= head.version or head.is_closed { fail log.damaged(position) }
-      head.replay_event(number)
-      index.put(stream, head, [position])
-    }
-    :changed(stream, head) => index.put(stream, head, [])
+  // No record is skipped, and none that breaks its stream's rules is let in.
+  claim if succeeds { Index.put.calls.size == 1 }
+  claim before Index.put(_, _, _, _) { last Record.replay returned true }
+
+  record = bytes.try_decode<Record>(encoded) else fail log.damaged(position)
+  var head = index.head(record.stream())
+  if not record.replay(edit head) { fail log.damaged(position) }
+  if record is :changed(_, _) {
+    index.put(record.stream(), head, [])
+  } else {
+    index.put(record.stream(), head, [position])
   }
 }
 

@@ -191,3 +191,58 @@ test "all that a scavenge leaves of an emptied stream is its latest change" {
   expect rebuilt.add("emptied", 0, ["c"]) fails Refusal.wrong_version(2)
   expect rebuilt.head("never used").cap == 2
 }
+
+fn head_after(appended: Size, changes: [Change]) -> Head {
+  var head = Head.new()
+  head.append(0, appended)
+  for change in changes { head.change(change) }
+  head
+}
+
+// Writes a record that the stream's rules wouldn't allow, with a good checksum.
+fn Store.expect_damage_from(edit self, record: Record) {
+  position = @write(record)
+  @log.sync()
+  manifest = Manifest { settings: @settings, log: @log.state, index: @index.state() }
+  expect Store.open(".", manifest) fails disk.Damaged { offset: position, .. }
+  expect Store.reindexed(".", manifest) fails disk.Damaged { offset: position, .. }
+}
+
+test "a record whose number was already used is damage" {
+  var store = new_store()
+  _ = store.add("order-1", 0, ["a", "b"])
+  if each(false, true) { _ = store.change("order-1", :truncate(2)) }
+  if each(false, true) { store.reopen() }
+  number = each(1, 2)
+  store.expect_damage_from(
+    each(Record.event("order-1", number, "noted", "c"), :link("@order", number, "order-1", 1, 0))
+  )
+}
+
+test "a record for a closed stream is damage" {
+  var store = new_store()
+  _ = store.add("order-1", 0, ["a"])
+  for name in ["order-1", "@order"] { _ = store.change(name, :close) }
+  if each(false, true) { store.reopen() }
+  store.expect_damage_from(
+    each(Record.event("order-1", 2, "noted", "b"), :link("@order", 2, "order-1", 1, 0))
+  )
+}
+
+test "a change that would take a stream back in time is damage" {
+  var store = new_store()
+  _ = store.add("a", 0, ["a", "b"])
+  for change in [Change.truncate(1), :close] { _ = store.change("a", change) }
+  store.expect_damage_from(
+    :changed(
+      "a",
+      each(
+        head_after(1, [:truncate(1), :close, :cap(5)]),  // Number 2 would be free again.
+        head_after(2, [:cap(4), :close, :cap(5)]),  // Event 1 would come back.
+        head_after(2, [:truncate(1), :cap(4), :cap(5)]),  // The stream would be open.
+        head_after(3, [:truncate(1), :close, :cap(5)]),  // It would have grown since it was closed.
+        head_after(2, [:truncate(2), :close]),  // The scavenger couldn't tell which is the latest.
+      ),
+    )
+  )
+}

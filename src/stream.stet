@@ -122,16 +122,43 @@ fn after_append(head: Head, expected: Size, count: Size) -> Head? {
 }
 
 // Catches up with an event that's found in the log. If those before it were scavenged, the stream's
-// latest change is still in the log, and that accounts for them.
-pub fn Head.replay_event(edit self, number: Number) {
-  require number > @version and not @is_closed
-  claim @version == number and @has(number)
+// latest change is still in the log, and that accounts for them. Returns false if no append could
+// have made the event.
+pub fn Head.replay_event(edit self, number: Number) -> Bool {
+  claim result == (number > old @version and not old @is_closed)
+  claim if result { @version == number and @has(number) } else { self == old self }
 
   // Replaying an event does just what appending it did.
-  claim if number == old @version + 1 { after_append(old self, old @version, 1) == self }
+  claim if result and number == old @version + 1 { after_append(old self, old @version, 1) == self }
 
+  if number <= @version or @is_closed { return false }
   @version = number
   @removed = removed_under(@cap, @version, @removed)
+  true
+}
+
+// Catches up with the head that a change left in the log. Returns false if that would take the
+// stream back in time.
+pub fn Head.replay_change(edit self, saved: Head) -> Bool {
+  claim self == if result { saved } else { old self }
+  claim if result { @revision > old @revision }
+
+  if saved.revision <= @revision or saved.version < @version or saved.removed < @removed {
+    return false
+  }
+
+  if @is_closed and (not saved.is_closed or saved.version != @version) { return false }
+  self = saved
+  true
+}
+
+// Whatever change is really made, replaying it is accepted.
+pub fn replays_change(head: Head, change: Change) -> Bool {
+  claim result
+
+  var changed = head, replayed = head
+  changed.change(change) catch _ { return true }
+  changed == head or replayed.replay_change(changed)
 }
 
 // Which events to read. Without `from`, reading starts at the first or the last.
