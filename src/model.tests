@@ -47,10 +47,15 @@ fn ModelStream.numbers(self) -> List<Int> {
 }
 
 fn ModelStream.apply_cap(edit self) {
-  while @cap is some(cap) and @numbers().size > cap { @events[@numbers()[0] - 1].is_removed = true }
+  cap = @cap else return
+  for number in @numbers().reversed()[min(cap, @numbers().size)..] {
+    @events[number - 1].is_removed = true
+  }
 }
 
+// A step's counts and numbers are multiplied by `scale`.
 type World {
+  scale: Size,
   store: Store,
   model: Map<Text, ModelStream> = Map(),
   saved: Manifest,
@@ -58,10 +63,10 @@ type World {
   events_made: Int = 0,
 }
 
-fn World.new(segment_bytes: u8, tail_bytes: u8) -> World {
-  settings = Settings { segment_bytes: segment_bytes + Size(1), tail_bytes: tail_bytes + Size(1) }
+fn World.new(segment_bytes: u8, tail_bytes: u8, scale: Size = 1) -> World {
+  settings = Settings { segment_bytes: segment_bytes * scale + 1, tail_bytes: tail_bytes + Size(1) }
   saved = Manifest { settings }
-  World { store: Store.open(".", saved), saved }
+  World { scale, store: Store.open(".", saved), saved }
 }
 
 fn World.stream(edit self, name: Str) -> edit ModelStream {
@@ -179,21 +184,23 @@ fn World.scavenge(edit self) {
 
   // Just the removed events have left the disk.
   on_disk = @saved.file_names().keys().flat_map(name => io.read("./{name}"))
+  texts = Set.of(on_disk.split('<').map(rest => concat(["<", rest.cut('>').0, ">"])))
   for _, stream in @model {
     for event in stream.events {
-      if event.body is :text(data) { expect on_disk.contains(data) == not event.is_removed }
+      if event.body is :text(data) { expect texts.has(data.bytes) == not event.is_removed }
     }
   }
 }
 
 fn World.take_step(edit self, step: Step) {
   match step {
-    :append(name, extra) => @append(name, @stream(name.text).events.size, extra + 1)
+    :append(name, extra) => @append(name, @stream(name.text).events.size, extra * @scale + 1)
     :append_expecting(name, version) => @append(name, version, 1)
     :read(name, from, is_backward, limit) =>
-      @check_read(name.text, Query { from, is_backward, limit })
-    :cap(name, count) => @cap(name.text, count)
-    :truncate(name, left) => @truncate(name.text, max(@stream(name.text).events.size - left, 0))
+      @check_read(name.text, Query { from: from.map(n => Size(n * @scale)), is_backward, limit })
+    :cap(name, count) => @cap(name.text, count * @scale)
+    :truncate(name, left) =>
+      @truncate(name.text, max(@stream(name.text).events.size - left * @scale, 0))
     :close(name) => {
       _ = @store.change(name.text, :close)
       @stream(name.text).is_closed = true
@@ -267,4 +274,26 @@ test "the store agrees with the model over a long history" (
     for _ in 0..20 { world.take_step(random_step(edit rng)) }
     world.check_all()
   }
+}
+
+type Scale = Size where 100 <= it <= 150
+
+// The index splits a run at 256 positions. Each round seals a file with more than that for one
+// stream and its category, so the rounds go on to merge runs that have been split.
+test "the store agrees with the model when streams are long" (
+  seed: u64,
+  scale: Scale,
+  segment_bytes: u8,
+) {
+  set_time_limit(120s)
+  var world = World.new(segment_bytes | 64, 255, scale), rng = random.new(seed)
+  for _ in 0..5 {
+    world.take_step(:append(:order_1, 3))
+    world.take_step(:commit)
+    for _ in 0..3 { world.take_step(random_step(edit rng)) }
+  }
+
+  world.check_all()
+  world.take_step(:scavenge)
+  world.check_all()
 }
