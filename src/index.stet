@@ -4,7 +4,7 @@
 // The tail covers the rest. It's only in memory, and is rebuilt from the log when a store is
 // opened. The newest of these that has a stream has its current head.
 import ./filter
-import ./index_file { IndexFile, Run, Sealed, Writer }
+import ./index_file { IndexFile, Lost, Run, Sealed, Writer }
 import ./log { Position }
 import ./merge
 import ./stream { Head, Number }
@@ -16,13 +16,6 @@ const files_per_merge = 4
 // What the manifest keeps of the index. The files cover the log up to `end`, and the oldest is
 // first.
 pub data State { files: List<Sealed> = [], end: Position = 0, next_id: Size = 1 }
-
-// The index has no position for an event that the stream's head says is there.
-pub data Lost { stream: Text, number: Int }
-
-pub Lost is Shown {
-  fn text(self) -> LogLine { "the index has lost event {@number} of {@stream}" }
-}
 
 pub type Index {
   folder: Path,

@@ -20,19 +20,46 @@ pub data Run { head: Head, first: Number, positions: List<Position> }
 
 pub fn Run.has(self, number: Int) -> Bool { @first <= number < @first + @positions.size }
 
+spec fn Run.position_of(self, number: Int) -> Position? {
+  if @has(number) { @positions[number - @first] } else { none }
+}
+
 // Drops the positions of events up to and including `number`.
 pub fn Run.drop_through(edit self, number: Size) {
+  claim @head == old @head
+  claim every other: Int {
+    @position_of(other) == if other <= number { none } else { (old self).position_of(other) }
+  }
+
   count = (number + 1 - @first).clamp(0, @positions.size)
   @positions.remove_range(0, count)
   @first += count
 }
 
-// Adds the positions of a later run of the same stream.
-pub fn Run.extend(edit self, later: Run) {
-  if later.positions.is_empty() { return }
+// Adds the positions of a later run of the same stream. Returns false if that doesn't start where
+// this one ends.
+pub fn Run.extend(edit self, later: Run) -> Bool {
+  // Each event keeps its position, and no other gets one.
+  claim every number: Int {
+    if result {
+      @position_of(number) == ((old self).position_of(number) else later.position_of(number))
+    }
+  }
+
+  claim @head == old @head and if later.first == old @first + old @positions.size { result }
+
+  if later.positions.is_empty() { return true }
   if @positions.is_empty() { @first = later.first }
-  if later.first != @first + @positions.size { panic("a stream's runs have no gaps between them") }
+  if later.first != @first + @positions.size { return false }
   @positions.extend(later.positions)
+  true
+}
+
+// The index has no position for an event that the stream's head says is there.
+pub data Lost { stream: Text, number: Int }
+
+pub Lost is Shown {
+  fn text(self) -> LogLine { "the index has lost event {@number} of {@stream}" }
 }
 
 // What the manifest keeps of a file. `level` counts the rounds of merging that went into it. The

@@ -1,5 +1,5 @@
 // Reads several index files as if they were one, with just one block of each in memory.
-import ./index_file { IndexFile, Run, max_run_size }
+import ./index_file { IndexFile, Lost, Run, max_run_size }
 
 // How far a file has been read. `runs` is the rest of its current block, with the next run last.
 type Source { next_block: Size = 0, runs: List<(Text, Run)> = [] }
@@ -35,7 +35,10 @@ pub fn each_run<E>(edit files: [IndexFile], visit: fn(Str, Run) fails E) {
           merged.positions.clear()
         }
 
-        merged.extend(run)
+        if not merged.extend(run) {
+          fail Lost { stream, number: merged.first + merged.positions.size }
+        }
+
         sources[i].refill(edit files[i])
       }
     }

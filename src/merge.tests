@@ -70,3 +70,11 @@ test "a long stream is merged in pieces, and each has its newest head" {
 
   expect check_merge(growths.map(growth => Map.of_pairs([(Name.a, growth)]))) > 1
 }
+
+test "files whose runs don't join up are damage" {
+  var streams = Map<Text, Whole>(), files = List<IndexFile>()
+  growths = Map.of_pairs([(Name.a, Growth { appended: 2 })])
+  for id in 1..=3 { files.push(write_file(id, growths, edit streams)) }
+  _ = files.remove(1)
+  expect each_run(edit files, (_, _) => {}) fails Lost { stream: "a", number: 3 }
+}

@@ -43,7 +43,7 @@ pub fn Store.open(files: Path, manifest: Manifest) -> Store {
   var store = Store.without_tail(files, manifest)
   store.log.scan(
     manifest.index.end,
-    (position, record) => replay(edit store.index, position, record),
+    (position, record) => replay(edit store.index, position, record, may_be_scavenged: false),
   )
   store
 }
@@ -61,7 +61,7 @@ pub fn Store.reindexed(files: Path, manifest: Manifest) -> Store {
       store.index.seal(position)
     }
 
-    replay(edit store.index, position, record)
+    replay(edit store.index, position, record, may_be_scavenged: true)
   })
 
   store.index.seal(manifest.log.end)
@@ -76,20 +76,21 @@ fn Store.without_tail(files: Path, manifest: Manifest) -> Store {
   }
 }
 
-// Adds the log's next record to the index.
-fn replay(edit index: Index, position: Position, encoded: [u8]) {
+// Adds the log's next record to the index. Only a scavenge leaves gaps in a stream's numbers, and
+// it seals the tail first.
+fn replay(edit index: Index, position: Position, encoded: [u8], may_be_scavenged: Bool) {
   // No record is skipped, and none that breaks its stream's rules is let in.
   claim if succeeds { Index.put.calls.size == 1 }
   claim before Index.put(_, _, _, _) { last Record.replay returned true }
 
   record = bytes.try_decode<Record>(encoded) else fail log.damaged(position)
   var head = index.head(record.stream())
+  version = head.version
   if not record.replay(edit head) { fail log.damaged(position) }
-  if record is :changed(_, _) {
-    index.put(record.stream(), head, [])
-  } else {
-    index.put(record.stream(), head, [position])
-  }
+
+  added = if record is :changed(_, _) { 0 } else { 1 }
+  if head.version != version + added and not may_be_scavenged { fail log.damaged(position) }
+  index.put(record.stream(), head, [position][..added])
 }
 
 // Makes all that has been written durable, and returns the manifest that names it.

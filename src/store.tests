@@ -199,11 +199,16 @@ fn head_after(appended: Size, changes: [Change]) -> Head {
   head
 }
 
+// Commits, but leaves the tail to be replayed.
+fn Store.unsealed_manifest(edit self) -> Manifest {
+  @log.sync()
+  Manifest { settings: @settings, log: @log.state, index: @index.state() }
+}
+
 // Writes a record that the stream's rules wouldn't allow, with a good checksum.
 fn Store.expect_damage_from(edit self, record: Record) {
   position = @write(record)
-  @log.sync()
-  manifest = Manifest { settings: @settings, log: @log.state, index: @index.state() }
+  manifest = @unsealed_manifest()
   expect Store.open(".", manifest) fails disk.Damaged { offset: position, .. }
   expect Store.reindexed(".", manifest) fails disk.Damaged { offset: position, .. }
 }
@@ -245,4 +250,13 @@ test "a change that would take a stream back in time is damage" {
       ),
     )
   )
+}
+
+test "a gap in a stream's numbers is damage, where no scavenge has been" {
+  var store = new_store()
+  _ = store.add("a", 0, ["a"])
+  store.reopen()
+  position =
+    store.write(each(Record.event("a", 3, "noted", "c"), :changed("a", head_after(2, [:close]))))
+  expect Store.open(".", store.unsealed_manifest()) fails disk.Damaged { offset: position, .. }
 }
