@@ -101,11 +101,11 @@ pub fn Index.each_run<E>(edit self, visit: fn(Str, Run) fails E) {
   merge.each_run(edit @files, visit)
 }
 
-// Reads all of every file, and fails if any is damaged.
-pub fn Index.verify(edit self) {
-  for edit file in @files {
-    for block in 0..file.blocks() { _ = file.runs_in(block) }
-  }
+// Reads all of every file, and fails if any is damaged. Calls `visit` with the files' runs, as
+// `each_run` does, and leaves out the tail.
+pub fn Index.verify<E>(edit self, visit: fn(Str, Run) fails E) {
+  for edit file in @files { file.verify() }
+  merge.each_run(edit @files, visit)
 }
 
 // Replaces the files from `start` on with one.

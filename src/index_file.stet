@@ -204,6 +204,34 @@ pub fn IndexFile.runs_in(edit self, block: Size) -> List<(Text, Run)> {
   })
 }
 
+// Reads the whole file, and fails unless `find` would give the same as reading it in order does.
+pub fn IndexFile.verify(edit self) {
+  var previous: (Text, Run)? = none
+  for block in 0..@blocks() {
+    runs = @runs_in(block)
+    fence = @summary.fences[block]
+    if not (runs.first() is some((stream, run))
+        and stream == fence.stream
+        and run.first == fence.first) {
+      fail @input.damaged(fence.offset)
+    }
+
+    for entry in take runs {
+      if not @summary.filter.may_have(filter.hash_of(entry.0))
+          or (previous is some(earlier) and not can_follow(earlier, entry)) {
+        fail @input.damaged(fence.offset)
+      }
+
+      previous = entry
+    }
+  }
+}
+
+fn can_follow(earlier: (Text, Run), later: (Text, Run)) -> Bool {
+  if earlier.0 != later.0 { return earlier.0 < later.0 }
+  later.1.head == earlier.1.head and later.1.first == earlier.1.first + earlier.1.positions.size
+}
+
 fn IndexFile.with_block<R: Owned>(
   edit self,
   block: Size,

@@ -52,3 +52,20 @@ test "a file that's been swapped for another is damaged" {
   Fs.files[file_name(1)] = Fs.files[file_name(2)]
   expect IndexFile.open(".", sealed) fails disk.Damaged { .. }
 }
+
+test "a file in which a lookup would go wrong is damaged, though its checksums are right" {
+  var runs: List<(Text, Run)> = [("a", run_of(300, 0)), ("b", run_of(1, 5000))]
+  var file = IndexFile.open(".", write(1, runs))
+  file.verify()
+  match each(0..6) {
+    0 => file.summary.fences[0].stream = "b"
+    1 => file.summary.fences[0].first = 2
+    2 => file.summary.filter = Filter.new(2)
+    3 => file = IndexFile.open(".", write(2, runs.reversed()))
+    4 => file = IndexFile.open(".", write(2, [runs[0], runs[0]]))
+    else =>
+      file = IndexFile.open(".", write(2, [runs[0], ("a", Run { ..run_of(1, 0), first: 301 })]))
+  }
+
+  expect file.verify() fails disk.Damaged { .. }
+}

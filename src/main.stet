@@ -24,7 +24,7 @@ type Command =
   | close(stream: Name)  // refuse appends to a stream, for good
   | batch  // answer requests from standard input, each a line of JSON
   | scavenge  // free the space of removed events
-  | verify  // check all the files for damage
+  | verify  // check all the files for damage, and that the index agrees with the log
   | reindex  // make the index again from the log
 
 data Init {

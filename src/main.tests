@@ -403,3 +403,33 @@ test "whatever fails in a reindex, nothing that can be read changes" with scenar
     _ = ok("verify")
   })
 }
+
+// Copies the files whose names start with `from`, as `cp -r` would.
+fn copy_files(from: Str, to: Str) {
+  for name in scenarios.main_host().edit_disk(disk => disk.files.keys()) {
+    rest = name.strip_prefix(from) else continue
+    scenarios.write_file("{to}{rest}", scenarios.read_file_bytes(name) else panic("it's listed"))
+  }
+}
+
+test "verify reports an index file from a copy of the store that went another way" with scenarios {
+  (ours, theirs) = each(
+    ("append o-1 --expect 0 -e a b", "append o-2 --expect 0 -e a b"),
+    ("cap o-1 1", "cap o-1 2"),
+  )
+
+  scenarios.run(main, autostart: false, () => {
+    _ = ok("init --tail-bytes 1")
+    expect run_command("other init").exit_code == 0
+    copy_files("db/", "other/")
+    _ = ok(ours)
+    expect run_command("other {theirs}").exit_code == 0
+    before = ok("info o-1")
+
+    copy_files("other/files/00000001.index", "db/files/00000001.index")
+    expect run_command("db verify") == failure(3, "the index doesn't agree with the log")
+    _ = ok("reindex")
+    _ = ok("verify")
+    expect ok("info o-1") == before
+  })
+}

@@ -225,6 +225,7 @@ fn World.take_step(edit self, step: Step) {
 }
 
 fn World.check_all(edit self) {
+  _ = @store.verify()
   for name in Name.all {
     head = @store.head(name.text)
     expected = @stream(name.text)

@@ -4,6 +4,7 @@
 // has been saved (see folder.stet). After any failure but a `Refusal`, a Store has to be dropped.
 import bytes { Bytes }
 import json { Json }
+import ./audit { Audit }
 import ./category
 import ./index { Index }
 import ./index_file
@@ -256,11 +257,18 @@ pub fn Store.log_bytes(self) -> Int { @log.state.segments.sum(segment => segment
 
 pub data Verified is Json { records: Int, log_bytes: Int, segments: Int, index_files: Int }
 
-// Reads every record and every index block, and fails if any is damaged.
+// Reads every record and every index block, and fails if any is damaged, or if the index doesn't
+// agree with the log. The tail was checked as it was made, from the log.
 pub fn Store.verify(edit self) -> Verified {
-  var records = 0
-  @log.scan(0, (_, _) => records += 1)
-  @index.verify()
+  var audit = Audit.new(), records = 0
+  @index.verify((stream, run) => audit.note_run(stream, run))
+  @log.scan(0, (position, encoded) => {
+    record = bytes.try_decode<Record>(encoded) else fail log.damaged(position)
+    if position < @index.sealed_end { audit.note_record(position, record) }
+    records += 1
+  })
+
+  audit.finish()
   Verified {
     records,
     log_bytes: @log_bytes(),

@@ -57,6 +57,9 @@ pub fn Head.has(self, number: Int) -> Bool { @removed < number <= @version }
 // How many events a reader gets.
 pub fn Head.count(self) -> Int { @version - @removed }
 
+// Whether this is the head that appends alone would give.
+pub fn Head.is_only_appended(self) -> Bool { self == Head { version: @version } }
+
 // Takes the next `count` numbers for a writer who expects the stream to be at version `expected`.
 pub fn Head.append(edit self, expected: Size, count: Size) {
   claim succeeds == (old @version == expected and not old @is_closed)
