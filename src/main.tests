@@ -433,3 +433,35 @@ test "verify reports an index file from a copy of the store that went another wa
     expect ok("info o-1") == before
   })
 }
+
+// The first version of the program wrote this. It has scavenged segments, index files and a tail.
+// Never make it again: it stands for the stores that users already have.
+const first_format = embed "golden/first_format/"
+
+test "a store that the first version wrote can still be used" with scenarios {
+  scenarios.run(main, autostart: false, () => {
+    for (name, contents) in first_format {
+      scenarios.write_file(
+        if name == "manifest" { "db/manifest" } else { "db/files/{name}" },
+        contents,
+      )
+    }
+
+    expect ok("verify").trim() == `{"records":10,"log_bytes":285,"segments":3,"index_files":2}`
+    expect ok("info order-1").trim() == `{"stream":"order-1","version":2,"count":1,"closed":true}`
+    links = ok("read @order")
+    expect links.lines().map(line => line.cut_text(`"link":`).1 else "") == [
+      `{"stream":"order-1","number":1,"position":0,"gone":true}}`,
+      `{"stream":"order-1","number":2,"position":28,"type":"paid","data":"4.50"}}`,
+      `{"stream":"order-2","number":1,"position":108,"type":"placed","data":"jam"}}`,
+      `{"stream":"order-2","number":2,"position":227,"type":"paid","data":"3.00"}}`,
+    ]
+
+    expect ok("append order-2 --expect 2 -e sent post").trim()
+      == `{"stream":"order-2","version":3,"count":3,"cap":5,"closed":false}`
+    for command in ["scavenge", "reindex", "verify"] {
+      _ = ok(command)
+      expect ok("read @order --limit 4") == links
+    }
+  })
+}
