@@ -48,4 +48,10 @@
   on a long stream.
 - A damaged segment or manifest can't be repaired. Any command that needs the damaged part fails,
   and for the manifest or the part of the log that isn't indexed yet, that's every command.
+- A segment or an index file from another store is damage, and any command that needs it fails. That
+  rests on a random stamp that `init` chooses, which a copy of a store shares, and which stores made
+  before there were stamps don't have. Among those, only `verify` notices such a file, and only if it
+  makes the index and the log disagree. So restore a backup as a whole folder.
+- Stores from before there were stamps still work. But once a store has been written to, a build from
+  before then refuses it, and says that its manifest is damaged.
 - The sizes that are given to `init` can't be changed later.

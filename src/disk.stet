@@ -13,22 +13,32 @@ pub Damaged is Shown {
   fn text(self) -> LogLine { "{@file} is damaged at byte {@offset}" }
 }
 
+// A random number that a store is made with. It goes into the checksum of each frame, so a file
+// from another store is refused. Stores that were made before there were stamps have none.
+pub type Stamp = u32 where it != 0
+
+pub fn new_stamp() -> Stamp { u32(1 + Random.below(u32.max_value())) }
+
+fn stamped(place: Int, stamp: Stamp?) -> Int {
+  if stamp is some(it) { place ^ Int(it) } else { place }
+}
+
 // A file that frames are being added to. `size` includes what's still in the buffer.
-pub type Output { file: io.File, buffer: List<u8> = [], pub readonly size: Size }
+pub type Output { file: io.File, stamp: Stamp?, buffer: List<u8> = [], pub readonly size: Size }
 
 // Opens or creates a file, to add to its first `size` bytes. Anything after those is cut off, since
 // it was left by a run that didn't commit.
-pub fn Output.open(path: Path, size: Size) -> Output {
+pub fn Output.open(path: Path, size: Size, stamp: Stamp? = none) -> Output {
   file = io.open_to_write(path, create: size == 0)
   found = file.size()
   if found < size { fail Damaged { file: file.name, offset: found } }
   if found > size { file.resize(size) }
-  Output { file, size }
+  Output { file, stamp, size }
 }
 
 pub fn Output.add(edit self, body: [u8], place: Int) {
   before = @buffer.size
-  frame.put(edit @buffer, body, place)
+  frame.put(edit @buffer, body, stamped(place, @stamp))
   @size += @buffer.size - before
   if @buffer.size >= write_buffer_bytes { @flush() }
 }
@@ -48,9 +58,17 @@ pub fn Output.finish(take self) {
 
 // A file that frames are read from. It keeps the pages that it read last, so that reading
 // neighbors, in either direction, takes few calls. Nothing past `size` is ever read.
-pub type Input { file: io.File, pub size: Size, window: List<u8> = [], window_start: Size = 0 }
+pub type Input {
+  file: io.File,
+  stamp: Stamp?,
+  pub size: Size,
+  window: List<u8> = [],
+  window_start: Size = 0,
+}
 
-pub fn Input.open(path: Path, size: Size) -> Input { Input { file: io.open(path), size } }
+pub fn Input.open(path: Path, size: Size, stamp: Stamp? = none) -> Input {
+  Input { file: io.open(path), stamp, size }
+}
 
 pub fn Input.damaged(self, offset: Int) -> Damaged { Damaged { file: @file.name, offset } }
 
@@ -67,7 +85,8 @@ pub fn Input.with_frame<R: Owned, E>(
   if size > @size - offset { fail @damaged(offset) }
 
   @load(offset, offset + size)
-  body = frame.body_of(@window[offset - @window_start..], place) else fail @damaged(offset)
+  body = frame.body_of(@window[offset - @window_start..], stamped(place, @stamp))
+    else fail @damaged(offset)
   use(body, size)
 }
 

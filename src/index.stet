@@ -3,6 +3,7 @@
 // Sealed files cover the log up to some position, each a later stretch of it than the one before.
 // The tail covers the rest. It's only in memory, and is rebuilt from the log when a store is
 // opened. The newest of these that has a stream has its current head.
+import ./disk { Stamp }
 import ./filter
 import ./index_file { IndexFile, Lost, Run, Sealed, Writer }
 import ./log { Position }
@@ -19,15 +20,16 @@ pub data State { files: List<Sealed> = [], end: Position = 0, next_id: Size = 1 
 
 pub type Index {
   folder: Path,
+  stamp: Stamp?,
   files: List<IndexFile>,
   pub readonly sealed_end: Position,
   next_id: Size,
   tail: Map<Text, Run> = Map(),
 }
 
-pub fn Index.open(folder: Path, state: State) -> Index {
-  files = state.files.map(sealed => IndexFile.open(folder, sealed))
-  Index { folder, files, sealed_end: state.end, next_id: state.next_id }
+pub fn Index.open(folder: Path, state: State, stamp: Stamp?) -> Index {
+  files = state.files.map(sealed => IndexFile.open(folder, sealed, stamp))
+  Index { folder, stamp, files, sealed_end: state.end, next_id: state.next_id }
 }
 
 pub fn Index.state(self) -> State {
@@ -77,7 +79,7 @@ pub fn Index.seal(edit self, end: Position) {
   runs.sort_by(((stream, _)) => stream)
   for (stream, run) in runs { writer.add(stream, run) }
 
-  @files.push(IndexFile.open(@folder, writer.finish(level: 0)))
+  @files.push(IndexFile.open(@folder, writer.finish(level: 0), @stamp))
   @tail.clear()
   @sealed_end = end
 
@@ -113,10 +115,10 @@ fn Index.merge_from(edit self, start: Size, level: Size) {
   var writer = @new_file(@files[start..].sum(file => file.sealed.streams))
   merge.each_run(edit @files[start..], (stream, run) => writer.add(stream, run))
   @files.truncate(start)
-  @files.push(IndexFile.open(@folder, writer.finish(level)))
+  @files.push(IndexFile.open(@folder, writer.finish(level), @stamp))
 }
 
 fn Index.new_file(edit self, max_streams: Size) -> Writer {
   @next_id += 1
-  Writer.new(@folder, @next_id - 1, max_streams)
+  Writer.new(@folder, @next_id - 1, max_streams, @stamp)
 }

@@ -6,7 +6,7 @@
 import bytes { Bytes }
 import cursor
 import leb128
-import ./disk
+import ./disk { Stamp }
 import ./filter { Filter }
 import ./log { Position }
 import ./stream { Head, Number }
@@ -91,8 +91,8 @@ pub type Writer {
   value: List<u8> = [],
 }
 
-pub fn Writer.new(folder: Path, id: Size, max_streams: Size) -> Writer {
-  output = disk.Output.open("{folder}/{file_name(id)}", 0)
+pub fn Writer.new(folder: Path, id: Size, max_streams: Size, stamp: Stamp? = none) -> Writer {
+  output = disk.Output.open("{folder}/{file_name(id)}", 0, stamp)
   Writer { id, output, summary: Summary { fences: [], filter: Filter.new(max_streams) } }
 }
 
@@ -156,8 +156,8 @@ fn Entry.run(self) -> Run {
 
 pub type IndexFile { pub readonly sealed: Sealed, input: disk.Input, summary: Summary }
 
-pub fn IndexFile.open(folder: Path, sealed: Sealed) -> IndexFile {
-  var input = disk.Input.open("{folder}/{file_name(sealed.id)}", sealed.size)
+pub fn IndexFile.open(folder: Path, sealed: Sealed, stamp: Stamp? = none) -> IndexFile {
+  var input = disk.Input.open("{folder}/{file_name(sealed.id)}", sealed.size, stamp)
   place = place_of(sealed.id, sealed.summary_at)
   summary = input.with_frame(sealed.summary_at, place, (body, _) => bytes.try_decode<Summary>(body))
     else fail input.damaged(sealed.summary_at)

@@ -4,7 +4,7 @@
 // stays the same when a scavenge moves the record to another file, and is never used again.
 import io
 import lru
-import ./disk
+import ./disk { Stamp }
 import ./layout { Layout }
 
 const max_open_segments = 64
@@ -23,15 +23,21 @@ pub data State { segments: List<Segment> = [], end: Position = 0, next_id: Size 
 // `output` is the last segment, while it has records that aren't durable yet.
 pub type SharedLog {
   folder: Path,
+  stamp: Stamp?,
   segment_bytes: Size,
   pub readonly state: State,
   output: disk.Output? = none,
   readers: lru.Lru<Size, Reader>,
 }
 
-pub fn SharedLog.new(folder: Path, segment_bytes: Size, take state: State) -> SharedLog {
+pub fn SharedLog.new(
+  folder: Path,
+  segment_bytes: Size,
+  take state: State,
+  stamp: Stamp? = none,
+) -> SharedLog {
   readers: lru.Lru<Size, Reader> = lru.Lru.new(max_entries: max_open_segments, max_weight: 0)
-  SharedLog { folder, segment_bytes, state, readers }
+  SharedLog { folder, stamp, segment_bytes, state, readers }
 }
 
 pub fn file_name(id: Size) -> Text { "{id.zero_pad(8)}.segment" }
@@ -54,7 +60,7 @@ pub fn SharedLog.add(edit self, record: [u8]) -> Position {
 
   at = @state.segments.size - 1
   if @output is none {
-    @output = disk.Output.open(@path_of(@state.segments[at].id), @state.segments[at].size)
+    @output = disk.Output.open(@path_of(@state.segments[at].id), @state.segments[at].size, @stamp)
   }
 
   edit output = @output else panic("the last segment was just opened")
@@ -165,7 +171,7 @@ fn SharedLog.copy_wanted<E>(
   is_wanted: fn(Position, [u8]) -> Bool fails E,
 ) -> Segment {
   id = @new_id()
-  var output = disk.Output.open(@path_of(id), 0), kept = Layout.new()
+  var output = disk.Output.open(@path_of(id), 0, @stamp), kept = Layout.new()
   for segment in group.segments {
     @scan_segment(segment, 0, (position, record, size) => if is_wanted(position, record) {
       output.add(record, position)
@@ -187,7 +193,7 @@ pub fn damaged(position: Position) -> disk.Damaged {
 fn SharedLog.reader_of(edit self, segment: Segment) -> edit Reader fails io.Error | disk.Damaged {
   if edit @output is some(output) { output.flush() }
   if @readers.find_index(segment.id) is none {
-    _ = @readers.put(segment.id, Reader.open(@path_of(segment.id), segment), weight: 0)
+    _ = @readers.put(segment.id, Reader.open(@path_of(segment.id), segment, @stamp), weight: 0)
   }
 
   edit reader = @readers.lookup(segment.id) else panic("the segment was just opened")
@@ -197,12 +203,12 @@ fn SharedLog.reader_of(edit self, segment: Segment) -> edit Reader fails io.Erro
 
 type Reader { input: disk.Input, layout: Layout }
 
-fn Reader.open(path: Path, segment: Segment) -> Reader {
+fn Reader.open(path: Path, segment: Segment, stamp: Stamp?) -> Reader {
   if not segment.is_scavenged() {
-    return Reader { input: disk.Input.open(path, 0), layout: Layout.new() }
+    return Reader { input: disk.Input.open(path, 0, stamp), layout: Layout.new() }
   }
 
-  var input = disk.Input.open(path, segment.size + segment.layout_bytes)
+  var input = disk.Input.open(path, segment.size + segment.layout_bytes, stamp)
   saved = input.with_frame(segment.size, segment.end, (body, _) => layout.decode(body))
   Reader { layout: saved else fail input.damaged(segment.size), input }
 }

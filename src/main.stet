@@ -4,6 +4,7 @@ import io
 import json
 import system
 import ./batch
+import ./disk
 import ./folder
 import ./output
 import ./record { Payload }
@@ -67,6 +68,7 @@ fn run(path: Path, command: Command) {
     :init(init) => folder.create(path, Settings {
       segment_bytes: init.segment_bytes,
       tail_bytes: init.tail_bytes,
+      stamp: disk.new_stamp(),
     })
     :append(name, append) => {
       stream = exact(name)

@@ -465,3 +465,26 @@ test "a store that the first version wrote can still be used" with scenarios {
     }
   })
 }
+
+test "a file from another store is damage, and no number is used again because of it"
+    with scenarios {
+  (options, file) = each(("--tail-bytes 1", "00000001.index"), ("", "00000001.segment"))
+  scenarios.run(main, autostart: false, () => {
+    _ = ok("init {options}")
+    _ = ok("append o-1 --expect 0 -e a b")
+    expect run_command("other init {options}").exit_code == 0
+    expect run_command("other append o-2 --expect 0 -e a b").exit_code == 0
+
+    copy_files("other/files/{file}", "db/files/{file}")
+    for command in ["verify", "info o-1", "read @o", "append o-1 --expect 0 -e a b", "scavenge"] {
+      result = run_command("db {command}")
+      expect result.exit_code == 3 and result.stdout == "" and result.stderr.contains(file)
+    }
+
+    if file.ends_with(".index") {
+      _ = ok("reindex")
+      expect run_command("db append o-1 --expect 0 -e a b")
+        == failure(1, "refused: the stream is at version 1")
+    }
+  })
+}

@@ -6,6 +6,7 @@ import bytes { Bytes }
 import json { Json }
 import ./audit { Audit }
 import ./category
+import ./disk { Stamp }
 import ./index { Index }
 import ./index_file
 import ./log { Position, SharedLog }
@@ -20,7 +21,8 @@ pub type ByteCount = Size where it >= 1
 
 // `segment_bytes` is the size at which a segment is full. `tail_bytes` is how much of the log it
 // takes for a commit to seal a new index file, and so bounds what opening a store has to replay.
-pub data Settings { segment_bytes: ByteCount, tail_bytes: ByteCount }
+// `stamp` tells this store's files from another's.
+pub data Settings { segment_bytes: ByteCount, tail_bytes: ByteCount, stamp: Stamp? = none }
 
 // Names all the files of a store, and how much of each counts.
 pub data Manifest {
@@ -72,8 +74,10 @@ pub fn Store.reindexed(files: Path, manifest: Manifest) -> Store {
 fn Store.without_tail(files: Path, manifest: Manifest) -> Store {
   Store {
     settings: manifest.settings,
-    log: SharedLog.new(files, manifest.settings.segment_bytes, manifest.log),
-    index: Index.open(files, manifest.index),
+    log: SharedLog.new(
+      files, manifest.settings.segment_bytes, manifest.log, manifest.settings.stamp,
+    ),
+    index: Index.open(files, manifest.index, manifest.settings.stamp),
   }
 }
 

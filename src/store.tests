@@ -1,5 +1,4 @@
 import system { FakeDisk }
-import ./disk
 
 with Fs, Disk, FileInfo, FileControl = FakeDisk.new()
 
