@@ -36,7 +36,13 @@ pub fn Index.state(self) -> State {
   State { files: @files.map(file => file.sealed), end: @sealed_end, next_id: @next_id }
 }
 
+// What the tail has for a stream.
+pub spec fn Index.tail_run(self, stream: Str) -> Run? { @tail.get(stream) }
+
 pub fn Index.head(edit self, stream: Str) -> Head {
+  claim if (old self).tail_run(stream) is some(run) { succeeds and result == run.head }
+  claim identical(@tail, old @tail)
+
   if @tail.get(stream) is some(run) { return run.head }
   @newest_sealed_run(stream, Int.max_value())?.head else Head.new()
 }
@@ -59,6 +65,23 @@ fn Index.newest_sealed_run(edit self, stream: Str, number: Int) -> Run? {
 
 // Records a stream's new head, and the positions of the events that have just brought it there.
 pub fn Index.put(edit self, stream: Str, head: Head, positions: [Position]) {
+  // The tail then has that head, and has the positions under the stream's last numbers.
+  claim @tail_run(stream) is some(run) and run.head == head and every i in 0..positions.size {
+    run.position_of(head.version + 1 - positions.size + i) == positions[i]
+  }
+
+  // Unless there's a gap, the earlier events keep their positions. Other streams are left alone.
+  claim if (old self).tail_run(stream) is some(was)
+      and was.first + was.positions.size + positions.size == head.version + 1 {
+    @tail_run(stream) is some(run)
+      and run.first == was.first
+      and run.positions == was.positions + positions
+  }
+
+  claim every other: Text {
+    other == stream or @tail_run(other) == (old self).tail_run(other)
+  }
+
   first = head.version + 1 - positions.size
   edit run = @tail.get_or_insert(stream, Run { head, first, positions: [] })
 

@@ -20,7 +20,7 @@ pub data Run { head: Head, first: Number, positions: List<Position> }
 
 pub fn Run.has(self, number: Int) -> Bool { @first <= number < @first + @positions.size }
 
-spec fn Run.position_of(self, number: Int) -> Position? {
+pub spec fn Run.position_of(self, number: Int) -> Position? {
   if @has(number) { @positions[number - @first] } else { none }
 }
 

@@ -12,7 +12,7 @@ import ./index_file
 import ./log { Position, SharedLog }
 import ./record { Address, Item, Payload, Record }
 import ./scavenge { Sieve }
-import ./stream { Change, Head, Query, Refusal }
+import ./stream { Change, Head, Query, Refusal, after_append }
 
 // Nobody opens an index while it's being rebuilt, so its tail can be longer than usual.
 const tails_per_rebuilt_file = 32
@@ -114,12 +114,78 @@ pub fn Store.append(edit self, stream: Str, expected: Size, events: [Payload]) -
     last Store.head(_, stream) returned found and found.version == expected and not found.is_closed
   }
 
+  // The events are written first, in order, under the stream's next numbers.
+  claim before Store.write(_, record) {
+    i = Store.write.calls.size
+    if i < events.size {
+      record is :event(name, number, kind, data)
+        and name == stream
+        and number == expected + 1 + i
+        and kind == events[i].kind
+        and data == events[i].data
+    }
+  }
+
+  // Then come their links, under the category's next numbers. Each names its own event.
+  claim before Store.write(_, record) {
+    i = Store.write.calls.size - events.size
+    if i >= 0 {
+      record is :link(name, number, to_stream, to_number, to_position)
+        and category.category_of(stream) == name
+        and last Store.head(_, name) returned links
+        and number == links.version + 1 + i
+        and i < events.size
+        and to_stream == stream
+        and to_number == expected + 1 + i
+        and Store.write.calls[i].result == to_position
+    }
+  }
+
+  // The index gets the stream's new head and where its events were written, and then the
+  // category's.
+  claim before Index.put(_, name, head, positions) {
+    done = Index.put.calls.size
+    (name == stream and done == 0 or category.category_of(stream) == name and done == 1)
+      and last Store.head(_, name) returned found
+      and after_append(found, found.version, events.size) == head
+      and positions.size == events.size
+      and Store.write.calls.size == (done + 1) * events.size
+      and every i in 0..events.size {
+        Store.write.calls[done * events.size + i].result == positions[i]
+      }
+  }
+
+  // None of that is left out, except the links if there's no category or it's closed.
+  claim if succeeds {
+    has_links = category.category_of(stream) is some(name)
+      and not (last Store.head(_, name) returned links and links.is_closed)
+    Index.put.calls.size == if has_links { 2 } else { 1 }
+      and Store.write.calls.size == if has_links { 2 * events.size } else { events.size }
+  }
+
+  claim if succeeds {
+    result.version == expected + events.size
+      and any Index.put(_, name, head, _) returned _ { name == stream and head == result }
+  }
+
+  // It's only refused for a reason, and then it has written nothing.
+  claim if fails Refusal {
+    Store.write never called
+      and Index.put never called
+      and (category.is_category(stream)
+        or last Store.head(_, stream) returned found
+          and (found.version != expected or found.is_closed))
+  }
+
   if category.is_category(stream) { fail Refusal.category }
   var head = @head(stream)
   head.append(expected, events.size)
 
   var positions = List<Position>()
   for i, event in events {
+    invariant positions.size == i and Store.write.calls.size == i
+    invariant every done in 0..i { Store.write.calls[done].result == positions[done] }
+
     positions.push(@write(:event(stream, expected + 1 + i, event.kind, event.data)))
   }
 
@@ -138,6 +204,9 @@ fn Store.link(edit self, name: Str, stream: Str, first: Size, targets: [Position
 
   var positions = List<Position>()
   for i, target in targets {
+    invariant positions.size == i and Store.write.calls.size == i
+    invariant every done in 0..i { Store.write.calls[done].result == positions[done] }
+
     positions.push(@write(:link(name, version + 1 + i, stream, first + i, target)))
   }
 

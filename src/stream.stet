@@ -118,7 +118,8 @@ pub proof fn one_writer_wins(head: Head, expected: Size, count: Number) {
   }
 }
 
-fn after_append(head: Head, expected: Size, count: Size) -> Head? {
+// The head after an append, or none if that's refused.
+pub fn after_append(head: Head, expected: Size, count: Size) -> Head? {
   var next = head
   next.append(expected, count) catch _ { return none }
   next
