@@ -6,6 +6,12 @@ pub fn is_category(stream: Str) -> Bool { stream.starts_with("@") }
 
 // Returns the category stream that links to this stream's events.
 pub fn category_of(stream: Str) -> Text? {
+  claim match stream.find('-') {
+    some(dash) if dash > 0 =>
+      result is some(name) and name.bytes == "@".bytes + stream.bytes[..dash]
+    else => result is none
+  }
+
   (prefix, rest) = stream.cut('-')
   if rest is none or prefix.is_empty() { none } else { "@{prefix}" }
 }

@@ -51,6 +51,9 @@ fn SharedLog.new_id(edit self) -> Size {
 
 // Adds a record, and returns its position. It can be read at once, and is durable after `sync`.
 pub fn SharedLog.add(edit self, record: [u8]) -> Position {
+  // The log's end only moves forward, so no position is given twice.
+  claim if succeeds { result == old @state.end and @state.end > result }
+
   position = @state.end
   if not @can_add_to_last() {
     @sync()
@@ -64,9 +67,10 @@ pub fn SharedLog.add(edit self, record: [u8]) -> Position {
   }
 
   edit output = @output else panic("the last segment was just opened")
+  offset = output.size
   output.add(record, position)
   edit segment = @state.segments[at]
-  segment.end += output.size - segment.size
+  segment.end += output.size - offset
   segment.size = output.size
   @state.end = segment.end
   position
@@ -78,6 +82,8 @@ fn SharedLog.can_add_to_last(self) -> Bool {
 }
 
 pub fn SharedLog.sync(edit self) {
+  claim if succeeds and old @output is not none { io.File.sync returned _ }
+
   if take @output.take() is some(output) { output.finish() }
 }
 
@@ -155,6 +161,9 @@ pub fn SharedLog.rewrite<E>(
   group: Group,
   is_wanted: fn(Position, [u8]) -> Bool fails E,
 ) {
+  // Positions that were freed aren't given out again.
+  claim @state.end == old @state.end
+
   @sync()
   at = @state.segments.find(group.segments[0]) else panic("a group is planned from this log")
   if group.kept_bytes > 0 {

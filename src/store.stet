@@ -12,7 +12,7 @@ import ./index_file
 import ./log { Position, SharedLog }
 import ./record { Address, Item, Payload, Record }
 import ./scavenge { Sieve }
-import ./stream { Change, Head, Query, Refusal, after_append }
+import ./stream { Change, Head, Query, Refusal, after_append, after_change }
 
 // Nobody opens an index while it's being rebuilt, so its tail can be longer than usual.
 const tails_per_rebuilt_file = 32
@@ -86,7 +86,13 @@ fn Store.without_tail(files: Path, manifest: Manifest) -> Store {
 fn replay(edit index: Index, position: Position, encoded: [u8], may_be_scavenged: Bool) {
   // No record is skipped, and none that breaks its stream's rules is let in.
   claim if succeeds { Index.put.calls.size == 1 }
-  claim before Index.put(_, _, _, _) { last Record.replay returned true }
+  claim before Index.put(_, name, head, positions) {
+    any Record.replay(record, replayed) returned true {
+      name == record.stream()
+        and head == replayed
+        and if record is :changed(_, _) { positions.is_empty() } else { positions == [position] }
+    }
+  }
 
   record = bytes.try_decode<Record>(encoded) else fail log.damaged(position)
   var head = index.head(record.stream())
@@ -100,12 +106,21 @@ fn replay(edit index: Index, position: Position, encoded: [u8], may_be_scavenged
 
 // Makes all that has been written durable, and returns the manifest that names it.
 pub fn Store.commit(edit self) -> Manifest {
+  // The manifest names all of the log, and is only given out once the log has been synced.
+  claim if succeeds { result.log == old @log.state and SharedLog.sync returned _ }
+
   @log.sync()
   if @log.state.end - @index.sealed_end >= @settings.tail_bytes { @index.seal(@log.state.end) }
   Manifest { settings: @settings, log: @log.state, index: @index.state() }
 }
 
-pub fn Store.head(edit self, stream: Str) -> Head { @index.head(stream) }
+pub fn Store.head(edit self, stream: Str) -> Head {
+  claim if succeeds {
+    last Index.head(_, stream) returned found and found == result
+  }
+
+  @index.head(stream)
+}
 
 // Appends the events if the stream is at version `expected`, and returns its new head.
 pub fn Store.append(edit self, stream: Str, expected: Size, events: [Payload]) -> Head {
@@ -215,6 +230,23 @@ fn Store.link(edit self, name: Str, stream: Str, first: Size, targets: [Position
 
 // Caps, truncates or closes the stream, and returns its new head.
 pub fn Store.change(edit self, stream: Str, change: Change) -> Head {
+  // The new head is the one that the stream's rules give, and a refusal writes nothing.
+  claim if succeeds {
+    last Store.head(_, stream) returned found and after_change(found, change) == result
+  }
+
+  claim if fails Refusal { Store.write never called and Index.put never called }
+
+  // If it differs from the old one, it's in both the log and the index.
+  claim if succeeds {
+    is_logged = any Store.write(_, record) returned _ {
+      record is :changed(name, saved) and name == stream and saved == result
+    }
+
+    (last Store.head(_, stream) returned found and found == result)
+      or (is_logged and @index.tail_run(stream)?.head == result)
+  }
+
   before = @head(stream)
   var head = before
   head.change(change)
@@ -227,6 +259,9 @@ pub fn Store.change(edit self, stream: Str, change: Change) -> Head {
 }
 
 fn Store.write(edit self, record: Record) -> Position {
+  claim before SharedLog.add(_, added) { added == bytes.encode(record) }
+  claim if succeeds { result == old @log.state.end and @log.state.end > result }
+
   @encoded.clear()
   bytes.encode_to(record, edit @encoded)
   @log.add(@encoded)
@@ -234,11 +269,33 @@ fn Store.write(edit self, record: Record) -> Position {
 
 // Calls `visit` with each event or link that the query asks for.
 pub fn Store.read<E>(edit self, stream: Str, query: Query, visit: fn(Address, Item) fails E) {
+  // It fetches the numbers that the query works out, in order, and all of them unless it fails.
+  claim before Store.item_at(_, address) {
+    any Query.span_in(asked, _) returned span {
+      asked == query
+        and address.stream == stream
+        and Store.item_at.calls.size < span.count
+        and address.number == span.number_at(Store.item_at.calls.size)
+    }
+  }
+
+  claim before Query.span_in(_, head) {
+    last Store.head(_, stream) returned found and found == head
+  }
+
+  claim if succeeds {
+    last Query.span_in returned span and Store.item_at.calls.size == span.count
+  }
+
   span = query.span_in(@head(stream))
   var done = 0
   while done < span.count {
+    invariant Store.item_at.calls.size == done and done <= span.count
+
     run = @index.run_with(stream, span.number_at(done))
     while done < span.count and run.has(span.number_at(done)) {
+      invariant Store.item_at.calls.size == done and done <= span.count
+
       number = span.number_at(done)
       address = Address { stream, number, position: run.positions[number - run.first] }
       visit(address, @item_at(address))

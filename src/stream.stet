@@ -125,6 +125,13 @@ pub fn after_append(head: Head, expected: Size, count: Size) -> Head? {
   next
 }
 
+// The head after a change, or none if that's refused.
+pub fn after_change(head: Head, change: Change) -> Head? {
+  var next = head
+  next.change(change) catch _ { return none }
+  next
+}
+
 // Catches up with an event that's found in the log. If those before it were scavenged, the stream's
 // latest change is still in the log, and that accounts for them. Returns false if no append could
 // have made the event.
@@ -160,8 +167,8 @@ pub fn Head.replay_change(edit self, saved: Head) -> Bool {
 pub fn replays_change(head: Head, change: Change) -> Bool {
   claim result
 
-  var changed = head, replayed = head
-  changed.change(change) catch _ { return true }
+  changed = after_change(head, change) else return true
+  var replayed = head
   changed == head or replayed.replay_change(changed)
 }
 
