@@ -70,6 +70,9 @@ fn wait_for_lines(edit input: io.Reader) -> Size {
 }
 
 fn answer_group(edit store: Store, lines: [u8]) -> Answered {
+  // A full group takes no more requests, which is what bounds the memory for replies.
+  claim before request.answer(_, _, replies) { replies.size < group_bytes }
+
   var answered = Answered {}
   while answered.used < lines.size and answered.replies.size < group_bytes {
     (line, rest) = lines[answered.used..].cut('\n')

@@ -318,6 +318,51 @@ test "a batch that stays open sees what other writers do meanwhile" with scenari
   })
 }
 
+test "a batch that stays open notices that files were replaced, though the log didn't grow"
+    with scenarios {
+  with_orders(() => {
+    _ = ok("truncate order-1 1")
+    process = scenarios.start_command("db batch")
+    process.type_text(append_request("a", 0))
+    expect scenarios.becomes_true(5s, () => process.stdout().lines().size == 1)
+
+    before = read_all()
+    _ = ok(each("scavenge", "reindex"))
+    process.type_text(append_request("a", 1))
+    process.close_input()
+    expect process.wait_for_exit(1m) == 0
+    _ = ok("verify")
+    expect read_all() == before and ok("read a").lines().size == 2
+  })
+}
+
+test "a batch waits for the rest of a line that arrives in pieces" with scenarios {
+  with_orders(() => {
+    process = scenarios.start_command("db batch")
+    second = append_request("a", 1)
+    process.type_text(append_request("a", 0) + second[..20])
+    expect scenarios.becomes_true(5s, () => process.stdout().lines().size == 1)
+    process.type_text(second[20..])
+    process.close_input()
+    expect process.wait_for_exit(1m) == 0
+    expect process.stdout().lines()[1..] == [`{"stream":"a","version":2,"count":2,"closed":false}`]
+  })
+}
+
+test "a batch and the command read the same range" with scenarios {
+  (from, is_backward, numbers) =
+    each((0, false, "12"), (0, true, ""), (2, false, "23"), (2, true, "21"), (9, true, "32"))
+  with_orders(() => {
+    lines = ok("read @order --from {from} --limit 2 {if is_backward { "--backward" } else { "" }}")
+      .lines()
+    expect lines.map(line => line.trim_prefix(`{"stream":"@order","number":`)[..1]).join("")
+      == numbers
+    request =
+      `{"op":"read","stream":"@order","limit":2,` + "\"from\":{from},\"backward\":{is_backward}}"
+    expect run_command("db batch", input: request).stdout == "\{\"events\":[{lines.join(",")}]}\n"
+  })
+}
+
 test "whatever fails in a batch, each append that got a reply lasts, with its link" with scenarios {
   with_orders(() => {
     replies = simulate(() => {

@@ -22,8 +22,13 @@ expect_exit 0 "$PROGRAM" db init
 expect_exit 0 "$PROGRAM" db append order-1 --expect 0 -e placed tea
 expect_exit 1 "$PROGRAM" db append order-1 --expect 0 -e placed jam
 expect_text err 'at version 1'
-expect_exit 2 "$PROGRAM" db append order-1 --expect 1 -e paid "$(printf '\377')"
-expect_text err "isn't UTF-8"
+bad=$(printf '\377')
+for command in "append order-1 --expect 1 -e paid $bad" "append order-1 --expect 1 -e $bad x" \
+    "append $bad --expect 0 -e paid x" "read $bad" "info $bad" "cap $bad 1" "uncap $bad" \
+    "truncate $bad 0" "close $bad"; do
+  expect_exit 2 "$PROGRAM" db $command
+  expect_text err "isn't UTF-8"
+done
 expect_exit 0 "$PROGRAM" db read order-1
 expect_text out '"data":"tea"'
 
