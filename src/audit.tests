@@ -1,3 +1,4 @@
+import ./disk
 import ./stream { Change }
 
 fn head_after(appended: Size, changes: [Change]) -> Head {
@@ -68,4 +69,20 @@ test "any other index is refused" {
   }
 
   expect audit(runs) fails Disagreement {}
+}
+
+test "a position that's given for a removed event in place of one that's left is refused" {
+  var checked = Audit.new()
+  expect checked.note_run("a", Run {
+    head: head_after(2, [:truncate(1)]),
+    first: 1,
+    positions: [10],
+  }) fails Disagreement {}
+}
+
+test "a log that breaks a stream's rules is damage, even among its removed events" {
+  var checked = Audit.new()
+  checked.note_run("a", Run { head: head_after(1, [:truncate(1)]), first: 2, positions: [] })
+  checked.note_record(10, :event("a", 1, "t", "d"))
+  expect checked.note_record(20, :event("a", 1, "t", "d")) fails disk.Damaged { offset: 20, .. }
 }

@@ -129,6 +129,8 @@ pub fn Index.each_run<E>(edit self, visit: fn(Str, Run) fails E) {
 // Reads all of every file, and fails if any is damaged. Calls `visit` with the files' runs, as
 // `each_run` does, and leaves out the tail.
 pub fn Index.verify<E>(edit self, visit: fn(Str, Run) fails E) {
+  claim if succeeds { IndexFile.verify.calls.size == old @files.size }
+
   for edit file in @files { file.verify() }
   merge.each_run(edit @files, visit)
 }

@@ -95,6 +95,13 @@ test "of several writers who expect the same version, one wins" with scenarios {
   })
 }
 
+test "of several runs that make a store in one folder, one does" with scenarios {
+  scenarios.run(main, autostart: false, () => {
+    results = simulate(only: [], () => tasks.map_index(3, _ => run_command("db init")))
+    expect results.map(result => result.exit_code).sorted() == [0, 2, 2]
+  })
+}
+
 table Example  | arguments: Str {
   append       | "db append order-1 --expect 2 -e sent post -e received thanks"
   append_other | "db append order-2 --expect 1 -e paid 3.00"
@@ -400,6 +407,22 @@ fn stored_files() -> List<Text> {
 
 type Harm = flip(bit: u8) | cut | remove
 
+// Returns the name of the file that was harmed.
+fn damage(file: u8, at: u16, harm: Harm) -> Text {
+  files = stored_files()
+  name = files[file % files.size]
+  scenarios.main_host().edit_disk(disk => {
+    offset = Int(at) % disk.files[name].size
+    match harm {
+      :flip(bit) => disk.files[name][offset] ^= u8(1) << (bit % 8)
+      :cut => disk.files[name].truncate(offset)
+      :remove => _ = disk.files.swap_remove(name)
+    }
+  })
+
+  name
+}
+
 test "damage to any file is reported, and never read as something else" (
   file: u8,
   at: u16,
@@ -408,17 +431,7 @@ test "damage to any file is reported, and never read as something else" (
   with_orders(() => {
     age_store()
     before = read_all()
-    files = stored_files()
-    name = files[file % files.size]
-    scenarios.main_host().edit_disk(disk => {
-      offset = Int(at) % disk.files[name].size
-      match harm {
-        :flip(bit) => disk.files[name][offset] ^= u8(1) << (bit % 8)
-        :cut => disk.files[name].truncate(offset)
-        :remove => _ = disk.files.swap_remove(name)
-      }
-    })
-
+    name = damage(file, at, harm)
     code = if name == "db/manifest" and harm is :remove { 2 } else { 3 }
     expect run_command("db verify").exit_code == code
     for i, command in reads {
@@ -436,6 +449,19 @@ test "damage to any file is reported, and never read as something else" (
       _ = ok("verify")
       expect read_all() == before
     }
+  })
+}
+
+test "neither a scavenge nor a reindex covers up damage" (file: u8, at: u16, harm: Harm)
+    with scenarios {
+  with_orders(() => {
+    age_store()
+    _ = ok("truncate order-2 1")
+    name = damage(file, at, harm)
+    code = if name == "db/manifest" and harm is :remove { 2 } else { 3 }
+    expect run_command("db scavenge").exit_code == code
+    if not name.ends_with(".index") { expect run_command("db reindex").exit_code == code }
+    expect run_command("db verify").exit_code == code
   })
 }
 

@@ -106,6 +106,7 @@ test "a category links to its streams' events, in the order of the log" {
   _ = store.add("order-1", 1, ["d"])
   expect store.texts("@order") == "1>order-1:1a 2>order-2:1c 3>order-1:2d"
   expect store.add("@order", 3, ["e"]) fails Refusal.category
+  expect store.add(each("@", "@order-1"), 0, ["e"]) fails Refusal.category
 }
 
 test "a link to a removed event is gone, even once its stream has new events" {
@@ -258,4 +259,47 @@ test "a gap in a stream's numbers is damage, where no scavenge has been" {
   position =
     store.write(each(Record.event("a", 3, "noted", "c"), :changed("a", head_after(2, [:close]))))
   expect Store.open(".", store.unsealed_manifest()) fails disk.Damaged { offset: position, .. }
+}
+
+test "a record that can't be decoded is damage, and isn't scavenged away" {
+  var store = new_store()
+  position = store.log.add("not a record")
+  expect store.verify() fails disk.Damaged { offset: position, .. }
+  expect store.scavenge(_ => {}) fails disk.Damaged { offset: position, .. }
+  expect Store.open(".", store.unsealed_manifest()) fails disk.Damaged { offset: position, .. }
+}
+
+test "an event that the index has lost is reported, and not skipped" {
+  var store = new_store()
+  _ = store.add("a", 0, ["a"])
+  store.index.put("a", head_after(3, []), [store.write(:event("a", 3, "noted", "c"))])
+  store.index.seal(store.log.state.end)
+  expect store.texts("a", Query { is_backward: each(false, true) }) fails index_file.Lost {
+    stream: "a",
+    ..,
+  }
+
+  expect store.verify() fails audit.Disagreement {}
+}
+
+test "a scavenge that's cut short keeps what it has done, and a whole one leaves one index file" {
+  var store = new_store()
+  for name in ["a", "b"] {
+    _ = store.add(name, 0, List.filled(10, Str("x")))
+    _ = store.change(name, :truncate(9))
+    _ = store.add("kept {name}", 0, List.filled(10, Str("x")))
+    _ = store.commit()
+  }
+
+  before = store.log_bytes()
+  var commits = List<Manifest>()
+  _ = store.scavenge(manifest => commits.push(manifest))
+  expect store.log_bytes() < Store.open(".", commits[0]).log_bytes() < before
+  expect commits[0].index.files.size > 1 and commits.last()?.index.files.size == 1
+  for manifest in commits {
+    var reopened = Store.open(".", manifest)
+    var rebuilt = Store.reindexed(".", Manifest { ..manifest, index: store.index.state() })
+    expect reopened.verify().records == rebuilt.verify().records
+    expect reopened.texts("b") == "10x" and rebuilt.texts("b") == "10x"
+  }
 }
