@@ -50,6 +50,10 @@ pub fn Writer.new(folder: Path) -> Writer { Writer { folder } }
 
 // Calls `use` in a writer's turn, and commits all that it did, or nothing if it fails.
 pub fn Writer.change<R: Owned, E>(edit self, use: fn(edit Store) -> R fails E) -> R {
+  // A turn only succeeds once the store's new manifest has been committed.
+  claim before commit(_, _, manifest) { last Store.commit returned made and made == manifest }
+  claim if succeeds { commit returned _ }
+
   _turn = lock("{@folder}/")
   var saved = load_manifest(@folder)
   var store = match take @kept.take() {
@@ -93,6 +97,10 @@ pub fn reindex(folder: Path) {
 
 // Makes `manifest` the store's state, in place of `saved`.
 fn commit(folder: Path, edit saved: Manifest, manifest: Manifest) {
+  claim if succeeds {
+    manifest == old saved or save_manifest(folder, manifest) returned _
+  }
+
   // Old files are only removed once the manifest that does without them has been saved.
   claim before sweep(_, swept_for) {
     swept_for == manifest and (manifest == old saved or save_manifest(folder, manifest) returned _)

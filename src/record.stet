@@ -28,6 +28,10 @@ pub fn Record.replay(self, edit head: Head) -> Bool {
     :changed(_, saved) => if result { head == saved }
   }
 
+  // No record, whatever it says, frees a number, brings back an event or reopens a stream.
+  claim head.version >= old head.version and head.removed >= old head.removed
+  claim if old head.is_closed { head.is_closed and head.version == old head.version }
+
   match self {
     :event(_, number, _, _) | :link(_, number, _, _, _) => head.replay_event(number)
     :changed(_, saved) => head.replay_change(saved)

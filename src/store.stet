@@ -86,6 +86,10 @@ fn Store.without_tail(files: Path, manifest: Manifest) -> Store {
 fn replay(edit index: Index, position: Position, encoded: [u8], may_be_scavenged: Bool) {
   // No record is skipped, and none that breaks its stream's rules is let in.
   claim if succeeds { Index.put.calls.size == 1 }
+  claim before Record.replay(record, head) {
+    last Index.head(_, record.stream()) returned found and found == head
+  }
+
   claim before Index.put(_, name, head, positions) {
     any Record.replay(record, replayed) returned true {
       name == record.stream()
