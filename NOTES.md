@@ -22,6 +22,8 @@
 5. I lose an event only to a cap or a truncation that I asked for, and then it never comes back.
 6. Scavenging and merging change nothing that I can read, and that includes every position.
 7. Damage to a file is reported. It's never passed off as an event, or as a missing one.
+8. A batch that runs to its end has given one reply to each request, in order.
+9. If `verify` passes, the index agrees with the log.
 
 ## Other rules
 

@@ -294,8 +294,6 @@ pub fn Store.read<E>(edit self, stream: Str, query: Query, visit: fn(Address, It
   span = query.span_in(@head(stream))
   var done = 0
   while done < span.count {
-    invariant Store.item_at.calls.size == done and done <= span.count
-
     run = @index.run_with(stream, span.number_at(done))
     while done < span.count and run.has(span.number_at(done)) {
       invariant Store.item_at.calls.size == done and done <= span.count
