@@ -559,3 +559,20 @@ test "a file from another store is damage, and no number is used again because o
     }
   })
 }
+
+test "a scavenge removes no event on the word of an index that disagrees with the log"
+    with scenarios {
+  scenarios.run(main, autostart: false, () => {
+    _ = ok("init --tail-bytes 1")
+    _ = ok("append a --expect 0 -e t one -e t two -e t three")
+    copy_files("db/", "other/")
+    _ = ok("truncate a 1")
+    expect run_command("other truncate a 3").exit_code == 0
+    before = ok("read a")
+
+    copy_files("other/files/00000002.index", "db/files/00000002.index")
+    expect run_command("db scavenge") == failure(3, "the index doesn't agree with the log")
+    _ = ok("reindex")
+    expect ok("read a") == before
+  })
+}
