@@ -368,6 +368,10 @@ fn Store.find_in_record<R: Owned>(edit self, position: Position, find: fn(Record
 // those took. It calls `commit` after each new segment, so it needs little spare room on the disk,
 // and a scavenge that's cut short keeps what it has done.
 pub fn Store.scavenge<E>(edit self, commit: fn(Manifest) fails E) -> Int {
+  // A wrong index can be made again, but a dropped record can't. So the index only gets to say
+  // what's dropped once it has been found to agree with the log.
+  claim before SharedLog.rewrite(_, _, _) { Audit.finish returned _ }
+
   // The tail is rebuilt from its records, so those can only be dropped once it has been sealed.
   @index.seal(@log.state.end)
   var sieve = Sieve.new()
