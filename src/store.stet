@@ -374,6 +374,8 @@ pub fn Store.scavenge<E>(edit self, commit: fn(Manifest) fails E) -> Int {
 
   // The tail is rebuilt from its records, so those can only be dropped once it has been sealed.
   @index.seal(@log.state.end)
+  _ = @verify()
+
   var sieve = Sieve.new()
   @index.each_run((stream, run) => sieve.note(stream, run.head))
 
