@@ -83,6 +83,14 @@ test "each kind of failure has its exit code" with scenarios {
   })
 }
 
+test "a store that has lost its manifest is damaged, and not a wrong folder" with scenarios {
+  with_orders(() => {
+    scenarios.remove_file("db/manifest")
+    result = run_command("db verify")
+    expect result.exit_code == 3 and result.stderr.contains("manifest")
+  })
+}
+
 test "of several writers who expect the same version, one wins" with scenarios {
   with_orders(() => {
     results = simulate(only: [], () => {
@@ -432,14 +440,13 @@ test "damage to any file is reported, and never read as something else" (
     age_store()
     before = read_all()
     name = damage(file, at, harm)
-    code = if name == "db/manifest" and harm is :remove { 2 } else { 3 }
-    expect run_command("db verify").exit_code == code
+    expect run_command("db verify").exit_code == 3
     for i, command in reads {
       result = run_command(command)
       expect if result.exit_code == 0 {
         result.stdout == before[i]
       } else {
-        result.exit_code == code and before[i].starts_with(result.stdout)
+        result.exit_code == 3 and before[i].starts_with(result.stdout)
       }
     }
 
@@ -458,10 +465,9 @@ test "neither a scavenge nor a reindex covers up damage" (file: u8, at: u16, har
     age_store()
     _ = ok("truncate order-2 1")
     name = damage(file, at, harm)
-    code = if name == "db/manifest" and harm is :remove { 2 } else { 3 }
-    expect run_command("db scavenge").exit_code == code
-    if not name.ends_with(".index") { expect run_command("db reindex").exit_code == code }
-    expect run_command("db verify").exit_code == code
+    expect run_command("db scavenge").exit_code == 3
+    if not name.ends_with(".index") { expect run_command("db reindex").exit_code == 3 }
+    expect run_command("db verify").exit_code == 3
   })
 }
 
