@@ -120,6 +120,43 @@ table Example  | arguments: Str {
   read         | "db read order-1"
 }
 
+table Remains       | is_store: Bool {
+  nothing           | false
+  empty_files       | false
+  strangers_file    | false
+  only_files        | true
+  only_manifest     | true
+  manifest_no_files | true
+}
+
+fn leave(remains: Remains) {
+  if remains is not :only_manifest | :manifest_no_files { io.remove("db/manifest") }
+  if remains is not :only_files { io.remove_tree("db/files") }
+  if remains is :empty_files | :strangers_file | :manifest_no_files { io.make_folders("db/files") }
+  if remains is :strangers_file { io.save("db/files/README", "This isn't the store's.") }
+}
+
+test "any part of a store is a damaged store, and init works wherever it's advised" with scenarios {
+  remains = each(Remains.all)
+  with_orders(() => {
+    scenarios.main_host().run_function(() => leave(remains))
+    for command in Example.all.map(it => it.arguments) + ["db verify", "db batch"] {
+      expect run_command(command).exit_code == if remains.is_store { 3 } else { 2 }
+    }
+
+    expect run_command("db init").exit_code == if remains.is_store { 2 } else { 0 }
+  })
+}
+
+test "a file is the wrong folder for every command" with scenarios {
+  scenarios.run(main, autostart: false, () => {
+    scenarios.write_file("db", "This isn't a folder.")
+    for command in Example.all.map(it => it.arguments) + ["db verify", "db batch", "db init"] {
+      expect run_command(command).exit_code == 2
+    }
+  })
+}
+
 test "two commands at once act as if one ran after the other" (first: Example, second: Example)
     with scenarios {
   with_orders(() => {
