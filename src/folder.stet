@@ -13,32 +13,32 @@ import ./disk
 import ./frame
 import ./store { Manifest, Settings, Store }
 
-pub type Problem = no_store | exists
+pub type Problem = no_store | exists | not_folder
 
 pub Problem is Shown {
   fn text(self) -> LogLine {
     match self {
       :no_store => "there's no store in that folder. Make one with init"
       :exists => "there's a store in that folder already"
+      :not_folder => "that isn't a folder"
     }
   }
 }
 
 pub fn create(folder: Path, settings: Settings) {
-  io.make_folders(files_in(folder))
-  _turn = io.lock("{folder}/")
-
-  // Files with no manifest are a damaged store, and a new one would overwrite them.
-  if io.exists(manifest_in(folder)) or not io.list_names(files_in(folder)).is_empty() {
-    fail Problem.exists
+  io.make_folders(files_in(folder)) catch io.Error { reason: :not_folder, .. } {
+    fail Problem.not_folder
   }
 
+  _turn = io.lock("{folder}/")
+  if has_store(folder) { fail Problem.exists }
   save_manifest(folder, Manifest { settings })
 }
 
 // Calls `use` with the store as it is now. Nothing that it writes is committed.
 pub fn inspect<R: Owned, E>(folder: Path, use: fn(edit Store) -> R fails E) -> R {
-  _reading = lock(files_in(folder), shared: true)
+  if not has_store(folder) { fail Problem.no_store }
+  _reading = io.lock(files_in(folder), shared: true)
   var store = Store.open(files_in(folder), load_manifest(folder))
   use(edit store)
 }
@@ -54,7 +54,7 @@ pub fn Writer.change<R: Owned, E>(edit self, use: fn(edit Store) -> R fails E) -
   claim before commit(_, _, manifest) { last Store.commit returned made and made == manifest }
   claim if succeeds { commit returned _ }
 
-  _turn = lock("{@folder}/")
+  _turn = wait_for_turn(@folder)
   var saved = load_manifest(@folder)
   var store = match take @kept.take() {
     some((manifest, open)) if manifest == saved => open
@@ -78,7 +78,7 @@ pub data Scavenged is Json { removed_bytes: Int, log_bytes: Int, files_left: Int
 
 // The whole scavenge is one writer's turn.
 pub fn scavenge(folder: Path) -> Scavenged {
-  _turn = lock("{folder}/")
+  _turn = wait_for_turn(folder)
   var saved = load_manifest(folder), store = Store.open(files_in(folder), saved)
   removed_bytes = store.scavenge(manifest => commit(folder, edit saved, manifest))
 
@@ -90,7 +90,7 @@ pub fn scavenge(folder: Path) -> Scavenged {
 
 // Replaces the index, which may be damaged or missing, with one that's made from the log.
 pub fn reindex(folder: Path) {
-  _turn = lock("{folder}/")
+  _turn = wait_for_turn(folder)
   var saved = load_manifest(folder), store = Store.reindexed(files_in(folder), saved)
   commit(folder, edit saved, store.commit())
 }
@@ -144,14 +144,20 @@ fn files_in(folder: Path) -> Path { "{folder}/files/" }
 
 fn manifest_in(folder: Path) -> Path { "{folder}/manifest" }
 
-fn lock(path: Path, shared: Bool = false) -> io.Lock {
-  io.lock(path, shared: shared) catch io.Error { reason: :missing, .. } { fail Problem.no_store }
+// Either part alone is a damaged store, and a new one mustn't be made over it.
+fn has_store(folder: Path) -> Bool { io.exists(manifest_in(folder)) or has_files(folder) }
+
+fn has_files(folder: Path) -> Bool {
+  io.exists(files_in(folder)) and io.list_names(files_in(folder)).any(name => is_ours(name))
+}
+
+fn wait_for_turn(folder: Path) -> io.Lock {
+  if not has_store(folder) { fail Problem.no_store }
+  io.lock("{folder}/")
 }
 
 fn load_manifest(folder: Path) -> Manifest {
-  saved = io.read(manifest_in(folder)) catch io.Error { reason: :missing, .. } {
-    fail Problem.no_store
-  }
+  saved = io.read(manifest_in(folder))
 
   // Whoever saved it may have been killed before it was durable. If we showed or built on a commit
   // that a power cut then undid, its event numbers would be used again.
