@@ -619,3 +619,12 @@ test "a scavenge removes no event on the word of an index that disagrees with th
     expect ok("read a") == before
   })
 }
+
+test "a new store's manifest, in place of a lost one, doesn't wipe the store" with scenarios {
+  with_orders(() => {
+    expect run_command("other init").exit_code == 0
+    copy_files("other/manifest", "db/manifest")
+    result = run_command("db append order-1 --expect 0 -e a b")
+    expect disk_has("4.50") and result.exit_code == 3
+  })
+}
