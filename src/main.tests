@@ -120,6 +120,10 @@ table Example  | arguments: Str {
   read         | "db read order-1"
 }
 
+fn store_commands() -> List<Text> {
+  Example.all.map(example => Text(example.arguments)) + ["db verify", "db batch"]
+}
+
 table Remains       | is_store: Bool {
   nothing           | false
   empty_files       | false
@@ -140,7 +144,7 @@ test "any part of a store is a damaged store, and init works wherever it's advis
   remains = each(Remains.all)
   with_orders(() => {
     scenarios.main_host().run_function(() => leave(remains))
-    for command in Example.all.map(it => it.arguments) + ["db verify", "db batch"] {
+    for command in store_commands() {
       expect run_command(command).exit_code == if remains.is_store { 3 } else { 2 }
     }
 
@@ -151,9 +155,7 @@ test "any part of a store is a damaged store, and init works wherever it's advis
 test "a file is the wrong folder for every command" with scenarios {
   scenarios.run(main, autostart: false, () => {
     scenarios.write_file("db", "This isn't a folder.")
-    for command in Example.all.map(it => it.arguments) + ["db verify", "db batch", "db init"] {
-      expect run_command(command).exit_code == 2
-    }
+    for command in store_commands() + ["db init"] { expect run_command(command).exit_code == 2 }
   })
 }
 
@@ -626,5 +628,41 @@ test "a new store's manifest, in place of a lost one, doesn't wipe the store" wi
     copy_files("other/manifest", "db/manifest")
     result = run_command("db append order-1 --expect 0 -e a b")
     expect disk_has("4.50") and result.exit_code == 3
+  })
+}
+
+fn stored_contents() -> List<List<u8>?> {
+  stored_files().sorted().map(name => scenarios.read_file_bytes(name))
+}
+
+test "with any other store's manifest, every command fails and leaves the files alone"
+    with scenarios {
+  options = each("", "--tail-bytes 1")
+  history = ["batch", "append a --expect 0 -e a b", "truncate a 1", "scavenge"][..each(0..=4)]
+  with_orders(() => {
+    expect run_command("other init {options}").exit_code == 0
+    for command in history { expect run_command("other {command}").exit_code == 0 }
+    copy_files("other/manifest", "db/manifest")
+
+    before = stored_contents()
+    for command in store_commands() { expect run_command(command).exit_code == 3 }
+    expect stored_contents() == before
+  })
+}
+
+// What a first write leaves before its commit looks much the same, and isn't damage.
+test "a store's first append can fail, or meet another command" with scenarios {
+  set_time_limit(120s)
+  scenarios.run(main, autostart: false, () => {
+    _ = ok("init")
+    first = "db append order-1 --expect 0 -e a b"
+    if each(false, true) {
+      check_concurrent(first, each(first, Example.read.arguments), reads: reads)
+    } else {
+      simulate(() => { _ = run_command(first) })
+      _ = ok("append order-1 --expect {ok("read order-1").lines().size} -e c d")
+    }
+
+    _ = ok("verify")
   })
 }
