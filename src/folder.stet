@@ -1,7 +1,7 @@
 // A store's folder, and how runs of the program share it.
 //
 //     DIR/manifest   names the files, and how much of each counts. Saving it commits a change
-//     DIR/files/     has the segments and the index files
+//     DIR/files/     has the segments and the index files, and a marker until the first commit
 //
 // Writers take turns, by locking DIR. A reader doesn't wait for them: it sees the store as the
 // manifest had it when the reader began. It holds a shared lock on DIR/files/, so that the files of
@@ -22,6 +22,14 @@ pub Problem is Shown {
       :exists => "there's a store in that folder already"
       :not_folder => "that isn't a folder"
     }
+  }
+}
+
+pub data WrongManifest {}
+
+pub WrongManifest is Shown {
+  fn text(self) -> LogLine {
+    "the manifest is an empty store's, and doesn't belong to these files"
   }
 }
 
@@ -54,17 +62,17 @@ pub fn Writer.change<R: Owned, E>(edit self, use: fn(edit Store) -> R fails E) -
   claim before commit(_, _, manifest) { last Store.commit returned made and made == manifest }
   claim if succeeds { commit returned _ }
 
-  _turn = wait_for_turn(@folder)
-  var saved = load_manifest(@folder)
-  var store = match take @kept.take() {
-    some((manifest, open)) if manifest == saved => open
-    else => Store.open(files_in(@folder), saved)
-  }
+  in_turn(copy @folder, (edit saved) => {
+    var store = match take @kept.take() {
+      some((manifest, open)) if manifest == saved => open
+      else => Store.open(files_in(@folder), saved)
+    }
 
-  result = use(edit store)
-  commit(@folder, edit saved, store.commit())
-  @kept = (saved, store)
-  result
+    result = use(edit store)
+    commit(@folder, edit saved, store.commit())
+    @kept = (saved, store)
+    result
+  })
 }
 
 // Takes just one turn.
@@ -78,21 +86,39 @@ pub data Scavenged is Json { removed_bytes: Int, log_bytes: Int, files_left: Int
 
 // The whole scavenge is one writer's turn.
 pub fn scavenge(folder: Path) -> Scavenged {
-  _turn = wait_for_turn(folder)
-  var saved = load_manifest(folder), store = Store.open(files_in(folder), saved)
-  removed_bytes = store.scavenge(manifest => commit(folder, edit saved, manifest))
+  in_turn(folder, (edit saved) => {
+    var store = Store.open(files_in(folder), saved)
+    removed_bytes = store.scavenge(manifest => commit(folder, edit saved, manifest))
 
-  // Here removing the old files is the point, so it has to succeed, and to last.
-  files_left = sweep(folder, saved)
-  io.sync(files_in(folder))
-  Scavenged { removed_bytes, log_bytes: store.log_bytes(), files_left }
+    // Here removing the old files is the point, so it has to succeed, and to last.
+    files_left = sweep(folder, saved)
+    io.sync(files_in(folder))
+    Scavenged { removed_bytes, log_bytes: store.log_bytes(), files_left }
+  })
 }
 
 // Replaces the index, which may be damaged or missing, with one that's made from the log.
 pub fn reindex(folder: Path) {
-  _turn = wait_for_turn(folder)
-  var saved = load_manifest(folder), store = Store.reindexed(files_in(folder), saved)
-  commit(folder, edit saved, store.commit())
+  in_turn(folder, (edit saved) => {
+    var store = Store.reindexed(files_in(folder), saved)
+    commit(folder, edit saved, store.commit())
+  })
+}
+
+// Waits for a writer's turn, and calls `work` with the saved manifest.
+fn in_turn<R: Owned, E>(folder: Path, work: fn(edit Manifest) -> R fails E) -> R {
+  if not has_store(folder) { fail Problem.no_store }
+  _turn = io.lock("{folder}/")
+  var saved = load_manifest(folder)
+  if first_write_marker(saved) is some(name) { io.save(file_in(folder, name), "") }
+  work(edit saved)
+}
+
+// Another store's manifest is found out by the stamp in the files that it names, but a new store's
+// names none. So its first writer leaves a file with this name, to say whose files the others are.
+fn first_write_marker(manifest: Manifest) -> Text? {
+  if manifest.log.end > 0 { return none }
+  if manifest.settings.stamp is some(stamp) { "{stamp}.first" } else { "unstamped.first" }
 }
 
 // Makes `manifest` the store's state, in place of `saved`.
@@ -121,7 +147,8 @@ fn commit(folder: Path, edit saved: Manifest, manifest: Manifest) {
 fn sweep(folder: Path, manifest: Manifest) -> Size {
   claim before remove_file(_, name) { not manifest.file_names().has(name) }
 
-  in_use = manifest.file_names()
+  var in_use = manifest.file_names()
+  if first_write_marker(manifest) is some(name) { in_use.add(name) }
   unused = io.list_names(files_in(folder)).filter(name => is_ours(name) and not in_use.has(name))
   if unused.is_empty() { return 0 }
 
@@ -136,11 +163,15 @@ fn sweep(folder: Path, manifest: Manifest) -> Size {
   0
 }
 
-fn remove_file(folder: Path, name: Str) { io.remove("{folder}/files/{name}", durable: false) }
+fn remove_file(folder: Path, name: Str) { io.remove(file_in(folder, name), durable: false) }
 
-fn is_ours(name: Str) -> Bool { name.ends_with(".segment") or name.ends_with(".index") }
+fn is_ours(name: Str) -> Bool {
+  name.ends_with(".segment") or name.ends_with(".index") or name.ends_with(".first")
+}
 
 fn files_in(folder: Path) -> Path { "{folder}/files/" }
+
+fn file_in(folder: Path, name: Str) -> Path { "{folder}/files/{name}" }
 
 fn manifest_in(folder: Path) -> Path { "{folder}/manifest" }
 
@@ -151,11 +182,6 @@ fn has_files(folder: Path) -> Bool {
   io.exists(files_in(folder)) and io.list_names(files_in(folder)).any(name => is_ours(name))
 }
 
-fn wait_for_turn(folder: Path) -> io.Lock {
-  if not has_store(folder) { fail Problem.no_store }
-  io.lock("{folder}/")
-}
-
 fn load_manifest(folder: Path) -> Manifest {
   saved = io.read(manifest_in(folder))
 
@@ -164,7 +190,17 @@ fn load_manifest(folder: Path) -> Manifest {
   io.sync(folder)
 
   body = frame.body_of(saved, 0) else fail disk.Damaged { file: "the manifest", offset: 0 }
-  bytes.try_decode<Manifest>(body) else fail disk.Damaged { file: "the manifest", offset: 0 }
+  manifest = bytes.try_decode<Manifest>(body)
+    else fail disk.Damaged { file: "the manifest", offset: 0 }
+
+  // The marker is made before any other file, so a reader has to look for it after them.
+  if first_write_marker(manifest) is some(name)
+      and has_files(folder)
+      and not io.exists(file_in(folder, name)) {
+    fail WrongManifest {}
+  }
+
+  manifest
 }
 
 fn save_manifest(folder: Path, manifest: Manifest) {
