@@ -666,3 +666,19 @@ test "a store's first append can fail, or meet another command" with scenarios {
     _ = ok("verify")
   })
 }
+
+fn set_free_bytes(count: Int) {
+  scenarios.main_host().edit_disk(disk => disk.free_bytes = count)
+}
+
+test "a scavenge that runs out of room leaves room for an append that fitted before it"
+    with scenarios {
+  with_orders(() => {
+    _ = ok("append a --expect 0 -e t gone -e t {"z".repeat(5000)}")
+    _ = ok("truncate a 1")
+    _ = ok("append b --expect 0 -e a b")
+    set_free_bytes(3000)
+    expect run_command("db scavenge").exit_code == 3
+    _ = ok("append b --expect 1 -e a b")
+  })
+}
