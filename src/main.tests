@@ -1,6 +1,8 @@
 // These tests run the real main on a simulated machine.
+import bytes
 import tasks
 import server/scenarios { CommandResult, check_all_or_nothing, check_concurrent, run_command }
+import ./frame
 
 // Runs a command on the store, expects it to succeed, and returns what it printed.
 fn ok(arguments: Str) -> Text {
@@ -680,5 +682,42 @@ test "a scavenge that runs out of room leaves room for an append that fitted bef
     set_free_bytes(3000)
     expect run_command("db scavenge").exit_code == 3
     _ = ok("append b --expect 1 -e a b")
+  })
+}
+
+// How many bytes the store's files have beyond those that the manifest counts.
+fn wasted_bytes() -> Int {
+  framed = scenarios.read_file_bytes("db/manifest") else panic("there's a store")
+  body = frame.body_of(framed, 0) else panic("its manifest is whole")
+  manifest = bytes.try_decode<store.Manifest>(body) else panic("it's a manifest")
+  stored_contents().sum(contents => contents?.size else 0)
+    - framed.size
+    - manifest.log.segments.sum(segment => segment.size + segment.layout_bytes)
+    - manifest.index.files.sum(file => file.size)
+}
+
+type Room = Size where it <= 1000
+
+test "a command keeps no room that it didn't commit, however little there was" (
+  command: Example,
+  room: Room,
+) with scenarios {
+  with_orders(() => {
+    fill_level()
+    _ = ok("truncate order-1 1")
+    set_free_bytes(room)
+    result = run_command(command.arguments)
+    expect result.exit_code == if result.stderr.contains("the disk is full") { 3 } else { 0 }
+    expect wasted_bytes() == 0
+  })
+}
+
+test "the room that a killed run took is given back by the first command that lacks it"
+    with scenarios {
+  with_orders(() => {
+    scenarios.write_file("db/files/00000009.segment", "z".repeat(3000))
+    set_free_bytes(0)
+    expect run_command(Example.append.arguments).exit_code == 3
+    expect run_command(Example.append.arguments).exit_code == 0
   })
 }
