@@ -11,6 +11,7 @@ import io
 import json { Json }
 import ./disk
 import ./frame
+import ./log
 import ./store { Manifest, Settings, Store }
 
 pub type Problem = no_store | exists | not_folder
@@ -57,7 +58,7 @@ pub type Writer { folder: Path, kept: (Manifest, Store)? = none }
 pub fn Writer.new(folder: Path) -> Writer { Writer { folder } }
 
 // Calls `use` in a writer's turn, and commits all that it did, or nothing if it fails.
-pub fn Writer.change<R: Owned, E>(edit self, use: fn(edit Store) -> R fails E) -> R {
+pub fn Writer.change<R: Owned, E>(edit self, use: fn(edit Store) -> R fails E | io.Error) -> R {
   // A turn only succeeds once the store's new manifest has been committed.
   claim before commit(_, _, manifest) { last Store.commit returned made and made == manifest }
   claim if succeeds { commit returned _ }
@@ -76,7 +77,7 @@ pub fn Writer.change<R: Owned, E>(edit self, use: fn(edit Store) -> R fails E) -
 }
 
 // Takes just one turn.
-pub fn change<R: Owned, E>(folder: Path, use: fn(edit Store) -> R fails E) -> R {
+pub fn change<R: Owned, E>(folder: Path, use: fn(edit Store) -> R fails E | io.Error) -> R {
   var writer = Writer.new(folder)
   writer.change(use)
 }
@@ -106,12 +107,28 @@ pub fn reindex(folder: Path) {
 }
 
 // Waits for a writer's turn, and calls `work` with the saved manifest.
-fn in_turn<R: Owned, E>(folder: Path, work: fn(edit Manifest) -> R fails E) -> R {
+fn in_turn<R: Owned, E>(folder: Path, work: fn(edit Manifest) -> R fails E | io.Error) -> R {
   if not has_store(folder) { fail Problem.no_store }
   _turn = io.lock("{folder}/")
   var saved = load_manifest(folder)
   if first_write_marker(saved) is some(name) { io.save(file_in(folder, name), "") }
-  work(edit saved)
+  work(edit saved) catch io.Error(e) {
+    if e.reason is :full {
+      give_back_room(folder) catch left {
+        Log.line("streamlog: unused files were left for later: {left}")
+      }
+    }
+
+    fail e
+  }
+}
+
+// Frees all that wasn't committed. On a full disk that can't wait for the next commit, since it
+// takes the room that the commit needs.
+fn give_back_room(folder: Path) {
+  manifest = load_manifest(folder)  // A save that failed may still have replaced it.
+  _ = sweep(folder, manifest)
+  log.cut_uncommitted(files_in(folder), manifest.log)
 }
 
 // Another store's manifest is found out by the stamp in the files that it names, but a new store's

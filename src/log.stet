@@ -87,6 +87,12 @@ pub fn SharedLog.sync(edit self) {
   if take @output.take() is some(output) { output.finish() }
 }
 
+// Cuts off whatever a run that didn't commit added to the last segment.
+pub fn cut_uncommitted(folder: Path, committed: State) {
+  last = committed.segments.last() else return
+  _ = disk.Output.open("{folder}/{file_name(last.id)}", last.size + last.layout_bytes)
+}
+
 // Calls `use` with the record at `position`, which has to be there.
 pub fn SharedLog.with_record<R: Owned, E>(
   edit self,

@@ -709,6 +709,16 @@ test "a command keeps no room that it didn't commit, however little there was" (
     result = run_command(command.arguments)
     expect result.exit_code == if result.stderr.contains("the disk is full") { 3 } else { 0 }
     expect wasted_bytes() == 0
+    _ = ok("verify")
+  })
+}
+
+test "a batch that runs out of room keeps none of it" with scenarios {
+  with_orders(() => {
+    set_free_bytes(each(1, 150, 2000))
+    input = List.filled_by(100, version => append_request("user-1", version)).join("")
+    result = run_command("db batch", input: input)
+    expect result.exit_code == 3 and result.stdout == "" and wasted_bytes() == 0
   })
 }
 
