@@ -1,4 +1,5 @@
 import system { FakeDisk }
+import tasks
 
 with Fs, Disk, FileInfo, FileControl = FakeDisk.new()
 
@@ -302,4 +303,19 @@ test "a scavenge that's cut short keeps what it has done, and a whole one leaves
     expect reopened.verify().records == rebuilt.verify().records
     expect reopened.texts("b") == "10x" and rebuilt.texts("b") == "10x"
   }
+}
+
+// Each event has a segment to itself.
+fn manifest_of_large_events(size: Size) -> Manifest {
+  var store = new_store()
+  for version in 0..40 { _ = store.add("large-1", version, ["z".repeat(size)]) }
+  store.commit()
+}
+
+test "verify holds only a few large events in memory at once" {
+  manifest = manifest_of_large_events(300_000)
+  tasks.isolated(limits: tasks.Limits { memory: 3_000_000 }, () => {
+    var store = Store.open(".", manifest)
+    expect store.verify().records == 80
+  })
 }
