@@ -5,6 +5,7 @@ import ./frame
 
 const write_buffer_bytes = 256 << 10
 const page_bytes = 4096
+const max_kept_window_bytes = 64 << 10
 
 // A file doesn't hold what was saved in it.
 pub data Damaged { file: Text, offset: Int }
@@ -79,6 +80,9 @@ pub fn Input.with_frame<R: Owned, E>(
   place: Int,
   use: fn([u8], Size) -> R fails E,
 ) -> R {
+  // Many files are open at once, so none holds on to a large frame.
+  claim if succeeds { @window.size <= max_kept_window_bytes }
+
   if offset >= @size { fail @damaged(offset) }
   @load(offset, min(offset + leb128.max_size, @size))
   size = frame.size_of(@window[offset - @window_start..]) else fail @damaged(offset)

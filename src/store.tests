@@ -305,17 +305,26 @@ test "a scavenge that's cut short keeps what it has done, and a whole one leaves
   }
 }
 
-// Each event has a segment to itself.
-fn manifest_of_large_events(size: Size) -> Manifest {
-  var store = new_store()
-  for version in 0..40 { _ = store.add("large-1", version, ["z".repeat(size)]) }
-  store.commit()
-}
+type Pass = verify | read | read_links | reindex | scavenge
 
-test "verify holds only a few large events in memory at once" {
-  manifest = manifest_of_large_events(300_000)
+test "a pass over a store holds only a few large events in memory at once" {
+  var written = new_store(segment_bytes: 500_000)
+  for version in 0..40 {
+    _ = written.add("dropped", version, ["x"])
+    _ = written.add("large-1", version, ["z".repeat(300_000)])
+  }
+
+  _ = written.change("dropped", :truncate(40))
+  manifest = written.commit()
+  pass = each(Pass.all)
   tasks.isolated(limits: tasks.Limits { memory: 3_000_000 }, () => {
     var store = Store.open(".", manifest)
-    expect store.verify().records == 80
+    match pass {
+      :verify => expect store.verify().records == 121
+      :read => store.read("large-1", Query {}, (_, _) => {})
+      :read_links => store.read("@large", Query { is_backward: true }, (_, _) => {})
+      :reindex => _ = Store.reindexed(".", manifest)
+      :scavenge => expect store.scavenge(_ => {}) > 0
+    }
   })
 }
