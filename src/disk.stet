@@ -91,7 +91,9 @@ pub fn Input.with_frame<R: Owned, E>(
   @load(offset, offset + size)
   body = frame.body_of(@window[offset - @window_start..], stamped(place, @stamp))
     else fail @damaged(offset)
-  use(body, size)
+  result = use(body, size)
+  if @window.size > max_kept_window_bytes { @window = [] }
+  result
 }
 
 // Reads just the bytes from `start` up to `end`. That's quicker than whole pages, for a caller who
