@@ -126,5 +126,9 @@ fn main() -> u8 {
     }
   }
 
+  if Stdout.flush() is :failed(_) {
+    return io.report(exit_storage_failed, "streamlog: the command ran, but its output was lost")
+  }
+
   0
 }
