@@ -53,6 +53,10 @@ pub fn Output.flush(edit self) {
 
 // Makes the file durable, and closes it.
 pub fn Output.finish(take self) {
+  // What was buffered is written first, so the sync covers it.
+  claim before io.File.sync(_) { (old @buffer).is_empty() or io.File.write_at returned _ }
+  claim if succeeds { io.File.sync returned _ }
+
   @flush()
   @file.sync()
 }

@@ -221,6 +221,8 @@ fn load_manifest(folder: Path) -> Manifest {
 }
 
 fn save_manifest(folder: Path, manifest: Manifest) {
+  claim if succeeds { io.save(path: manifest_in(folder), durable: true) returned _ }
+
   var framed = List<u8>()
   frame.put(edit framed, bytes.encode(manifest), 0)
   io.save(manifest_in(folder), framed)

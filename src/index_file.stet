@@ -5,6 +5,7 @@
 // lookup reads at most one block. Keys are whole names, so two streams can't be confused.
 import bytes { Bytes }
 import cursor
+import io
 import leb128
 import ./disk { Stamp }
 import ./filter { Filter }
@@ -129,6 +130,8 @@ fn Writer.end_block(edit self) {
 
 // Makes the file durable.
 pub fn Writer.finish(take self, level: Size) -> Sealed {
+  claim if succeeds { io.File.sync returned _ }
+
   if not @block.is_empty() { @end_block() }
   summary_at = @output.size
   @output.add(bytes.encode(@summary), place_of(@id, summary_at))

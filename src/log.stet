@@ -185,6 +185,15 @@ fn SharedLog.copy_wanted<E>(
   group: Group,
   is_wanted: fn(Position, [u8]) -> Bool fails E,
 ) -> Segment {
+  // The old segments are about to be removed, so a copy that missed anything mustn't succeed.
+  claim if succeeds {
+    SharedLog.scan_segment.calls.size == group.segments.size
+      and SharedLog.scan_segment never failed
+      and disk.Input.with_frame never failed
+      and io.File.write_at never failed
+      and io.File.sync returned _
+  }
+
   id = @new_id()
   var output = disk.Output.open(@path_of(id), 0, @stamp), kept = Layout.new()
   for segment in group.segments {

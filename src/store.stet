@@ -34,6 +34,10 @@ pub data Manifest {
 pub Manifest is Bytes { is_saved = true }
 
 pub fn Manifest.file_names(self) -> Set<Text> {
+  // A file that was left out would be removed.
+  claim every segment in @log.segments { result.has(log.file_name(segment.id)) }
+  claim every file in @index.files { result.has(index_file.file_name(file.id)) }
+
   Set.of(
     @log.segments.map(segment => log.file_name(segment.id))
       + @index.files.map(file => index_file.file_name(file.id))
@@ -240,6 +244,11 @@ pub fn Store.change(edit self, stream: Str, change: Change) -> Head {
   }
 
   claim if fails Refusal { Store.write never called and Index.put never called }
+
+  // It's only refused if those rules refuse it.
+  claim if fails Refusal(_) {
+    last Store.head(_, stream) returned found and after_change(found, change) is none
+  }
 
   // If it differs from the old one, it's in both the log and the index.
   claim if succeeds {
