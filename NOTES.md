@@ -10,6 +10,13 @@
 - **Who writes the links?** Taken as the store: an append to `order-17` also adds links to the
   category stream `@order`. There's no command to write a link by hand.
 - **May a writer append without expecting a version?** Taken as no.
+- **Must a store be safe from a mix of its own backups?** Taken as no, so restore a whole folder. An
+  older manifest takes the store back in time: `verify` passes, and the next writer removes the later
+  events and uses their numbers again. A file from a copy that went another way can also free a number,
+  or get a truncation that nobody asked for into the log, and then `verify` passes too. The alternative
+  is a new format, with a digest of each file in the manifest and a record of commits outside it.
+- **Is there a limit on a stream's name?** Taken as no. But each event and its link hold the name two
+  or three times, so with a name of 20 KB, a request of 72 KB takes 116 MB of the disk.
 
 ## Rules that must always hold
 
@@ -50,7 +57,13 @@
   on a long stream.
 - A damaged segment or manifest can't be repaired. Any command that needs the damaged part fails,
   and for the manifest or the part of the log that isn't indexed yet, that's every command.
-- A segment or an index file from another store is damage, and any command that needs it fails. That
+- A folder with a manifest but no files, or files but no manifest, is a damaged store, unless nothing
+  has been written to it yet. `init` refuses it.
+- A command that finds the disk full fails, and frees all that it or a killed run hadn't committed.
+  Whole files are left while there's a reader.
+- A store with no records yet may have a file that ends in `.first`. Without it, what a failed first
+  write left is taken for another store's.
+- A manifest, segment or index file from another store is damage, and a command that needs it fails. That
   rests on a random stamp that `init` chooses, which a copy of a store shares, and which stores made
   before there were stamps don't have. Among those, only `verify` notices such a file, and only if it
   makes the index and the log disagree. So restore a backup as a whole folder.
