@@ -2,21 +2,8 @@
 
 ## Open questions about the spec
 
-- **Does closing a stream remove its events?** Taken as no, since that can't be undone. A closed
-  stream refuses appends for good and can still be read. To be rid of its events, truncate it too.
-- **Does raising or lifting a cap bring events back?** Taken as no. Otherwise the answer would depend
-  on whether the scavenger had run. For the same reason, a link is reported as gone from the moment
-  that its event is capped or truncated away, and not only once it has been scavenged.
-- **Who writes the links?** Taken as the store: an append to `order-17` also adds links to the
-  category stream `@order`. There's no command to write a link by hand.
-- **May a writer append without expecting a version?** Taken as no.
-- **Must a store be safe from a mix of its own backups?** Taken as no, so restore a whole folder. An
-  older manifest takes the store back in time: `verify` passes, and the next writer removes the later
-  events and uses their numbers again. A file from a copy that went another way can also free a number,
-  or get a truncation that nobody asked for into the log, and then `verify` passes too. The alternative
-  is a new format, with a digest of each file in the manifest and a record of commits outside it.
-- **Is there a limit on a stream's name?** Taken as no. But each event and its link hold the name two
-  or three times, so with a name of 20 KB, a request of 72 KB takes 116 MB of the disk.
+- **Is a follower "waiting" while its pipe is full?** Taken as no: it waits only once it has caught up.
+  Until then it's a reader like `read`, so a scavenge leaves replaced files for a later writer to remove.
 
 ## Rules that must always hold
 
@@ -31,10 +18,20 @@
 7. Damage to a file is reported. It's never passed off as an event, or as a missing one.
 8. A batch that runs to its end has given one reply to each request, in order.
 9. If `verify` passes, the index agrees with the log.
+10. Whether I page forward through `log`, resume or follow, I get each matching event once and in order,
+    and never before its commit. I miss one only if it was capped or truncated away before I reached it.
+11. Scavenging, merging and reindexing change no answer of `log`, including `next`.
+12. `log` reports damage that it meets, and never steps over it.
 
 ## Other rules
 
 - A stream's name is any UTF-8 text but the empty one, and an event's type and data are any UTF-8.
+  A name has no limit, though each event and its link hold it two or three times.
+- Every append gives the version that it expects.
+- Only the store writes links.
+- Closing a stream keeps its events. To be rid of them, truncate it too.
+- Raising or lifting a cap brings nothing back. A link is gone from the moment that its event is capped
+  or truncated away, whether or not that has been scavenged.
 - A category is the part of a name before its first `-`. A name with nothing there, or with no `-`,
   has none. Names that start with `@` can't be appended to.
 - Capping, truncating or closing a category affects only its links. Once it's closed, its streams
@@ -47,14 +44,18 @@
 - Positions rise through the log and are never reused, but they aren't consecutive.
 - A removed event's data stays on the disk until a scavenge. A stream's name and version stay for good.
 - Writers take turns, and a scavenge, a reindex or a merge of index files is all in one turn, so other
-  writers wait for it. `read`, `info` and `verify` don't wait, and see the store as it was when they
-  began.
-- While one of those three is running, replaced files are left for a later writer to remove.
+  writers wait for it. `read`, `log`, `info` and `verify` don't wait, and see the store as it was when
+  they began. A follower sees it afresh each time that the log has grown.
+- While one of those four is reading, replaced files are left for a later writer to remove.
   `scavenge` reports how many as `files_left`. An idle `batch` holds on to the space of removed files
   until its next request.
 - Each request in a batch stands alone, so a refusal doesn't undo or stop the others. Blank lines get
-  no reply. A batch's `read` takes a writer's turn and holds its reply in memory, so give it a `limit`
-  on a long stream.
+  no reply. A batch's `read` or `log` takes a writer's turn and holds its reply in memory, so give it a
+  `limit` if there are many events.
+- `log` refuses a `from` past the log's end even with a limit of 0, or with `--follow`.
+- To find where it starts, in either direction, `log` may read that segment from its beginning. So it
+  can report damage that lies before the events that were asked for.
+- A follower only notices that its pipe was closed when it next has an event to print.
 - A damaged segment or manifest can't be repaired. Any command that needs the damaged part fails,
   and for the manifest or the part of the log that isn't indexed yet, that's every command.
 - A folder with a manifest but no files, or files but no manifest, is a damaged store, unless nothing
