@@ -5,7 +5,8 @@
 import io
 import lru
 import ./disk { Stamp }
-import ./layout { Layout }
+import ./layout { Extent, Layout }
+import ./marks { Marks, bytes_between_marks }
 
 const max_open_segments = 64
 
@@ -134,6 +135,28 @@ fn SharedLog.scan_segment<E>(
   }
 }
 
+// Calls `visit` with each record at or after `from`, in order, until it returns false. Unlike in a
+// scan, `from` can be any position.
+pub fn SharedLog.walk_forward<E>(
+  edit self,
+  edit marks: Marks,
+  from: Position,
+  visit: fn(Position, [u8]) -> Bool fails E,
+) {
+  for at in @state.segments.partition_point(segment => segment.end <= from)..@state.segments.size {
+    edit reader = @reader_of(copy @state.segments[at])
+    first = reader.layout.extents.partition_point(extent => extent.end() <= from)
+    for i in first..reader.layout.extents.size {
+      extent = copy reader.layout.extents[i]
+      is_whole = reader.walk(edit marks, extent, from, extent.end(), (position, record) => {
+        position < from or visit(position, record)
+      })
+
+      if not is_whole { return }
+    }
+  }
+}
+
 // Neighboring segments, whose wanted records take `kept_bytes`, and that are to become one.
 pub data Group { segments: List<Segment>, kept_bytes: Size }
 
@@ -225,16 +248,16 @@ fn SharedLog.reader_of(edit self, segment: Segment) -> edit Reader fails io.Erro
   reader
 }
 
-type Reader { input: disk.Input, layout: Layout }
+type Reader { id: Size, input: disk.Input, layout: Layout }
 
 fn Reader.open(path: Path, segment: Segment, stamp: Stamp?) -> Reader {
   if not segment.is_scavenged() {
-    return Reader { input: disk.Input.open(path, 0, stamp), layout: Layout.new() }
+    return Reader { id: segment.id, input: disk.Input.open(path, 0, stamp), layout: Layout.new() }
   }
 
   var input = disk.Input.open(path, segment.size + segment.layout_bytes, stamp)
   saved = input.with_frame(segment.size, segment.end, (body, _) => layout.decode(body))
-  Reader { layout: saved else fail input.damaged(segment.size), input }
+  Reader { id: segment.id, layout: saved else fail input.damaged(segment.size), input }
 }
 
 // A segment that hasn't been scavenged is one extent, and may have grown.
@@ -243,4 +266,35 @@ fn Reader.catch_up(edit self, segment: Segment) {
   if added == 0 { return }
   @layout.add(segment.end - added, added)
   @input.size = segment.size
+}
+
+// Calls `visit` with the extent's records that start before `end`, and returns false as soon as
+// that does. It begins at the last record that's known to start at or before `near`, or else the
+// first.
+//
+// Looking for a frame near a position would be quicker. But an event's data can look like one, and
+// so can the next whole frame after a damaged one.
+fn Reader.walk<E>(
+  edit self,
+  edit marks: Marks,
+  extent: Extent,
+  near: Position,
+  end: Position,
+  visit: fn(Position, [u8]) -> Bool fails E,
+) -> Bool {
+  var position = max(extent.position, marks.at_or_before(@id, near) else 0), marked = position
+  while position < end {
+    if position - marked >= bytes_between_marks {
+      marks.add(@id, position)
+      marked = position
+    }
+
+    offset = extent.offset + position - extent.position
+    (size, goes_on) =
+      @input.with_frame(offset, position, (record, size) => (size, visit(position, record)))
+    if not goes_on { return false }
+    position += size
+  }
+
+  true
 }

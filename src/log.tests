@@ -1,5 +1,6 @@
 import io
 import system { FakeDisk }
+import ./frame
 
 with Fs, Disk, FileInfo, FileControl = FakeDisk.new()
 
@@ -98,4 +99,69 @@ test "a segment with nothing wanted is just dropped" {
   for _ in 0..4 { _ = log.add("12345") }
   drop_all_but(edit log, Set.of([0, 10]))
   expect log.state.segments.map(segment => segment.id) == [1]
+}
+
+fn walked(edit log: SharedLog, edit marks: Marks, from: Position, limit: Int) -> List<Position> {
+  var found = List<Position>()
+  log.walk_forward(edit marks, from, (position, record) => {
+    expect record.starts_with("{position} ")
+    found.push(position)
+    found.size < limit
+  })
+
+  found
+}
+
+// Each record says its own position.
+fn add_padded(edit log: SharedLog, padding: Size) -> Position {
+  log.add("{log.state.end} {"z".repeat(padding)}")
+}
+
+// Half of these records are large, so that there are marks. Some are kept through a rewrite.
+test "a walk gives the records from any position, wherever the walks before it went" (
+  rewritten: List<(u16, Bool)>,
+  later: List<u16>,
+  walks: List<(u32, u8)>,
+  segment_bytes: u8,
+) {
+  var log = SharedLog.new(".", Size(segment_bytes) * segment_bytes * 8 + 1, State {})
+  var kept = List<Position>(), marks = Marks.new()
+  for (size, is_wanted) in rewritten {
+    position = add_padded(edit log, if size % 2 == 0 { size } else { size % 16 })
+    if is_wanted { kept.push(position) }
+  }
+
+  _ = walked(edit log, edit marks, 0, rewritten.size)
+  drop_all_but(edit log, Set.of(kept))
+  for size in later {
+    kept.push(add_padded(edit log, if size % 2 == 0 { size } else { size % 16 }))
+  }
+
+  edges = kept.flat_map(position => [max(position - 1, 0), position, position + 1])
+  for (choice, extra) in walks {
+    from = edges.get(choice % (2 * edges.size + 1)) else Int(choice) % (log.state.end + 1)
+    expect walked(edit log, edit marks, from, extra + Int(1))
+      == kept.filter(position => position >= from).first_items(extra + Int(1))
+  }
+}
+
+test "a walk isn't fooled by a record that holds a frame" {
+  var log = SharedLog.new(".", 100, State {}), marks = Marks.new(), forged = copy "0 ".bytes
+  frame.put(edit forged, "3 forged", 3)
+  _ = log.add(forged)
+  next = add_padded(edit log, 0)
+  expect record_at(edit log, 3) == "3 forged".bytes
+  expect walked(edit log, edit marks, each(1..=3), 9) == [next]
+}
+
+test "a walk doesn't read a segment from its start again, even once the log is opened again" {
+  var log = SharedLog.new(".", 1 << 20, State {}), marks = Marks.new()
+  positions = List.filled_by(100, _ => add_padded(edit log, 1000))
+  log.sync()
+  _ = walked(edit log, edit marks, 0, 60)
+
+  Fs.files[file_name(1)][500] ^= 1
+  var reopened = SharedLog.new(".", 1 << 20, log.state), unmarked = Marks.new()
+  expect walked(edit reopened, edit marks, positions[59] + 1, 100) == positions[60..]
+  expect walked(edit reopened, edit unmarked, positions[59] + 1, 100) fails disk.Damaged { .. }
 }
