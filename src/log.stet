@@ -135,9 +135,23 @@ fn SharedLog.scan_segment<E>(
   }
 }
 
-// Calls `visit` with each record at or after `from`, in order, until it returns false. Unlike in a
-// scan, `from` can be any position.
-pub fn SharedLog.walk_forward<E>(
+// Calls `visit` with each record at or after `from`, or going backward at or before it, until that
+// returns false. Unlike in a scan, `from` can be any position.
+pub fn SharedLog.walk<E>(
+  edit self,
+  edit marks: Marks,
+  from: Position,
+  is_backward: Bool,
+  visit: fn(Position, [u8]) -> Bool fails E,
+) {
+  if is_backward {
+    @walk_backward(edit marks, from, visit)
+  } else {
+    @walk_forward(edit marks, from, visit)
+  }
+}
+
+fn SharedLog.walk_forward<E>(
   edit self,
   edit marks: Marks,
   from: Position,
@@ -153,6 +167,32 @@ pub fn SharedLog.walk_forward<E>(
       })
 
       if not is_whole { return }
+    }
+  }
+}
+
+fn SharedLog.walk_backward<E>(
+  edit self,
+  edit marks: Marks,
+  from: Position,
+  visit: fn(Position, [u8]) -> Bool fails E,
+) {
+  passed = @state.segments.partition_point(segment => segment.end <= from)
+  for at in reverse 0..min(passed + 1, @state.segments.size) {
+    edit reader = @reader_of(copy @state.segments[at])
+    for i in reverse 0..reader.layout.extents.partition_point(extent => extent.position <= from) {
+      extent = copy reader.layout.extents[i]
+      var end = min(extent.end(), from + 1)
+      while end > extent.position {
+        for position in reverse reader.last_positions(edit marks, extent, end) {
+          offset = extent.offset + position - extent.position
+          if not reader.input.with_frame(offset, position, (record, _) => visit(position, record)) {
+            return
+          }
+
+          end = position
+        }
+      }
     }
   }
 }
@@ -297,4 +337,25 @@ fn Reader.walk<E>(
   }
 
   true
+}
+
+// Returns the positions of the extent's last records before `end`, back as far as a mark. A frame
+// doesn't say where the one before it starts, so going backward takes one such stretch at a time.
+fn Reader.last_positions(
+  edit self,
+  edit marks: Marks,
+  extent: Extent,
+  end: Position,
+) -> List<Position> {
+  var positions = List<Position>()
+  _ = @walk(edit marks, extent, end - 1, end, (position, _) => {
+    if positions.first() is some(mark) and position - mark >= bytes_between_marks {
+      positions.clear()
+    }
+
+    positions.push(position)
+    true
+  })
+
+  positions
 }

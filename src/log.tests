@@ -101,9 +101,15 @@ test "a segment with nothing wanted is just dropped" {
   expect log.state.segments.map(segment => segment.id) == [1]
 }
 
-fn walked(edit log: SharedLog, edit marks: Marks, from: Position, limit: Int) -> List<Position> {
+fn walked(
+  edit log: SharedLog,
+  edit marks: Marks,
+  from: Position,
+  limit: Int,
+  is_backward: Bool = false,
+) -> List<Position> {
   var found = List<Position>()
-  log.walk_forward(edit marks, from, (position, record) => {
+  log.walk(edit marks, from, is_backward, (position, record) => {
     expect record.starts_with("{position} ")
     found.push(position)
     found.size < limit
@@ -121,7 +127,7 @@ fn add_padded(edit log: SharedLog, padding: Size) -> Position {
 test "a walk gives the records from any position, wherever the walks before it went" (
   rewritten: List<(u16, Bool)>,
   later: List<u16>,
-  walks: List<(u32, u8)>,
+  walks: List<(u32, u8, Bool)>,
   segment_bytes: u8,
 ) {
   var log = SharedLog.new(".", Size(segment_bytes) * segment_bytes * 8 + 1, State {})
@@ -138,10 +144,16 @@ test "a walk gives the records from any position, wherever the walks before it w
   }
 
   edges = kept.flat_map(position => [max(position - 1, 0), position, position + 1])
-  for (choice, extra) in walks {
+  for (choice, extra, is_backward) in walks {
     from = edges.get(choice % (2 * edges.size + 1)) else Int(choice) % (log.state.end + 1)
-    expect walked(edit log, edit marks, from, extra + Int(1))
-      == kept.filter(position => position >= from).first_items(extra + Int(1))
+    expected = if is_backward {
+      kept.filter(position => position <= from).reversed()
+    } else {
+      kept.filter(position => position >= from)
+    }
+
+    limit = extra + Int(1)
+    expect walked(edit log, edit marks, from, limit, is_backward) == expected.first_items(limit)
   }
 }
 
@@ -164,4 +176,20 @@ test "a walk doesn't read a segment from its start again, even once the log is o
   var reopened = SharedLog.new(".", 1 << 20, log.state), unmarked = Marks.new()
   expect walked(edit reopened, edit marks, positions[59] + 1, 100) == positions[60..]
   expect walked(edit reopened, edit unmarked, positions[59] + 1, 100) fails disk.Damaged { .. }
+}
+
+test "a backward walk crosses marks and segments, and stops at damage" {
+  var log = SharedLog.new(".", 100_000, State {}), marks = Marks.new()
+  positions = List.filled_by(250, _ => add_padded(edit log, 1000))
+  log.sync()
+  expect walked(edit log, edit marks, log.state.end, 999, is_backward: true) == positions.reversed()
+
+  if each(false, true) { marks = Marks.new() }
+  damaged_at = positions[50]
+  flipped = damaged_at + each(0, 500)
+  Fs.files[file_name(1)][flipped] ^= 1
+  expect walked(edit log, edit marks, log.state.end, 999, is_backward: true) fails disk.Damaged {
+    offset: damaged_at,
+    ..,
+  }
 }
