@@ -3,6 +3,7 @@
 import io
 import random
 import system { FakeDisk }
+import ./log_query { LogQuery }
 import ./record { Address, Item, Payload }
 import ./store { Manifest, Settings, Store }
 import ./stream { Query }
@@ -21,10 +22,24 @@ table Name | text: Str  | category: Str? {
 
 type Few = Size where it <= 4
 
+type Kind = made | paid | sent
+type Category = order | user | other
+
+// `from` is in 200ths of the log, so some are past its end.
+data LogRead {
+  from: u8?,
+  is_backward: Bool,
+  limit: Few?,
+  categories: List<Category>,
+  kinds: List<Kind>,
+}
+
 type Step =
   | append(Name, extra_events: Few)
   | append_expecting(Name, version: Few)
   | read(Name, from: Few?, is_backward: Bool, limit: Few?)
+  | read_log(LogRead)
+  | read_next_page(limit: Few)
   | cap(Name, count: Few)  // 0 lifts the cap.
   | truncate(Name, events_left: Few)
   | close(Name)
@@ -35,10 +50,16 @@ type Step =
   | scavenge
   | crash_in_scavenge(commits_made: Few)
 
-type ModelBody = text(Text) | link(stream: Text, number: Int)
+type ModelBody = event(Payload) | link(stream: Text, number: Int)
 
 // `position` is what the store said when the event was first read, and it may never say another.
-data ModelEvent { body: ModelBody, position: Int? = none, is_removed: Bool = false }
+// `serial` counts the events of all streams, in the order that they were appended.
+data ModelEvent {
+  body: ModelBody,
+  serial: Int = 0,
+  position: Int? = none,
+  is_removed: Bool = false,
+}
 
 data ModelStream { events: List<ModelEvent> = [], cap: Int? = none, is_closed: Bool = false }
 
@@ -61,6 +82,7 @@ type World {
   saved: Manifest,
   saved_model: Map<Text, ModelStream> = Map(),
   events_made: Int = 0,
+  checkpoint: Int = 0,
 }
 
 fn World.new(segment_bytes: u8, tail_bytes: u8, scale: Size = 1) -> World {
@@ -75,7 +97,12 @@ fn World.stream(edit self, name: Str) -> edit ModelStream {
 
 fn World.append(edit self, which: Name, expected: Size, count: Size) {
   name = which.text
-  events = List.filled_by(count, i => Payload { kind: "made", data: "<event {@events_made + i}>" })
+  first = @events_made
+  events = List.filled_by(count, i => Payload {
+    kind: Kind.all[(first + i) % Kind.all.size].name,
+    data: "<event {first + i}>",
+  })
+
   @events_made += count
   if which is :orders | :users {
     expect @store.append(name, expected, events) fails stream.Refusal.category
@@ -93,8 +120,8 @@ fn World.append(edit self, which: Name, expected: Size, count: Size) {
   }
 
   expect @store.append(name, expected, events).version == expected + count
-  for event in events {
-    @stream(name).events.push(ModelEvent { body: :text(event.data) })
+  for i, event in events {
+    @stream(name).events.push(ModelEvent { body: :event(event), serial: first + i })
   }
 
   @stream(name).apply_cap()
@@ -139,7 +166,7 @@ fn World.check_read(edit self, name: Str, query: Query) {
 fn World.check_item(edit self, at: Address, item: Item) {
   @check_position(at)
   match copy @stream(at.stream).events[at.number - 1].body {
-    :text(data) => expect item == :event(Payload { kind: "made", data })
+    :event(payload) => expect item == :event(payload)
     :link(stream, number) => {
       :link(to, payload) = item else panic("a category has only links")
       expect to.stream == stream and to.number == number
@@ -154,6 +181,93 @@ fn World.check_position(edit self, at: Address) {
   edit event = @stream(at.stream).events[at.number - 1]
   expect (event.position else at.position) == at.position
   event.position = at.position
+}
+
+// Returns the events that haven't been removed, in the order that they were appended. Their
+// positions are the ones that reading their own streams gives.
+fn World.live_events(edit self) -> List<(Address, Payload)> {
+  var found = List<(Int, Address, Payload)>()
+  for name in Name.all {
+    if @stream(name.text).events.any(event => event.position is none and not event.is_removed) {
+      @check_read(name.text, Query {})
+    }
+
+    for i, event in @stream(name.text).events {
+      :event(payload) = event.body else continue
+      if event.is_removed { continue }
+      position = event.position else panic("the event has been read")
+      found.push((event.serial, Address { stream: name.text, number: i + 1, position }, payload))
+    }
+  }
+
+  found.sorted_by(it => it.0).map(((_, at, payload)) => (at, payload))
+}
+
+// Returns `next`.
+fn World.check_log(edit self, query: LogQuery, end: Int) -> Int {
+  var expected = @live_events()
+  if query.is_backward { expected.reverse() }
+  if query.from is some(from) {
+    expected.retain(((at, _)) => if query.is_backward {
+      u64(at.position) <= from
+    } else {
+      u64(at.position) >= from
+    })
+  }
+
+  if not query.categories.is_empty() {
+    expected.retain(((at, _)) => query.categories.any(name => at.stream.starts_with("{name}-")))
+  }
+
+  if not query.kinds.is_empty() {
+    expected.retain(((_, payload)) => query.kinds.has(payload.kind))
+  }
+
+  if query.limit is some(limit) { expected.truncate(limit) }
+
+  var found = List<(Address, Item)>()
+  page = @store.read_log(query, (at, item) => found.push((at, item)))
+  expect found == expected.map(((at, payload)) => (at, Item.event(payload)))
+  expect page.count == found.size
+  if not query.is_backward {
+    expect page.next
+      == if query.limit != found.size {
+        end
+      } else if found.last() is some((at, _)) {
+        at.position + 1
+      } else {
+        Int(query.from else 0)
+      }
+  }
+
+  page.next
+}
+
+fn World.read_log(edit self, read: LogRead) {
+  @commit()
+  end = @saved.log.end
+  query = LogQuery {
+    from: read.from.map(part => u64((end * part).ceil_div(200))),
+    is_backward: read.is_backward,
+    limit: read.limit.map(limit => Size(limit * @scale)),
+    categories: Set.of(read.categories.map(category => Text(category.name))),
+    kinds: Set.of(read.kinds.map(kind => Text(kind.name))),
+  }
+
+  if query.from is some(from) and from > u64(end) {
+    expect @store.read_log(
+      query,
+      (_, _) => panic("nothing is read"),
+    ) fails stream.Refusal.past_log_end(end)
+  } else {
+    _ = @check_log(query, end)
+  }
+}
+
+// Reads the page after the last one, whatever has happened to the store since.
+fn World.read_next_page(edit self, limit: Size) {
+  @commit()
+  @checkpoint = @check_log(LogQuery { from: u64(@checkpoint), limit }, @saved.log.end)
 }
 
 fn World.commit(edit self) {
@@ -187,7 +301,9 @@ fn World.scavenge(edit self) {
   texts = Set.of(on_disk.split('<').map(rest => concat(["<", rest.cut('>').0, ">"])))
   for _, stream in @model {
     for event in stream.events {
-      if event.body is :text(data) { expect texts.has(data.bytes) == not event.is_removed }
+      if event.body is :event(payload) {
+        expect texts.has(payload.data.bytes) == not event.is_removed
+      }
     }
   }
 }
@@ -198,6 +314,8 @@ fn World.take_step(edit self, step: Step) {
     :append_expecting(name, version) => @append(name, version, 1)
     :read(name, from, is_backward, limit) =>
       @check_read(name.text, Query { from: from.map(n => Size(n * @scale)), is_backward, limit })
+    :read_log(read) => @read_log(read)
+    :read_next_page(limit) => @read_next_page(limit * @scale)
     :cap(name, count) => @cap(name.text, count * @scale)
     :truncate(name, left) =>
       @truncate(name.text, max(@stream(name.text).events.size - left * @scale, 0))
@@ -233,6 +351,9 @@ fn World.check_all(edit self) {
     expect head.cap == expected.cap and head.is_closed == expected.is_closed
     @check_read(name.text, Query {})
   }
+
+  end = @store.read_log(LogQuery {}, (_, _) => {}).next
+  for is_backward in [false, true] { _ = @check_log(LogQuery { is_backward }, end) }
 }
 
 test "the store agrees with the model" (steps: List<Step>, segment_bytes: u8, tail_bytes: u8) {
@@ -245,7 +366,7 @@ test "the store agrees with the model" (steps: List<Step>, segment_bytes: u8, ta
 
 fn random_step(edit rng: random.Rng) -> Step {
   name = Name.all[rng.below(Name.all.size)]
-  match rng.below(22) {
+  match rng.below(25) {
     0..=8 => :append(name, rng.below(3))
     9 => :read(name, rng.below(5), rng.chance(0.5), rng.below(5))
     10 => :reopen
@@ -259,6 +380,14 @@ fn random_step(edit rng: random.Rng) -> Step {
       :crash_in_scavenge(rng.below(5))
     }
     16 if rng.chance(0.5) => :reindex
+    22 => :read_log(LogRead {
+      from: u8(rng.below(210)),
+      is_backward: rng.chance(0.5),
+      limit: rng.below(5),
+      categories: Category.all.filter(_ => rng.chance(0.3)),
+      kinds: Kind.all.filter(_ => rng.chance(0.3)),
+    })
+    23 | 24 => :read_next_page(rng.below(5))
     else => :commit
   }
 }
@@ -272,7 +401,7 @@ test "the store agrees with the model over a long history" (
   set_time_limit(120s)
   var world = World.new(segment_bytes, tail_bytes), rng = random.new(seed)
   for _ in 0..8 {
-    for _ in 0..20 { world.take_step(random_step(edit rng)) }
+    for _ in 0..23 { world.take_step(random_step(edit rng)) }
     world.check_all()
   }
 }

@@ -50,7 +50,7 @@ fn event_line(at: Address, payload: read Payload?) -> EventLine {
   }
 }
 
-data ErrorLine is Json { error: Str, version: Int? = none, message: Str? = none }
+data ErrorLine is Json { error: Str, version: Int? = none, end: Int? = none, message: Str? = none }
 
 pub fn refusal_line(refusal: Refusal) -> Text {
   json.encode(match refusal {
@@ -58,6 +58,7 @@ pub fn refusal_line(refusal: Refusal) -> Text {
     :past_end(version) => ErrorLine { error: "past_end", version }
     :closed => ErrorLine { error: "closed" }
     :category => ErrorLine { error: "category" }
+    :past_log_end(end) => ErrorLine { error: "past_end", end }
   })
 }
 

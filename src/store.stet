@@ -10,6 +10,8 @@ import ./disk { Stamp }
 import ./index { Index }
 import ./index_file
 import ./log { Position, SharedLog }
+import ./log_query { LogQuery, Page }
+import ./marks { Marks }
 import ./record { Address, Item, Payload, Record }
 import ./scavenge { Sieve }
 import ./stream { Change, Head, Query, Refusal, after_append, after_change }
@@ -44,7 +46,13 @@ pub fn Manifest.file_names(self) -> Set<Text> {
   )
 }
 
-pub type Store { settings: Settings, log: SharedLog, index: Index, encoded: List<u8> = [] }
+pub type Store {
+  settings: Settings,
+  log: SharedLog,
+  index: Index,
+  encoded: List<u8> = [],
+  pub marks: Marks = Marks.new(),
+}
 
 pub fn Store.open(files: Path, manifest: Manifest) -> Store {
   var store = Store.without_tail(files, manifest)
@@ -371,6 +379,42 @@ fn Store.target_at(edit self, address: Address) -> Address {
 fn Store.find_in_record<R: Owned>(edit self, position: Position, find: fn(Record) -> R?) -> R {
   @log.with_record(position, encoded => find(try bytes.try_decode<Record>(encoded)))
     else fail log.damaged(position)
+}
+
+// Calls `visit` with each event of any stream that the query asks for, in order of position. It
+// reads no further than the event that reaches the limit.
+pub fn Store.read_log<E>(edit self, query: LogQuery, visit: fn(Address, Item) fails E) -> Page {
+  from = query.start_in(@log.state.end)
+  var page = Page { count: 0, next: from }
+  if query.limit == 0 { return page }
+
+  @log.walk(edit @marks, from, query.is_backward, (position, encoded) => {
+    if wanted_event(edit @index, query, position, encoded) is some((address, payload)) {
+      visit(address, :event(payload))
+      page = Page { count: page.count + 1, next: position + 1 }
+    }
+
+    query.limit != page.count
+  })
+
+  if query.limit == page.count { page } else { Page { ..page, next: @log.state.end } }
+}
+
+// As with a link, the event's own stream says whether it's gone, so a scavenge changes no answer.
+fn wanted_event(
+  edit index: Index,
+  query: LogQuery,
+  position: Position,
+  encoded: [u8],
+) -> (Address, Payload)? {
+  record = bytes.try_decode<Record>(encoded) else fail log.damaged(position)
+  :event(stream, number, kind, data) = record else return none
+  if not query.matches(stream, kind) { return none }
+
+  head = index.head(stream)
+  if number > head.version { fail index_file.Lost { stream, number } }
+  if not head.has(number) { return none }
+  (Address { stream, number, position }, Payload { kind, data })
 }
 
 // Rewrites the log without the records that nobody can read any more, and returns how many bytes

@@ -266,6 +266,8 @@ test "a record that can't be decoded is damage, and isn't scavenged away" {
   var store = new_store()
   position = store.log.add("not a record")
   expect store.verify() fails disk.Damaged { offset: position, .. }
+  query = LogQuery { is_backward: each(false, true), kinds: Set.of([Text("other")]) }
+  expect store.read_log(query, (_, _) => {}) fails disk.Damaged { offset: position, .. }
   expect store.scavenge(_ => {}) fails disk.Damaged { offset: position, .. }
   expect Store.open(".", store.unsealed_manifest()) fails disk.Damaged { offset: position, .. }
 }
@@ -281,6 +283,14 @@ test "an event that the index has lost is reported, and not skipped" {
   }
 
   expect store.verify() fails audit.Disagreement {}
+}
+
+test "an event that's in the log but not in the index is reported, and not skipped" {
+  var store = new_store()
+  _ = store.add("a", 0, ["a"])
+  _ = store.write(each(Record.event("a", 2, "noted", "b"), :event("b", 1, "noted", "b")))
+  query = LogQuery { is_backward: each(false, true) }
+  expect store.read_log(query, (_, _) => {}) fails index_file.Lost { .. }
 }
 
 test "a scavenge that's cut short keeps what it has done, and a whole one leaves one index file" {
@@ -305,7 +315,7 @@ test "a scavenge that's cut short keeps what it has done, and a whole one leaves
   }
 }
 
-type Pass = verify | read | read_links | reindex | scavenge
+type Pass = verify | read | read_links | read_log | read_log_backward | reindex | scavenge
 
 test "a pass over a store holds only a few large events in memory at once" {
   var written = new_store(segment_bytes: 500_000)
@@ -323,6 +333,10 @@ test "a pass over a store holds only a few large events in memory at once" {
       :verify => expect store.verify().records == 121
       :read => store.read("large-1", Query {}, (_, _) => {})
       :read_links => store.read("@large", Query { is_backward: true }, (_, _) => {})
+      :read_log | :read_log_backward => {
+        query = LogQuery { is_backward: pass is :read_log_backward }
+        expect store.read_log(query, (_, _) => {}).count == 40
+      }
       :reindex => _ = Store.reindexed(".", manifest)
       :scavenge => expect store.scavenge(_ => {}) > 0
     }

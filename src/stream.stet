@@ -34,8 +34,13 @@ pub Head is Bytes
 // What can be done to a stream besides appending. A cap of none lifts the cap.
 pub type Change = cap(Number?) | truncate(through: Size) | close
 
-// Why an append or a change was refused.
-pub type Refusal = wrong_version(actual: Size) | closed | past_end(version: Size) | category
+// Why an append, a change or a read of the whole log was refused.
+pub type Refusal =
+  | wrong_version(actual: Size)
+  | closed
+  | past_end(version: Size)
+  | category
+  | past_log_end(end: Size)
 
 pub Refusal is Shown {
   fn text(self) -> LogLine {
@@ -44,6 +49,7 @@ pub Refusal is Shown {
       :closed => "the stream is closed"
       :past_end(version) => "the stream only goes up to event {version}"
       :category => "only the store appends to a category stream"
+      :past_log_end(end) => "the log ends at position {end}"
     }
   }
 }

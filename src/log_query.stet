@@ -1,0 +1,36 @@
+// Which events a read of the whole log asks for, and where it resumes. Nothing here touches a file.
+import ./category
+import ./log { Position }
+import ./stream { Refusal }
+
+// Without `from`, reading starts at the oldest event or the newest. An empty set is no filter.
+pub data LogQuery {
+  from: u64? = none,
+  is_backward: Bool = false,
+  limit: Size? = none,
+  categories: Set<Text> = Set(),
+  kinds: Set<Text> = Set(),
+}
+
+pub fn LogQuery.matches(self, stream: Str, kind: Str) -> Bool {
+  (@kinds.is_empty() or @kinds.has(kind))
+    and (@categories.is_empty()
+      or category.category_of(stream) is some(name) and @categories.has(name[1..]))
+}
+
+// Returns the position to start from, in a log that ends at `end`.
+pub fn LogQuery.start_in(self, end: Position) -> Position {
+  from = @from else return if @is_backward { end } else { 0 }
+  if from > u64(end) { fail Refusal.past_log_end(end) }
+  Int(from)
+}
+
+// How many events a read gave. If it went forward, `next` is the `from` to resume with.
+pub data Page { count: Size, next: Position }
+
+test "a category is all of a name before its first dash, and a type has to be exact" {
+  query = LogQuery { categories: Set.of([Text("order"), "é"]), kinds: Set.of([Text("paid"), ""]) }
+  expect query.matches(each("order-1", "order-", "order-1-b", "é-1"), each("paid", ""))
+  expect not query.matches(each("order", "orders-1", "ord-er", "-order", "a-order-1"), "paid")
+  expect not query.matches("order-1", each("Paid", "paid ", "pai"))
+}
