@@ -1,6 +1,12 @@
 // Category streams. `@order` has a link to each event of every stream whose name starts with
 // `order-`.
 
+// What a category is called, without the `@` of its stream.
+pub type Name = Text
+  where not it.is_empty(), "can't be empty",
+    not it.contains("-"), "can't contain -",
+    not it.starts_with("@"), "can't start with @"
+
 // Only the store adds to these, so they hold nothing but links, and a link never leads to a link.
 pub fn is_category(stream: Str) -> Bool { stream.starts_with("@") }
 

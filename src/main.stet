@@ -4,8 +4,10 @@ import io
 import json
 import system
 import ./batch
+import ./category
 import ./disk
 import ./folder
+import ./log_query { LogQuery }
 import ./output
 import ./record { Payload }
 import ./store { ByteCount, Settings }
@@ -18,6 +20,7 @@ type Command =
   | init(Init)  // make a new store
   | append(stream: Name, Append)  // add events to a stream, all or none
   | read(stream: Name, Read)  // print a stream's events
+  | log(ReadLog)  // print the events of all streams, in the order that they happened
   | info(stream: Name)  // print a stream's version, and how many events it has
   | cap(stream: Name, count: Number)  // keep only a stream's newest events, from now on
   | uncap(stream: Name)  // lift a stream's cap
@@ -44,10 +47,22 @@ data Read {
   limit: Size?,    // print at most this many
 }
 
+data ReadLog {
+  from: u64?,                       // start at this position, or the nearest event past it
+  backward: Bool,                   // go from newer to older
+  limit: Size?,                     // print at most this many
+  categories: List<category.Name>,  // keep only this category's events. Repeat it for more
+  kinds: List<Text>,                // keep only events of this type. Repeat it for more
+}
+
 Options is cli.Cli { folder as "DIR", command as "COMMAND" }
 
 Append is cli.Cli {
   expected as "--expect VERSION", events as "-e --event TYPE DATA"
+}
+
+ReadLog is cli.Cli {
+  from as "--from POSITION", categories as "--category NAME", kinds as "--type TYPE"
 }
 
 const exit_refused: u8 = 1
@@ -88,6 +103,7 @@ fn run(path: Path, command: Command) {
         ),
       )
     }
+    :log(read) => print_log(path, read)
     :info(name) => {
       stream = exact(name)
       Console.print(
@@ -106,6 +122,21 @@ fn run(path: Path, command: Command) {
     :verify => Console.print(json.encode(folder.inspect(path, (edit store) => store.verify())))
     :reindex => folder.reindex(path)
   }
+}
+
+fn print_log(path: Path, read: ReadLog) {
+  query = LogQuery {
+    from: read.from,
+    is_backward: read.backward,
+    limit: read.limit,
+    categories: Set.of(read.categories.map(name => exact(name))),
+    kinds: Set.of(read.kinds.map(kind => exact(kind))),
+  }
+
+  _ = folder.inspect(
+    path,
+    (edit store) => store.read_log(query, (at, item) => Console.print(output.item_line(at, item))),
+  )
 }
 
 fn change_stream(path: Path, stream: Str, change: Change) {

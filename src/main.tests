@@ -25,9 +25,11 @@ fn with_orders(scene: fn()) {
   })
 }
 
-const reads: List<Text> = [
+const order_reads: List<Text> = [
   "db read order-1", "db info order-1", "db read order-2", "db read @order",
 ]
+
+const reads: List<Text> = order_reads + ["db log", "db log --backward"]
 
 test "events are appended and read" with scenarios {
   with_orders(() => {
@@ -120,6 +122,7 @@ table Example  | arguments: Str {
   scavenge     | "db scavenge"
   reindex      | "db reindex"
   read         | "db read order-1"
+  log          | "db log"
 }
 
 fn store_commands() -> List<Text> {
@@ -220,7 +223,9 @@ test "merged files are removed, but not while there's a reader" with scenarios {
   })
 }
 
-fn read_all() -> List<Text> { reads.map(command => run_command(command).stdout) }
+fn read_all(commands: [Text] = reads) -> List<Text> {
+  commands.map(command => run_command(command).stdout)
+}
 
 fn disk_has(text: Str) -> Bool {
   scenarios.main_host().edit_disk(disk => disk.files.any((_, contents) => contents.contains(text)))
@@ -382,13 +387,13 @@ test "a batch that stays open notices that files were replaced, though the log d
     process.type_text(append_request("a", 0))
     expect scenarios.becomes_true(5s, () => process.stdout().lines().size == 1)
 
-    before = read_all()
+    before = read_all(order_reads)
     _ = ok(each("scavenge", "reindex"))
     process.type_text(append_request("a", 1))
     process.close_input()
     expect process.wait_for_exit(1m) == 0
     _ = ok("verify")
-    expect read_all() == before and ok("read a").lines().size == 2
+    expect read_all(order_reads) == before and ok("read a").lines().size == 2
   })
 }
 
@@ -575,6 +580,7 @@ test "a store that the first version wrote can still be used" with scenarios {
       `{"stream":"order-2","number":2,"position":227,"type":"paid","data":"3.00"}}`,
     ]
 
+    expect positions(ok("log --category order")) == [28, 108, 227]
     expect ok("append order-2 --expect 2 -e sent post").trim()
       == `{"stream":"order-2","version":3,"count":3,"cap":5,"closed":false}`
     for command in ["scavenge", "reindex", "verify"] {
@@ -594,7 +600,14 @@ test "a file from another store is damage, and no number is used again because o
     expect run_command("other append o-2 --expect 0 -e a b").exit_code == 0
 
     copy_files("other/files/{file}", "db/files/{file}")
-    for command in ["verify", "info o-1", "read @o", "append o-1 --expect 0 -e a b", "scavenge"] {
+    for command in [
+      "verify",
+      "info o-1",
+      "read @o",
+      "log",
+      "append o-1 --expect 0 -e a b",
+      "scavenge",
+    ] {
       result = run_command("db {command}")
       expect result.exit_code == 3 and result.stdout == "" and result.stderr.contains(file)
     }
@@ -729,5 +742,110 @@ test "the room that a killed run took is given back by the first command that la
     set_free_bytes(0)
     expect run_command(Example.append.arguments).exit_code == 3
     expect run_command(Example.append.arguments).exit_code == 0
+  })
+}
+
+fn positions(output: Str) -> List<Int> {
+  output.split_text(`"position":`)
+    .list()[1..]
+    .map(rest => rest.cut(',').0.to_int() else panic("a position"))
+}
+
+const shop_events: List<Text> = [
+  `{"stream":"order-1","number":1,"position":0,"type":"placed","data":"tea"}`,
+  `{"stream":"payment-1","number":1,"position":54,"type":"paid","data":"4.50"}`,
+  `{"stream":"settings","number":1,"position":114,"type":"changed","data":"vat"}`,
+  `{"stream":"order-2","number":1,"position":177,"type":"placed","data":"jam"}`,
+  `{"stream":"order-2","number":2,"position":205,"type":"paid","data":"2.00"}`,
+  `{"stream":"payment-2","number":1,"position":286,"type":"paid","data":"2.00"}`,
+  `{"stream":"order-1","number":2,"position":315,"type":"shipped","data":"post"}`,
+]
+
+// The lines for the events with these indexes in `shop_events`.
+fn shop_lines(indexes: [Int]) -> Text { indexes.map(i => "{shop_events[i]}\n").join("") }
+
+// Runs a scene with a store that has `shop_events`, and whose log ends at 373.
+fn with_shop(scene: fn()) {
+  scenarios.run(main, autostart: false, () => {
+    for command in [
+      "init --segment-bytes 120 --tail-bytes 150",
+      "append order-1 --expect 0 -e placed tea",
+      "append payment-1 --expect 0 -e paid 4.50",
+      "append settings --expect 0 -e changed vat",
+      "close @payment",
+      "append order-2 --expect 0 -e placed jam -e paid 2.00",
+      "append payment-2 --expect 0 -e paid 2.00",
+      "append order-1 --expect 1 -e shipped post",
+    ] {
+      _ = ok(command)
+    }
+
+    scene()
+  })
+}
+
+// Removes the events with the indexes 1 and 3, and all the links of @order. The log then ends
+// at 502.
+fn remove_from_shop() {
+  for command in ["truncate payment-1 1", "cap order-2 1", "uncap order-2", "truncate @order 4"] {
+    _ = ok(command)
+  }
+}
+
+test "log prints the events of all streams, either way and from anywhere" with scenarios {
+  with_shop(() => {
+    expect ok("log") == shop_lines([0, 1, 2, 3, 4, 5, 6])
+    expect ok("log --from 55 --limit 2") == shop_lines([2, 3])
+    expect ok("log --backward --limit 2") == shop_lines([6, 5])
+    expect ok("log --backward --from 113") == shop_lines([1, 0])
+    expect ok(
+      "log --category order --category payment --type paid --type changed --backward --from 286"
+    ) == shop_lines([5, 4, 1])
+    for options in ["--limit 0", "--from 373", "--category settings", "--type ''"] {
+      expect ok("log {options}") == ""
+    }
+  })
+}
+
+test "log leaves out removed events, and gives the same after a scavenge or a reindex"
+    with scenarios {
+  with_shop(() => {
+    remove_from_shop()
+    for command in ["verify", "scavenge", "reindex"] {
+      _ = ok(command)
+      expect ok("log") == shop_lines([0, 2, 4, 5, 6])
+      expect ok("log --category order") == shop_lines([0, 4, 6])
+      expect ok("log --backward --from 204") == shop_lines([2, 0])
+      expect ok("log --from 502") == ""
+        and ok("log --from 502 --backward --limit 1") == shop_lines([6])
+      for options in ["503", "503 --backward", "503 --limit 0", "18446744073709551615"] {
+        expect run_command("db log --from {options}")
+          == failure(1, "refused: the log ends at position 502")
+      }
+    }
+  })
+}
+
+test "log rejects a wrong command line" with scenarios {
+  with_orders(() => {
+    for options in [
+      "--category ''", "--category order-1", "--category @order", "--from -1", "--limit -1",
+    ] {
+      result = run_command("db log {options}")
+      expect result.exit_code == 2 and result.stdout == ""
+    }
+  })
+}
+
+test "log doesn't wait for a writer, or show what that hasn't committed" with scenarios {
+  with_orders(() => {
+    before = ok("log")
+    scenarios.main_host().run_function(() => folder.change("db", (edit store) => {
+      _ = store.append("a", 0, [Payload { kind: "t", data: "uncommitted" }])
+      _ = store.commit()
+      expect disk_has("uncommitted") and ok("log") == before
+    }))
+
+    expect ok("log").contains("uncommitted")
   })
 }

@@ -25,7 +25,7 @@ expect_text err 'at version 1'
 bad=$(printf '\377')
 for command in "append order-1 --expect 1 -e paid $bad" "append order-1 --expect 1 -e $bad x" \
     "append $bad --expect 0 -e paid x" "read $bad" "info $bad" "cap $bad 1" "uncap $bad" \
-    "truncate $bad 0" "close $bad"; do
+    "truncate $bad 0" "close $bad" "log --type $bad" "log --category $bad"; do
   expect_exit 2 "$PROGRAM" db $command
   expect_text err "isn't UTF-8"
 done
@@ -43,7 +43,7 @@ wait
 # Output that can't be written is an I/O failure, and a change may have been committed even so.
 echo '{"op":"info","stream":"a"}' > request
 for command in "append a --expect 0 -e a b" "read a" "info a" "cap a 1" "uncap a" "truncate a 0" \
-    "close a" batch scavenge verify; do
+    "close a" log batch scavenge verify; do
   expect_exit 3 sh -c '"$@" < request > /dev/full' sh "$PROGRAM" db $command
 done
 expect_exit 0 "$PROGRAM" db info a
