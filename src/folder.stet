@@ -66,7 +66,8 @@ pub fn Writer.change<R: Owned, E>(edit self, use: fn(edit Store) -> R fails E | 
   in_turn(copy @folder, (edit saved) => {
     var store = match take @kept.take() {
       some((manifest, open)) if manifest == saved => open
-      else => Store.open(files_in(@folder), saved)
+      some((_, outdated)) => Store.open(files_in(@folder), saved, outdated.marks)
+      none => Store.open(files_in(@folder), saved)
     }
 
     result = use(edit store)

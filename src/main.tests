@@ -351,6 +351,13 @@ test "a batch rejects what isn't a valid request" with scenarios {
       `{"op":"append","stream":"a","expect":0,"events":[]}`,
       `{"op":"read","stream":"a","limt":1}`,
       `{"op":"info","stream":""}`,
+      `{"op":"log","categories":[]}`,
+      `{"op":"log","types":[]}`,
+      `{"op":"log","categories":["order",""]}`,
+      `{"op":"log","categories":["order-1"]}`,
+      `{"op":"log","categories":["@order"]}`,
+      `{"op":"log","from":-1}`,
+      `{"op":"log","follow":true}`,
     ] {
       expect run_command("db batch", input: line).stdout.starts_with(`{"error":"invalid"`)
     }
@@ -847,5 +854,119 @@ test "log doesn't wait for a writer, or show what that hasn't committed" with sc
     }))
 
     expect ok("log").contains("uncommitted")
+  })
+}
+
+fn shop_page(indexes: [Int], next: Int?) -> Text {
+  events = `{"events":[` + indexes.map(i => shop_events[i]).join(",") + "]"
+  if next is some(position) { events + `,"next":` + "{position}}" } else { events + "}" }
+}
+
+test "a batch pages through the log" with scenarios {
+  with_shop(() => {
+    input = [
+      `{"op":"log","limit":2}`,
+      `{"op":"log","from":55,"limit":2}`,
+      `{"op":"log","from":178,"limit":3}`,
+      `{"op":"log","from":178,"limit":4}`,
+      `{"op":"log","from":7,"limit":0}`,
+      `{"op":"log","limit":0}`,
+      `{"op":"log","types":["refunded"]}`,
+      `{"op":"log","from":0,"backward":false,"limit":100,"categories":["order"],"types":["paid"]}`,
+    ].join("\n")
+
+    result = run_command("db batch", input: input)
+    expect result.exit_code == 0
+      and result.stdout.lines() == [
+        shop_page([0, 1], 55),
+        shop_page([2, 3], 178),
+        shop_page([4, 5, 6], 316),
+        shop_page([4, 5, 6], 373),
+        shop_page([], 7),
+        shop_page([], 0),
+        shop_page([], 373),
+        shop_page([4], 373),
+      ]
+  })
+}
+
+test "a batch's pages are the same after a scavenge or a reindex" with scenarios {
+  with_shop(() => {
+    remove_from_shop()
+    input = [
+      `{"op":"log","categories":["order"],"limit":3}`,
+      `{"op":"log","from":54,"limit":2}`,
+      `{"op":"log","from":204,"backward":true}`,
+      `{"op":"log","from":503}`,
+      `{"op":"log","from":503,"backward":true}`,
+      `{"op":"log","from":502}`,
+    ].join("\n")
+
+    for command in ["verify", "scavenge", "reindex"] {
+      _ = ok(command)
+      result = run_command("db batch", input: input)
+      expect result.exit_code == 1
+        and result.stdout.lines() == [
+          shop_page([0, 4, 6], 316),
+          shop_page([2, 4], 206),
+          shop_page([2, 0], none),
+          `{"error":"past_end","end":502}`,
+          `{"error":"past_end","end":502}`,
+          shop_page([], 502),
+        ]
+    }
+  })
+}
+
+test "a batch's log sees its earlier requests, from an empty store on" with scenarios {
+  scenarios.run(main, autostart: false, () => {
+    _ = ok("init")
+    whole = `{"op":"log"}` + "\n"
+    input = whole
+      + `{"op":"log","backward":true}`
+      + "\n"
+      + append_request("a", 0)
+      + whole
+      + `{"op":"truncate","stream":"a","through":1}`
+      + "\n"
+      + whole
+
+    expect run_command("db batch", input: input).stdout.lines() == [
+      `{"events":[],"next":0}`,
+      `{"events":[]}`,
+      `{"stream":"a","version":1,"count":1,"closed":false}`,
+      `{"events":[{"stream":"a","number":1,"position":0,"type":"t","data":"d"}],"next":15}`,
+      `{"stream":"a","version":1,"count":0,"closed":false}`,
+      `{"events":[],"next":41}`,
+    ]
+  })
+}
+
+// Leaves a mark after the segment's first record. Returns the position of the record there.
+fn append_past_a_mark() -> Int {
+  _ = ok("init --tail-bytes 1")
+  _ = ok("append a --expect 0 -e t {"z".repeat(40_000)} -e t second")
+  positions(ok("read a"))[1]
+}
+
+// Only a command that reads the segment from its start can notice this.
+fn damage_first_record() {
+  scenarios.main_host().edit_disk(disk => disk.files["db/files/00000001.segment"][100] ^= 1)
+}
+
+test "a batch resumes without reading the segment again, though others have written"
+    with scenarios {
+  scenarios.run(main, autostart: false, () => {
+    from = append_past_a_mark() + 1
+    process = scenarios.start_command("db batch")
+    process.type_text(`{"op":"log","limit":2}` + "\n")
+    expect scenarios.becomes_true(5s, () => process.stdout().lines().size == 1)
+
+    _ = ok("append a --expect 2 -e t third")
+    damage_first_record()
+    process.type_text(`{"op":"log","from":` + "{from}}")
+    process.close_input()
+    expect process.wait_for_exit(1m) == 0 and process.stdout().contains("third")
+    expect run_command("db log --from {from}").exit_code == 3
   })
 }

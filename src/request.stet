@@ -1,5 +1,7 @@
 // The requests that `batch` takes, each a line of JSON, and their replies.
 import json { Json }
+import ./category
+import ./log_query { LogQuery }
 import ./output
 import ./record { Payload }
 import ./store { Store }
@@ -8,6 +10,7 @@ import ./stream { Name, Number, Query, Refusal }
 type Request =
   | append(Append)
   | read(Read)
+  | log(ReadLog)
   | info(OfStream)
   | cap(Cap)
   | uncap(OfStream)
@@ -23,6 +26,20 @@ data Append { stream: Name, expected: Size, events: Events }
 Append is Json { expected as "expect" }
 
 data Read { stream: Name, from: Size?, backward: Bool = false, limit: Size? }
+
+type Categories = List<category.Name> where not it.is_empty(), "can't be empty"
+type Kinds = List<Text> where not it.is_empty(), "can't be empty"
+
+data ReadLog {
+  from: u64?,
+  backward: Bool = false,
+  limit: Size?,
+  categories: Categories?,
+  kinds: Kinds?,
+}
+
+ReadLog is Json { kinds as "types" }
+
 data OfStream { stream: Name }
 data Cap { stream: Name, count: Number }
 data Truncate { stream: Name, through: Size }
@@ -48,6 +65,7 @@ fn carry_out(edit store: Store, request: Request) -> Text {
   match request {
     :append(it) => output.head_line(it.stream, store.append(it.stream, it.expected, it.events))
     :read(it) => read_events(edit store, it)
+    :log(it) => read_log(edit store, it)
     :info(it) => output.head_line(it.stream, store.head(it.stream))
     :cap(it) => output.head_line(it.stream, store.change(it.stream, :cap(it.count)))
     :uncap(it) => output.head_line(it.stream, store.change(it.stream, :cap(none)))
@@ -61,4 +79,23 @@ fn read_events(edit store: Store, read: Read) -> Text {
   query = Query { from: read.from, is_backward: read.backward, limit: read.limit }
   store.read(read.stream, query, (at, item) => items.push(output.item_line(at, item)))
   "\{\"events\":[{items.join(",")}]}"
+}
+
+fn read_log(edit store: Store, read: ReadLog) -> Text {
+  query = LogQuery {
+    from: read.from,
+    is_backward: read.backward,
+    limit: read.limit,
+    categories: if read.categories is some(names) {
+      Set.of(names.map(name => Text(name)))
+    } else {
+      Set()
+    },
+    kinds: if read.kinds is some(kinds) { Set.of(kinds) } else { Set() },
+  }
+
+  var items = List<Text>()
+  page = store.read_log(query, (at, item) => items.push(output.item_line(at, item)))
+  next = if read.backward { "" } else { ",\"next\":{page.next}" }
+  "\{\"events\":[{items.join(",")}]{next}}"
 }

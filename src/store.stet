@@ -54,8 +54,10 @@ pub type Store {
   pub marks: Marks = Marks.new(),
 }
 
-pub fn Store.open(files: Path, manifest: Manifest) -> Store {
+// `marks` can be those that the same store had when it was last open.
+pub fn Store.open(files: Path, manifest: Manifest, take marks: Marks = Marks.new()) -> Store {
   var store = Store.without_tail(files, manifest)
+  store.marks = marks
   store.log.scan(
     manifest.index.end,
     (position, record) => replay(edit store.index, position, record, may_be_scavenged: false),
