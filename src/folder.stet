@@ -11,7 +11,7 @@ import io
 import json { Json }
 import ./disk
 import ./frame
-import ./log
+import ./log { Position }
 import ./store { Manifest, Settings, Store }
 
 pub type Problem = no_store | exists | not_folder
@@ -51,6 +51,10 @@ pub fn inspect<R: Owned, E>(folder: Path, use: fn(edit Store) -> R fails E) -> R
   var store = Store.open(files_in(folder), load_manifest(folder))
   use(edit store)
 }
+
+// Returns where the log ends. It takes no lock and syncs nothing, so it's cheap to ask often, but
+// the commit may not be durable yet. Use it only to decide when to `inspect`.
+pub fn peek_log_end(folder: Path) -> Position { read_manifest(folder).log.end }
 
 // Keeps the store open between turns, along with the manifest that it matches.
 pub type Writer { folder: Path, kept: (Manifest, Store)? = none }
@@ -201,15 +205,11 @@ fn has_files(folder: Path) -> Bool {
 }
 
 fn load_manifest(folder: Path) -> Manifest {
-  saved = io.read(manifest_in(folder))
+  manifest = read_manifest(folder)
 
   // Whoever saved it may have been killed before it was durable. If we showed or built on a commit
   // that a power cut then undid, its event numbers would be used again.
   io.sync(folder)
-
-  body = frame.body_of(saved, 0) else fail disk.Damaged { file: "the manifest", offset: 0 }
-  manifest = bytes.try_decode<Manifest>(body)
-    else fail disk.Damaged { file: "the manifest", offset: 0 }
 
   // The marker is made before any other file, so a reader has to look for it after them.
   if first_write_marker(manifest) is some(name)
@@ -219,6 +219,12 @@ fn load_manifest(folder: Path) -> Manifest {
   }
 
   manifest
+}
+
+fn read_manifest(folder: Path) -> Manifest {
+  saved = io.read(manifest_in(folder))
+  body = frame.body_of(saved, 0) else fail disk.Damaged { file: "the manifest", offset: 0 }
+  bytes.try_decode<Manifest>(body) else fail disk.Damaged { file: "the manifest", offset: 0 }
 }
 
 fn save_manifest(folder: Path, manifest: Manifest) {

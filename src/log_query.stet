@@ -28,6 +28,12 @@ pub fn LogQuery.start_in(self, end: Position) -> Position {
 // How many events a read gave. If it went forward, `next` is the `from` to resume with.
 pub data Page { count: Size, next: Position }
 
+// Makes a forward query ask for what's left after one of its pages.
+pub fn LogQuery.resume_after(edit self, page: Page) {
+  @from = u64(page.next)
+  if @limit is some(limit) { @limit = limit - page.count }
+}
+
 test "a category is all of a name before its first dash, and a type has to be exact" {
   query = LogQuery { categories: Set.of([Text("order"), "é"]), kinds: Set.of([Text("paid"), ""]) }
   expect query.matches(each("order-1", "order-", "order-1-b", "é-1"), each("paid", ""))

@@ -7,6 +7,7 @@ import ./batch
 import ./category
 import ./disk
 import ./folder
+import ./follow
 import ./log_query { LogQuery }
 import ./output
 import ./record { Payload }
@@ -53,7 +54,8 @@ data ReadLog {
   limit: Size?,                     // print at most this many
   categories: List<category.Name>,  // keep only this category's events. Repeat it for more
   kinds: List<Text>,                // keep only events of this type. Repeat it for more
-}
+  follow: Bool,                     // wait for new events, and print them as they're committed
+} where not (follow and backward), "--follow can't go with --backward"
 
 Options is cli.Cli { folder as "DIR", command as "COMMAND" }
 
@@ -133,6 +135,7 @@ fn print_log(path: Path, read: ReadLog) {
     kinds: Set.of(read.kinds.map(kind => exact(kind))),
   }
 
+  if read.follow { return follow.run(path, query) }
   _ = folder.inspect(
     path,
     (edit store) => store.read_log(query, (at, item) => Console.print(output.item_line(at, item))),

@@ -825,7 +825,9 @@ test "log leaves out removed events, and gives the same after a scavenge or a re
       expect ok("log --backward --from 204") == shop_lines([2, 0])
       expect ok("log --from 502") == ""
         and ok("log --from 502 --backward --limit 1") == shop_lines([6])
-      for options in ["503", "503 --backward", "503 --limit 0", "18446744073709551615"] {
+      for options in [
+        "503", "503 --backward", "503 --limit 0", "503 --follow", "18446744073709551615",
+      ] {
         expect run_command("db log --from {options}")
           == failure(1, "refused: the log ends at position 502")
       }
@@ -836,7 +838,12 @@ test "log leaves out removed events, and gives the same after a scavenge or a re
 test "log rejects a wrong command line" with scenarios {
   with_orders(() => {
     for options in [
-      "--category ''", "--category order-1", "--category @order", "--from -1", "--limit -1",
+      "--category ''",
+      "--category order-1",
+      "--category @order",
+      "--from -1",
+      "--limit -1",
+      "--follow --backward",
     ] {
       result = run_command("db log {options}")
       expect result.exit_code == 2 and result.stdout == ""
@@ -968,5 +975,157 @@ test "a batch resumes without reading the segment again, though others have writ
     process.close_input()
     expect process.wait_for_exit(1m) == 0 and process.stdout().contains("third")
     expect run_command("db log --from {from}").exit_code == 3
+  })
+}
+
+fn start_follower(options: Str = "") -> scenarios.HostProcess {
+  scenarios.start_command("db log --follow {options}", has_piped_output: true)
+}
+
+test "a follower ends at its limit, without waiting for more" with scenarios {
+  with_shop(() => {
+    remove_from_shop()
+    _ = ok("scavenge")
+    expect ok("log --follow --from 54 --limit 4") == shop_lines([2, 4, 5, 6])
+    expect ok("log --follow --limit 0") == ""
+  })
+}
+
+test "a follower prints each new event that matches within a second, up to its limit"
+    with scenarios {
+  with_shop(() => {
+    options = "--from 206 --category order --category user --limit 4"
+    follower = start_follower(options)
+    for command in [
+      "append settings --expect 1 -e changed tax",
+      "append user-1 --expect 0 -e joined ann",
+      "cap order-1 5",
+      "append order-2 --expect 2 -e sent post -e received thanks -e rated 5",
+    ] {
+      scenarios.wait(3s)
+      expect follower.exit_code() is none
+      _ = ok(command)
+      expected = ok("log {options}")
+      expect scenarios.becomes_true(900ms, () => follower.stdout() == expected)
+    }
+
+    expect follower.wait_for_exit(1s) == 0 and follower.stdout().lines().size == 4
+  })
+}
+
+test "a follower that waits keeps no file from a scavenge, and goes on after it" with scenarios {
+  with_orders(() => {
+    before = ok("log")
+    follower = start_follower()
+    scenarios.wait(1s)
+    _ = ok("truncate order-1 2")
+    scenarios.wait(1s)
+    expect scenarios.main_host().edit_disk(disk => disk.open_count()) == 0
+    expect ok("scavenge").contains(`"files_left":0`) and not disk_has("4.50")
+
+    _ = ok("reindex")
+    _ = ok("append order-1 --expect 2 -e placed again")
+    expected = before + ok("read order-1")
+    expect scenarios.becomes_true(900ms, () => follower.stdout() == expected)
+    follower.signal(:kill)
+  })
+}
+
+fn write_and_give_up() {
+  folder.change("db", (edit store) => {
+    _ = store.append("a", 0, [Payload { kind: "t", data: "uncommitted" }])
+    _ = store.commit()
+    scenarios.wait(2s)
+    fail NoAnswer {}
+  })
+}
+
+test "a follower prints nothing that hasn't been committed" with scenarios {
+  scenarios.run(main, autostart: false, () => {
+    _ = ok("init")
+    follower = start_follower("--limit 1")
+    scenarios.main_host().run_function(() => write_and_give_up() catch NoAnswer(_) {})
+    expect disk_has("uncommitted")
+    _ = ok("append a --expect 0 -e t d")
+    expect follower.wait_for_exit(1s) == 0 and follower.stdout() == ok("read a")
+  })
+}
+
+test "a follower gets each event once and in order, from several writers and a scavenger"
+    with scenarios {
+  with_orders(() => {
+    before = ok("log")
+    follower = start_follower("--limit 9")
+    scenarios.wait(1s)
+    simulate(only: [], () => {
+      _ = tasks.map_index(
+        3,
+        writer => for version in 0..3 {
+          _ = tasks.sleep(20ms * (writer + version))
+          _ = ok(
+            if writer < 2 {
+              "append user-{writer} --expect {version} -e t d"
+            } else {
+              ["truncate order-1 2", "scavenge", "reindex"][version]
+            }
+          )
+        },
+      )
+    })
+
+    expect follower.wait_for_exit(1s) == 0
+    expect follower.stdout() == before + ok("log --category user")
+  })
+}
+
+test "whatever fails, what a follower printed lasts, and it can resume from there" with scenarios {
+  with_orders(() => {
+    printed = simulate(() => {
+      follower = start_follower()
+      _ = run_command(Example.append.arguments)
+      scenarios.wait(200ms)
+      follower.signal(:kill)
+      _ = follower.wait_for_exit(1h)
+      follower.stdout()
+    })
+
+    scenarios.power_loss()
+    scenarios.main_host().start()
+    from = positions(printed).last().map(position => position + 1) else 0
+    expect printed + ok("log --from {from}") == ok("log")
+  })
+}
+
+test "a follower fails at damage, and doesn't go on past it" with scenarios {
+  with_orders(() => {
+    follower = start_follower()
+    scenarios.wait(1s)
+    before = follower.stdout()
+    if each(false, true) {
+      scenarios.write_file("db/manifest", "damaged")
+    } else {
+      scenarios.main_host().run_function(() => folder.change("db", (edit store) => {
+        _ = store.append("a", 0, ["harmed", "whole"].map(data => Payload { kind: "t", data }))
+        _ = store.commit()
+        scenarios.main_host().edit_disk(
+          disk => for _, edit contents in disk.files {
+            if contents.find_bytes("harmed") is some(at) { contents[at] ^= 1 }
+          }
+        )
+      }))
+    }
+
+    expect follower.wait_for_exit(1s) == 3 and follower.stdout() == before
+  })
+}
+
+test "a follower doesn't read the segment again for each new event" with scenarios {
+  scenarios.run(main, autostart: false, () => {
+    _ = append_past_a_mark()
+    follower = start_follower("--limit 3")
+    scenarios.wait(1s)
+    damage_first_record()
+    _ = ok("append a --expect 2 -e t third")
+    expect follower.wait_for_exit(1s) == 0 and follower.stdout().contains("third")
   })
 }

@@ -43,7 +43,7 @@ wait
 # Output that can't be written is an I/O failure, and a change may have been committed even so.
 echo '{"op":"info","stream":"a"}' > request
 for command in "append a --expect 0 -e a b" "read a" "info a" "cap a 1" "uncap a" "truncate a 0" \
-    "close a" log batch scavenge verify; do
+    "close a" log "log --follow" batch scavenge verify; do
   expect_exit 3 sh -c '"$@" < request > /dev/full' sh "$PROGRAM" db $command
 done
 expect_exit 0 "$PROGRAM" db info a

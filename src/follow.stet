@@ -1,0 +1,35 @@
+// Prints the log's events, and then goes on printing them as they're committed.
+import tasks
+import ./folder
+import ./log { Position }
+import ./log_query { LogQuery }
+import ./marks { Marks }
+import ./output
+
+const poll_interval = 100ms
+
+// Returns at the query's limit, or once output has been lost. The store is only open while there's
+// something new to read, since a scavenge can't free the space of files that a reader has.
+pub fn run(path: Path, take query: LogQuery) {
+  var marks = Marks.new()
+  loop {
+    page = folder.inspect(path, (edit store) => {
+      swap(edit store.marks, edit marks)
+      read = store.read_log(query, (at, item) => Console.print(output.item_line(at, item)))
+      swap(edit store.marks, edit marks)
+      read
+    })
+
+    query.resume_after(page)
+    if Stdout.flush() is :failed(_) or query.limit == 0 { return }
+    wait_for_end_to_leave(path, page.next)
+  }
+}
+
+// A scavenge or a reindex leaves the end where it is, so neither makes a follower open the store.
+fn wait_for_end_to_leave(path: Path, end: Position) {
+  loop {
+    if tasks.sleep(poll_interval) is not :woke { fail NoAnswer {} }
+    if folder.peek_log_end(path) != end { return }
+  }
+}
