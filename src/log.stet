@@ -137,6 +137,8 @@ fn SharedLog.scan_segment<E>(
 
 // Calls `visit` with each record at or after `from`, or going backward at or before it, until that
 // returns false. Unlike in a scan, `from` can be any position.
+//
+// It closes each segment that it has passed, since a scavenged one's layout can take megabytes.
 pub fn SharedLog.walk<E>(
   edit self,
   edit marks: Marks,
@@ -168,6 +170,8 @@ fn SharedLog.walk_forward<E>(
 
       if not is_whole { return }
     }
+
+    @readers.remove(@state.segments[at].id)
   }
 }
 
@@ -194,6 +198,8 @@ fn SharedLog.walk_backward<E>(
         }
       }
     }
+
+    @readers.remove(@state.segments[at].id)
   }
 }
 

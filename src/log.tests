@@ -1,5 +1,6 @@
 import io
 import system { FakeDisk }
+import tasks
 import ./frame
 
 with Fs, Disk, FileInfo, FileControl = FakeDisk.new()
@@ -192,4 +193,23 @@ test "a backward walk crosses marks and segments, and stops at damage" {
     offset: damaged_at,
     ..,
   }
+}
+
+test "a walk doesn't keep the layout of each scavenged segment that it has passed" {
+  var written = SharedLog.new(".", 10_000, State {})
+  positions = List.filled_by(60_000, _ => add_padded(edit written, 0))
+  drop_all_but(edit written, Set.of(positions.chunks(2).map(pair => pair[0])))
+  state = written.state
+  expect state.segments.size > 30
+
+  is_backward = each(false, true)
+  tasks.isolated(limits: tasks.Limits { memory: 400_000 }, () => {
+    var log = SharedLog.new(".", 10_000, state), marks = Marks.new(), count = 0
+    log.walk(edit marks, if is_backward { state.end } else { 0 }, is_backward, (_, _) => {
+      count += 1
+      true
+    })
+
+    expect count == 30_000
+  })
 }
