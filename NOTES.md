@@ -47,8 +47,8 @@
   writers wait for it. `read`, `log`, `info` and `verify` don't wait, and see the store as it was when
   they began. A follower sees it afresh each time that the log has grown.
 - While one of those four is reading, replaced files are left for a later writer to remove.
-  `scavenge` reports how many as `files_left`. An idle `batch` holds on to the space of removed files
-  until its next request.
+  `scavenge` gives them a quarter of a second to finish, and then reports how many as `files_left`.
+  An idle `batch` holds on to the space of removed files until its next request.
 - Each request in a batch stands alone, so a refusal doesn't undo or stop the others. Blank lines get
   no reply. A batch's `read` or `log` takes a writer's turn and holds its reply in memory, so give it a
   `limit` if there are many events.

@@ -14,6 +14,9 @@ import ./frame
 import ./log { Position }
 import ./store { Manifest, Settings, Store }
 
+// The last commit before a scavenge may have woken a follower, which only reads for a moment.
+const wait_for_followers = 250ms
+
 pub type Problem = no_store | exists | not_folder
 
 pub Problem is Shown {
@@ -97,7 +100,7 @@ pub fn scavenge(folder: Path) -> Scavenged {
     removed_bytes = store.scavenge(manifest => commit(folder, edit saved, manifest))
 
     // Here removing the old files is the point, so it has to succeed, and to last.
-    files_left = sweep(folder, saved)
+    files_left = sweep(folder, saved, wait: wait_for_followers)
     io.sync(files_in(folder))
     Scavenged { removed_bytes, log_bytes: store.log_bytes(), files_left }
   })
@@ -164,9 +167,9 @@ fn commit(folder: Path, edit saved: Manifest, manifest: Manifest) {
 }
 
 // Removes the files that a durable manifest doesn't name: those that were replaced, and those of a
-// run that didn't commit. If there's a reader, it may need them, so they're left for the next
-// writer. Returns how many were left.
-fn sweep(folder: Path, manifest: Manifest) -> Size {
+// run that didn't commit. If there's still a reader after `wait`, it may need them, so they're left
+// for the next writer. Returns how many were left.
+fn sweep(folder: Path, manifest: Manifest, wait: Duration = 0s) -> Size {
   claim before remove_file(_, name) { not manifest.file_names().has(name) }
 
   var in_use = manifest.file_names()
@@ -175,7 +178,7 @@ fn sweep(folder: Path, manifest: Manifest) -> Size {
   if unused.is_empty() { return 0 }
 
   // The lock needn't be held, since a reader who starts from now on gets this manifest.
-  no_readers = io.lock(files_in(folder), wait: 0s) catch io.Error { reason: :busy, .. } {
+  no_readers = io.lock(files_in(folder), wait) catch io.Error { reason: :busy, .. } {
     return unused.size
   }
 

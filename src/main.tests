@@ -1031,6 +1031,22 @@ test "a follower that waits keeps no file from a scavenge, and goes on after it"
   })
 }
 
+// A truncation wakes a follower, which has the store open for a moment even with nothing to print.
+test "a scavenge frees its space though a reader has the store for a moment" with scenarios {
+  with_orders(() => {
+    _ = ok("truncate order-1 2")
+    scavenger = scenarios.main_host().run_function(() => folder.inspect("db", _ => {
+      started = scenarios.start_command("db scavenge")
+      scenarios.wait(100ms)
+      expect disk_has("4.50")
+      started
+    }))
+
+    expect scavenger.wait_for_exit(1s) == 0 and scavenger.stdout().contains(`"files_left":0`)
+    expect not disk_has("4.50")
+  })
+}
+
 fn write_and_give_up() {
   folder.change("db", (edit store) => {
     _ = store.append("a", 0, [Payload { kind: "t", data: "uncommitted" }])
