@@ -985,7 +985,7 @@ fn start_follower(options: Str = "") -> scenarios.HostProcess {
 test "a follower ends at its limit, without waiting for more" with scenarios {
   with_shop(() => {
     remove_from_shop()
-    _ = ok("scavenge")
+    expect ok("scavenge").trim() == `{"removed_bytes":197,"log_bytes":305,"files_left":0}`
     expect ok("log --follow --from 54 --limit 4") == shop_lines([2, 4, 5, 6])
     expect ok("log --follow --limit 0") == ""
   })

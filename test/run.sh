@@ -48,3 +48,21 @@ for command in "append a --expect 0 -e a b" "read a" "info a" "cap a 1" "uncap a
 done
 expect_exit 0 "$PROGRAM" db info a
 expect_text out '"version":1,"count":1,"closed":true'
+
+# A follower's events reach a real pipe while it's still running, and a scavenge doesn't disturb it.
+mkfifo pipe
+from=$(echo '{"op":"log"}' | "$PROGRAM" db batch | sed 's/.*"next":\([0-9]*\)}$/\1/')
+timeout 60 "$PROGRAM" db log --follow --from "$from" --category user --limit 3 > pipe &
+follower=$!
+exec 3< pipe
+for version in 0 1 2; do
+  expect_exit 0 "$PROGRAM" db append other-1 --expect "$version" -e skipped x
+  expect_exit 0 "$PROGRAM" db append user-1 --expect "$version" -e joined ann
+  read -r followed <&3
+  expect_exit 0 "$PROGRAM" db read user-1
+  [ "$followed" = "$(cat out)" ]
+  expect_exit 0 "$PROGRAM" db truncate user-1 $((version + 1))
+  expect_exit 0 "$PROGRAM" db scavenge
+  expect_text out '"files_left":0'
+done
+wait "$follower"

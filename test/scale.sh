@@ -51,11 +51,17 @@ size_before=$(cat db/files/*.segment | wc -c)
 [ "$(cat db/files/*.segment | wc -c)" -lt $((size_before * 5 / 6)) ]
 "$PROGRAM" db read @order | cmp - before
 
+# The log has the events that those links still lead to, in the same order.
+awk -F '[{}]' '!/"gone"/ { print "{" $3 "}" }' before > events
+"$PROGRAM" db log | cmp - events
+
 rm db/files/*.index
 "$PROGRAM" db reindex
 "$PROGRAM" db verify
 tail -n 1000 before | tac > newest
 "$PROGRAM" db read @order --backward --limit 1000 | cmp - newest
+tail -n 1000 events | tac > newest
+"$PROGRAM" db log --backward --limit 1000 | cmp - newest
 expect "$("$PROGRAM" db append order-0 --expect 2 -e again x)" \
   '{"stream":"order-0","version":3,"count":1,"closed":false}'
 
@@ -66,3 +72,4 @@ expect "$("$PROGRAM" db append order-0 --expect 2 -e again x)" \
   printf '"}]}\n'
 } | "$PROGRAM" db batch
 expect "$("$PROGRAM" db read large | tr -cd z | wc -c)" 100000000
+expect "$("$PROGRAM" db log --backward --limit 1 | tr -cd z | wc -c)" 100000000
