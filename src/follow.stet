@@ -5,12 +5,18 @@ import ./log { Position }
 import ./log_query { LogQuery }
 import ./marks { Marks }
 import ./output
+import ./store { Store }
 
 const poll_interval = 100ms
 
 // Returns at the query's limit, or once output has been lost. The store is only open while there's
 // something new to read, since a scavenge can't free the space of files that a reader has.
 pub fn run(path: Path, take query: LogQuery) {
+  // Each read starts where the one before it stopped.
+  claim before Store.read_log(_, asked, _) {
+    if last Store.read_log returned page { asked.from == u64(page.next) }
+  }
+
   var marks = Marks.new()
   loop {
     page = folder.inspect(path, (edit store) => {

@@ -55,6 +55,9 @@ pub fn Index.run_with(edit self, stream: Str, number: Int) -> Run {
 }
 
 fn Index.newest_sealed_run(edit self, stream: Str, number: Int) -> Run? {
+  // An older file mustn't answer for one that's damaged.
+  claim if succeeds { disk.Input.with_frame never failed }
+
   hash = filter.hash_of(stream)
   for i in reverse 0..@files.size {
     if take @files[i].find(stream, hash, number) is some(run) { return run }

@@ -146,6 +146,9 @@ pub fn SharedLog.walk<E>(
   is_backward: Bool,
   visit: fn(Position, [u8]) -> Bool fails E,
 ) {
+  // It never steps over a damaged frame.
+  claim if succeeds { disk.Input.with_frame never failed } except [visit]
+
   if is_backward {
     @walk_backward(edit marks, from, visit)
   } else {
@@ -188,6 +191,8 @@ fn SharedLog.walk_backward<E>(
       extent = copy reader.layout.extents[i]
       var end = min(extent.end(), from + 1)
       while end > extent.position {
+        invariant end <= from + 1
+
         for position in reverse reader.last_positions(edit marks, extent, end) {
           offset = extent.offset + position - extent.position
           if not reader.input.with_frame(offset, position, (record, _) => visit(position, record)) {
@@ -353,8 +358,14 @@ fn Reader.last_positions(
   extent: Extent,
   end: Position,
 ) -> List<Position> {
+  claim if succeeds {
+    every position in result { extent.position <= position < end }
+  }
+
   var positions = List<Position>()
   _ = @walk(edit marks, extent, end - 1, end, (position, _) => {
+    invariant every found in positions { extent.position <= found < end }
+
     if positions.first() is some(mark) and position - mark >= bytes_between_marks {
       positions.clear()
     }

@@ -13,6 +13,14 @@ pub data LogQuery {
 }
 
 pub fn LogQuery.matches(self, stream: Str, kind: Str) -> Bool {
+  // An event has to pass both filters, and any one of a filter's names will do.
+  claim {
+    is_of_kind = @kinds.is_empty() or @kinds.has(kind)
+    is_in_category = @categories.is_empty()
+      or stream.find('-') is some(dash) and dash > 0 and @categories.has(stream[..dash])
+    result == (is_of_kind and is_in_category)
+  }
+
   (@kinds.is_empty() or @kinds.has(kind))
     and (@categories.is_empty()
       or category.category_of(stream) is some(name) and @categories.has(name[1..]))
@@ -20,6 +28,15 @@ pub fn LogQuery.matches(self, stream: Str, kind: Str) -> Bool {
 
 // Returns the position to start from, in a log that ends at `end`.
 pub fn LogQuery.start_in(self, end: Position) -> Position {
+  claim fails == (@from is some(from) and from > end)
+  claim if succeeds {
+    if @from is some(from) {
+      result == from
+    } else {
+      result == if @is_backward { end } else { 0 }
+    }
+  }
+
   from = @from else return if @is_backward { end } else { 0 }
   if from > u64(end) { fail Refusal.past_log_end(end) }
   Int(from)

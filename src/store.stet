@@ -386,11 +386,37 @@ fn Store.find_in_record<R: Owned>(edit self, position: Position, find: fn(Record
 // Calls `visit` with each event of any stream that the query asks for, in order of position. It
 // reads no further than the event that reaches the limit.
 pub fn Store.read_log<E>(edit self, query: LogQuery, visit: fn(Address, Item) fails E) -> Page {
+  // It looks at no record on the wrong side of `from`, so resuming repeats nothing from before it.
+  claim before wanted_event(_, asked, position, _) {
+    identical(asked, query)
+      and if query.from is some(from) {
+        if query.is_backward { position <= from } else { position >= from }
+      }
+  }
+
+  claim if succeeds and query.limit is some(limit) { result.count <= limit }
+
+  // A page that isn't full resumes at the log's end. A full one moves on, unless its limit is 0.
+  claim if succeeds and not query.is_backward {
+    if query.limit != result.count {
+      result.next == @log.state.end
+    } else if query.limit == 0 {
+      result.next == (query.from else 0)
+    } else {
+      result.next > (query.from else 0)
+    }
+  }
+
+  // Damage that the walk meets is reported.
+  claim if succeeds { SharedLog.walk never failed }
+
   from = query.start_in(@log.state.end)
   var page = Page { count: 0, next: from }
   if query.limit == 0 { return page }
 
   @log.walk(edit @marks, from, query.is_backward, (position, encoded) => {
+    invariant if query.limit is some(limit) { page.count < limit }
+
     if wanted_event(edit @index, query, position, encoded) is some((address, payload)) {
       visit(address, :event(payload))
       page = Page { count: page.count + 1, next: position + 1 }
@@ -409,6 +435,22 @@ fn wanted_event(
   position: Position,
   encoded: [u8],
 ) -> (Address, Payload)? {
+  // It's left out just if it isn't an event, doesn't match, or has been removed from its stream.
+  claim if succeeds {
+    match bytes.try_decode<Record>(encoded) {
+      some(:event(stream, number, kind, data)) if query.matches(stream, kind) => last Index.head(
+        _, stream,
+      ) returned head
+        and if number <= head.removed {
+          result is none
+        } else {
+          result == (Address { stream, number, position }, Payload { kind, data })
+        }
+      some(_) => result is none
+      none => false
+    }
+  }
+
   record = bytes.try_decode<Record>(encoded) else fail log.damaged(position)
   :event(stream, number, kind, data) = record else return none
   if not query.matches(stream, kind) { return none }
