@@ -394,6 +394,7 @@ pub fn Store.read_log<E>(edit self, query: LogQuery, visit: fn(Address, Item) fa
       }
   }
 
+  claim (fails Refusal) == (query.from is some(from) and from > old @log.state.end)
   claim if succeeds and query.limit is some(limit) { result.count <= limit }
 
   // A page that isn't full resumes at the log's end. A full one moves on, unless its limit is 0.
