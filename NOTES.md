@@ -4,6 +4,9 @@
 
 - **Is a follower "waiting" while its pipe is full?** Taken as no: it waits only once it has caught up.
   Until then it's a reader like `read`, so a scavenge leaves replaced files for a later writer to remove.
+- **Does "100 events within a second" hold however much `log` has to leave out?** Taken as no. It reads
+  past the events that a filter rejects, and removed ones that haven't been scavenged, so its time grows
+  with those. Avoiding that would take a new index, which appends would pay for.
 
 ## Rules that must always hold
 
