@@ -2,11 +2,11 @@
 
 ## Open questions about the spec
 
-- **Is a follower "waiting" while its pipe is full?** Taken as no: it waits only once it has caught up.
-  Until then it's a reader like `read`, so a scavenge leaves replaced files for a later writer to remove.
-- **Does "100 events within a second" hold however much `log` has to leave out?** Taken as no. It reads
-  past the events that a filter rejects, and removed ones that haven't been scavenged, so its time grows
-  with those. Avoiding that would take a new index, which appends would pay for.
+- **Should `log --changes` print a change that a later one to the same stream has replaced?** Taken as
+  no: only a stream's latest change has a line. The ticket asks for a line for each, but a scavenge drops
+  the earlier ones, and has already in existing stores, so printing them would break rules 6 and 11.
+  The latest line says all that rule 13 needs. A full history would need a scavenge to keep every change,
+  and so free less than it does today.
 
 ## Rules that must always hold
 
@@ -25,6 +25,9 @@
     and never before its commit. I miss one only if it was capped or truncated away before I reached it.
 11. Scavenging, merging and reindexing change no answer of `log`, including `next`.
 12. `log` reports damage that it meets, and never steps over it.
+13. If I read `log --changes` unfiltered to the end, at once or by resuming, I can tell which streams are
+    closed, categories apart, and which of the events that I was given are gone.
+14. A change is never printed before its commit.
 
 ## Other rules
 
@@ -51,6 +54,7 @@
   they began. A follower sees it afresh each time that the log has grown.
 - While one of those four is reading, replaced files are left for a later writer to remove.
   `scavenge` gives them a quarter of a second to finish, and then reports how many as `files_left`.
+  A follower is reading until it has caught up, even while its pipe is full.
   An idle `batch` holds on to the space of removed files until its next request.
 - Each request in a batch stands alone, so a refusal doesn't undo or stop the others. Blank lines get
   no reply. A batch's `read` or `log` takes a writer's turn and holds its reply in memory, so give it a
@@ -58,7 +62,13 @@
 - `log` refuses a `from` past the log's end even with a limit of 0, or with `--follow`.
 - To find where it starts, in either direction, `log` may read that segment from its beginning. So it
   can report damage that lies before the events that were asked for.
-- A follower only notices that its pipe was closed when it next has an event to print.
+- `log` gives 100 events within a second, but that doesn't cover reading past what it leaves out.
+- With `--changes`, `log` has a line for each stream's latest cap, uncap, truncation or close, with what
+  `info` would have printed just after it. A request that changed nothing doesn't count, nor does an
+  append that pushes events out, and a category stream has no line.
+- `--category` picks those lines by their stream, and `--type` doesn't apply to them. For `--from`,
+  `--backward`, `--limit`, `--follow` and `next`, they count as events do.
+- A follower only notices that its pipe was closed when it next has a line to print.
 - A damaged segment or manifest can't be repaired. Any command that needs the damaged part fails,
   and for the manifest or the part of the log that isn't indexed yet, that's every command.
 - A folder with a manifest but no files, or files but no manifest, is a damaged store, unless nothing
