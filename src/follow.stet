@@ -21,7 +21,7 @@ pub fn run(path: Path, take query: LogQuery) {
   loop {
     page = folder.inspect(path, (edit store) => {
       swap(edit store.marks, edit marks)
-      read = store.read_log(query, (at, item) => Console.print(output.item_line(at, item)))
+      read = store.read_log(query, entry => Console.print(output.entry_line(entry)))
       swap(edit store.marks, edit marks)
       read
     })

@@ -1,15 +1,16 @@
-// Which events a read of the whole log asks for, and where it resumes. Nothing here touches a file.
+// What a read of the whole log asks for, and where it resumes. Nothing here touches a file.
 import ./category
 import ./log { Position }
 import ./stream { Refusal }
 
-// Without `from`, reading starts at the oldest event or the newest. An empty set is no filter.
+// Without `from`, reading starts at the oldest entry or the newest. An empty set is no filter.
 pub data LogQuery {
   from: u64? = none,
   is_backward: Bool = false,
   limit: Size? = none,
   categories: Set<Text> = Set(),
   kinds: Set<Text> = Set(),
+  has_changes: Bool = false,
 }
 
 pub fn LogQuery.matches(self, stream: Str, kind: Str) -> Bool {
@@ -21,9 +22,16 @@ pub fn LogQuery.matches(self, stream: Str, kind: Str) -> Bool {
     result == (is_of_kind and is_in_category)
   }
 
-  (@kinds.is_empty() or @kinds.has(kind))
-    and (@categories.is_empty()
-      or category.category_of(stream) is some(name) and @categories.has(name[1..]))
+  (@kinds.is_empty() or @kinds.has(kind)) and @matches_category(stream)
+}
+
+pub fn LogQuery.matches_change(self, stream: Str) -> Bool {
+  @has_changes and not category.is_category(stream) and @matches_category(stream)
+}
+
+fn LogQuery.matches_category(self, stream: Str) -> Bool {
+  @categories.is_empty()
+    or category.category_of(stream) is some(name) and @categories.has(name[1..])
 }
 
 // Returns the position to start from, in a log that ends at `end`.
@@ -42,7 +50,7 @@ pub fn LogQuery.start_in(self, end: Position) -> Position {
   Int(from)
 }
 
-// How many events a read gave. If it went forward, `next` is the `from` to resume with.
+// How many entries a read gave. If it went forward, `next` is the `from` to resume with.
 pub data Page { count: Size, next: Position }
 
 // Makes a forward query ask for what's left after one of its pages.

@@ -138,7 +138,7 @@ fn print_log(path: Path, read: ReadLog) {
   if read.follow { return follow.run(path, query) }
   _ = folder.inspect(
     path,
-    (edit store) => store.read_log(query, (at, item) => Console.print(output.item_line(at, item))),
+    (edit store) => store.read_log(query, entry => Console.print(output.entry_line(entry))),
   )
 }
 

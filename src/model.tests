@@ -4,9 +4,9 @@ import io
 import random
 import system { FakeDisk }
 import ./log_query { LogQuery }
-import ./record { Address, Item, Payload }
+import ./record { Address, Entry, Item, Payload }
 import ./store { Manifest, Settings, Store }
-import ./stream { Query }
+import ./stream { Change, Query }
 
 with Fs, Disk, FileInfo, FileControl = FakeDisk.new()
 
@@ -32,6 +32,7 @@ data LogRead {
   limit: Few?,
   categories: List<Category>,
   kinds: List<Kind>,
+  has_changes: Bool,
 }
 
 type Step =
@@ -61,7 +62,42 @@ data ModelEvent {
   is_removed: Bool = false,
 }
 
-data ModelStream { events: List<ModelEvent> = [], cap: Int? = none, is_closed: Bool = false }
+// What `info` prints of a stream.
+data Info { version: Int, count: Int, cap: Int?, is_closed: Bool }
+
+// `position` is where the log ended just before it, and `serial` is that of the next event.
+data ModelChange { info: Info, serial: Int, position: Int }
+
+data ModelStream {
+  events: List<ModelEvent> = [],
+  cap: Int? = none,
+  is_closed: Bool = false,
+  latest_change: ModelChange? = none,
+}
+
+// What `log` prints of an event or a change.
+data Line { stream: Text, position: Int, body: LineBody }
+
+type LineBody = event(number: Int, Payload) | change(Info)
+
+fn line_for(entry: Entry) -> Line {
+  match entry {
+    :event(at, payload) => Line {
+      stream: at.stream,
+      position: at.position,
+      body: :event(at.number, payload),
+    }
+    :change(stream, position, head) => {
+      cap = head.cap.map(most => Int(most))
+      info = Info { version: head.version, count: head.count(), cap, is_closed: head.is_closed }
+      Line { stream, position, body: :change(info) }
+    }
+  }
+}
+
+fn ModelStream.info(self) -> Info {
+  Info { version: @events.size, count: @numbers().size, cap: @cap, is_closed: @is_closed }
+}
 
 fn ModelStream.numbers(self) -> List<Int> {
   List.filled_by(@events.size, i => i + 1).filter(number => not @events[number - 1].is_removed)
@@ -134,15 +170,29 @@ fn World.append(edit self, which: Name, expected: Size, count: Size) {
   }
 }
 
-fn World.cap(edit self, name: Str, count: Size) {
-  _ = @store.change(name, :cap(stream.Number.of(count)))
-  @stream(name).cap = if count == 0 { none } else { count }
-  @stream(name).apply_cap()
+// Where the log ends, with what hasn't been committed.
+fn World.log_end(edit self) -> Int {
+  @store.read_log(LogQuery { from: u64(@saved.log.end) }, _ => {}).next
 }
 
-fn World.truncate(edit self, name: Str, through: Size) {
-  _ = @store.change(name, :truncate(through))
-  for edit event in @stream(name).events[..through] { event.is_removed = true }
+fn World.change(edit self, name: Str, change: Change) {
+  position = @log_end()
+  serial = @events_made
+  _ = @store.change(name, change)
+
+  edit changed = @stream(name)
+  before = changed.info()
+  match change {
+    :cap(count) => changed.cap = count.map(most => Int(most))
+    :truncate(through) => for edit event in changed.events[..through] { event.is_removed = true }
+    :close => changed.is_closed = true
+  }
+
+  changed.apply_cap()
+  info = changed.info()
+  if info != before {
+    changed.latest_change = ModelChange { info, serial, position }
+  }
 }
 
 fn World.check_read(edit self, name: Str, query: Query) {
@@ -183,58 +233,69 @@ fn World.check_position(edit self, at: Address) {
   event.position = at.position
 }
 
-// Returns the events that haven't been removed, in the order that they were appended. Their
-// positions are the ones that reading their own streams gives.
-fn World.live_events(edit self) -> List<(Address, Payload)> {
-  var found = List<(Int, Address, Payload)>()
+// Returns the events that haven't been removed and each stream's latest change, in the order that
+// they were made. The events' positions are the ones that reading their own streams gives.
+fn World.live_lines(edit self) -> List<Line> {
+  var found = List<(Int, Line)>()
   for name in Name.all {
-    if @stream(name.text).events.any(event => event.position is none and not event.is_removed) {
-      @check_read(name.text, Query {})
+    stream = name.text
+    if @stream(stream).events.any(event => event.position is none and not event.is_removed) {
+      @check_read(stream, Query {})
     }
 
-    for i, event in @stream(name.text).events {
+    for i, event in @stream(stream).events {
       :event(payload) = event.body else continue
       if event.is_removed { continue }
       position = event.position else panic("the event has been read")
-      found.push((event.serial, Address { stream: name.text, number: i + 1, position }, payload))
+      found.push((event.serial, Line { stream, position, body: :event(i + 1, payload) }))
+    }
+
+    if name is not :orders | :users and @stream(stream).latest_change is some(change) {
+      found.push(
+        (change.serial, Line { stream, position: change.position, body: :change(change.info) })
+      )
     }
   }
 
-  found.sorted_by(it => it.0).map(((_, at, payload)) => (at, payload))
+  found.sorted_by(((serial, line)) => (serial, line.position)).map(it => it.1)
 }
 
 // Returns `next`.
 fn World.check_log(edit self, query: LogQuery, end: Int) -> Int {
-  var expected = @live_events()
+  var expected = @live_lines()
+  if not query.has_changes { expected.retain(line => line.body is :event(_, _)) }
   if query.is_backward { expected.reverse() }
   if query.from is some(from) {
-    expected.retain(((at, _)) => if query.is_backward {
-      u64(at.position) <= from
+    expected.retain(line => if query.is_backward {
+      u64(line.position) <= from
     } else {
-      u64(at.position) >= from
+      u64(line.position) >= from
     })
   }
 
   if not query.categories.is_empty() {
-    expected.retain(((at, _)) => query.categories.any(name => at.stream.starts_with("{name}-")))
+    expected.retain(line => query.categories.any(name => line.stream.starts_with("{name}-")))
   }
 
   if not query.kinds.is_empty() {
-    expected.retain(((_, payload)) => query.kinds.has(payload.kind))
+    expected.retain(line => match line.body {
+      :event(_, payload) => query.kinds.has(payload.kind)
+      :change(_) => true
+    })
   }
 
   if query.limit is some(limit) { expected.truncate(limit) }
 
-  var found = List<(Address, Item)>()
-  page = @store.read_log(query, (at, item) => found.push((at, item)))
-  expect found == expected.map(((at, payload)) => (at, Item.event(payload)))
+  var found = List<Line>()
+  page = @store.read_log(query, entry => found.push(line_for(entry)))
+  expect found == expected
   expect page.count == found.size
   if not query.is_backward {
     expect page.next
       == if query.limit != found.size {
         end
-      } else if found.last() is some((at, _)) {
-        at.position + 1
+      } else if found.last() is some(line) {
+        line.position + 1
       } else {
         Int(query.from else 0)
       }
@@ -252,13 +313,13 @@ fn World.read_log(edit self, read: LogRead) {
     limit: read.limit.map(limit => Size(limit * @scale)),
     categories: Set.of(read.categories.map(category => Text(category.name))),
     kinds: Set.of(read.kinds.map(kind => Text(kind.name))),
+    has_changes: read.has_changes,
   }
 
   if query.from is some(from) and from > u64(end) {
-    expect @store.read_log(
-      query,
-      (_, _) => panic("nothing is read"),
-    ) fails stream.Refusal.past_log_end(end)
+    expect @store.read_log(query, _ => panic("nothing is read")) fails stream.Refusal.past_log_end(
+      end
+    )
   } else {
     _ = @check_log(query, end)
   }
@@ -316,13 +377,10 @@ fn World.take_step(edit self, step: Step) {
       @check_read(name.text, Query { from: from.map(n => Size(n * @scale)), is_backward, limit })
     :read_log(read) => @read_log(read)
     :read_next_page(limit) => @read_next_page(limit * @scale)
-    :cap(name, count) => @cap(name.text, count * @scale)
+    :cap(name, count) => @change(name.text, :cap(stream.Number.of(count * @scale)))
     :truncate(name, left) =>
-      @truncate(name.text, max(@stream(name.text).events.size - left * @scale, 0))
-    :close(name) => {
-      _ = @store.change(name.text, :close)
-      @stream(name.text).is_closed = true
-    }
+      @change(name.text, :truncate(max(@stream(name.text).events.size - left * @scale, 0)))
+    :close(name) => @change(name.text, :close)
     :commit => @commit()
     :reopen => {
       @commit()
@@ -352,8 +410,10 @@ fn World.check_all(edit self) {
     @check_read(name.text, Query {})
   }
 
-  end = @store.read_log(LogQuery {}, (_, _) => {}).next
-  for is_backward in [false, true] { _ = @check_log(LogQuery { is_backward }, end) }
+  end = @log_end()
+  for is_backward in [false, true] {
+    for has_changes in [false, true] { _ = @check_log(LogQuery { is_backward, has_changes }, end) }
+  }
 }
 
 test "the store agrees with the model" (steps: List<Step>, segment_bytes: u8, tail_bytes: u8) {
@@ -386,6 +446,7 @@ fn random_step(edit rng: random.Rng) -> Step {
       limit: rng.below(5),
       categories: Category.all.filter(_ => rng.chance(0.3)),
       kinds: Kind.all.filter(_ => rng.chance(0.3)),
+      has_changes: rng.chance(0.5),
     })
     23 | 24 => :read_next_page(rng.below(5))
     else => :commit

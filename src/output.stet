@@ -1,18 +1,21 @@
 // The lines of JSON that the command prints.
 import json { Json }
-import ./record { Address, Item, Payload }
+import ./record { Address, Entry, Item, Payload }
 import ./stream { Head, Refusal }
 
-data HeadLine is Json { stream: Str, version: Int, count: Int, cap: Int?, closed: Bool }
+// Inside a change's line, it has no `stream`.
+data HeadLine is Json { stream: Str?, version: Int, count: Int, cap: Int?, closed: Bool }
 
-pub fn head_line(stream: Str, head: Head) -> Text {
-  json.encode(HeadLine {
+pub fn head_line(stream: Str, head: Head) -> Text { json.encode(HeadLine.of(stream, head)) }
+
+fn HeadLine.of(stream: Str?, head: Head) -> HeadLine {
+  HeadLine {
     stream,
     version: head.version,
     count: head.count(),
     cap: head.cap.map(cap => Int(cap)),
     closed: head.is_closed,
-  })
+  }
 }
 
 // An event has a type and data. A link has `link`, which is its event. If that's gone, it has
@@ -30,6 +33,16 @@ pub fn item_line(at: Address, item: Item) -> Text {
       link = event_line(target, payload)
       json.encode(LinkLine { stream: at.stream, number: at.number, position: at.position, link })
     }
+  }
+}
+
+data ChangeLine is Json { stream: Str, position: Int, change: HeadLine }
+
+pub fn entry_line(entry: Entry) -> Text {
+  match entry {
+    :event(at, payload) => json.encode(event_line(at, payload))
+    :change(stream, position, head) =>
+      json.encode(ChangeLine { stream, position, change: HeadLine.of(none, head) })
   }
 }
 

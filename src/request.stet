@@ -95,7 +95,7 @@ fn read_log(edit store: Store, read: ReadLog) -> Text {
   }
 
   var items = List<Text>()
-  page = store.read_log(query, (at, item) => items.push(output.item_line(at, item)))
+  page = store.read_log(query, entry => items.push(output.entry_line(entry)))
   next = if read.backward { "" } else { ",\"next\":{page.next}" }
   "\{\"events\":[{items.join(",")}]{next}}"
 }

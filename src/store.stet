@@ -12,7 +12,7 @@ import ./index_file
 import ./log { Position, SharedLog }
 import ./log_query { LogQuery, Page }
 import ./marks { Marks }
-import ./record { Address, Item, Payload, Record }
+import ./record { Address, Entry, Item, Payload, Record }
 import ./scavenge { Sieve }
 import ./stream { Change, Head, Query, Refusal, after_append, after_change }
 
@@ -383,11 +383,11 @@ fn Store.find_in_record<R: Owned>(edit self, position: Position, find: fn(Record
     else fail log.damaged(position)
 }
 
-// Calls `visit` with each event of any stream that the query asks for, in order of position. It
-// reads no further than the event that reaches the limit.
-pub fn Store.read_log<E>(edit self, query: LogQuery, visit: fn(Address, Item) fails E) -> Page {
+// Calls `visit` with each event or change of any stream that the query asks for, in order of
+// position. It reads no further than the one that reaches the limit.
+pub fn Store.read_log<E>(edit self, query: LogQuery, visit: fn(Entry) fails E) -> Page {
   // It looks at no record on the wrong side of `from`, so resuming repeats nothing from before it.
-  claim before wanted_event(_, asked, position, _) {
+  claim before wanted_entry(_, asked, position, _) {
     identical(asked, query)
       and if query.from is some(from) {
         if query.is_backward { position <= from } else { position >= from }
@@ -418,8 +418,8 @@ pub fn Store.read_log<E>(edit self, query: LogQuery, visit: fn(Address, Item) fa
   @log.walk(edit @marks, from, query.is_backward, (position, encoded) => {
     invariant if query.limit is some(limit) { page.count < limit }
 
-    if wanted_event(edit @index, query, position, encoded) is some((address, payload)) {
-      visit(address, :event(payload))
+    if wanted_entry(edit @index, query, position, encoded) is some(entry) {
+      visit(entry)
       page = Page { count: page.count + 1, next: position + 1 }
     }
 
@@ -430,13 +430,9 @@ pub fn Store.read_log<E>(edit self, query: LogQuery, visit: fn(Address, Item) fa
 }
 
 // As with a link, the event's own stream says whether it's gone, so a scavenge changes no answer.
-fn wanted_event(
-  edit index: Index,
-  query: LogQuery,
-  position: Position,
-  encoded: [u8],
-) -> (Address, Payload)? {
-  // It's left out just if it isn't an event, doesn't match, or has been removed from its stream.
+// For the same reason only a stream's latest change is wanted, since a scavenge drops the others.
+fn wanted_entry(edit index: Index, query: LogQuery, position: Position, encoded: [u8]) -> Entry? {
+  // It's left out just if it's a link, doesn't match, or has been removed or replaced.
   claim if succeeds {
     match bytes.try_decode<Record>(encoded) {
       some(:event(stream, number, kind, data)) if query.matches(stream, kind) => last Index.head(
@@ -445,7 +441,15 @@ fn wanted_event(
         and if number <= head.removed {
           result is none
         } else {
-          result == (Address { stream, number, position }, Payload { kind, data })
+          result == Entry.event(Address { stream, number, position }, Payload { kind, data })
+        }
+      some(:changed(stream, saved)) if query.matches_change(stream) => last Index.head(
+        _, stream,
+      ) returned head
+        and if saved.revision < head.revision {
+          result is none
+        } else {
+          result == Entry.change(stream, position, saved)
         }
       some(_) => result is none
       none => false
@@ -453,13 +457,21 @@ fn wanted_event(
   }
 
   record = bytes.try_decode<Record>(encoded) else fail log.damaged(position)
-  :event(stream, number, kind, data) = record else return none
-  if not query.matches(stream, kind) { return none }
-
-  head = index.head(stream)
-  if number > head.version { fail index_file.Lost { stream, number } }
-  if not head.has(number) { return none }
-  (Address { stream, number, position }, Payload { kind, data })
+  match record {
+    :event(stream, number, kind, data) if query.matches(stream, kind) => {
+      head = index.head(stream)
+      if number > head.version { fail index_file.Lost { stream, number } }
+      if not head.has(number) { return none }
+      :event(Address { stream, number, position }, Payload { kind, data })
+    }
+    :changed(stream, saved) if query.matches_change(stream) => {
+      head = index.head(stream)
+      if saved.revision > head.revision { fail audit.Disagreement {} }
+      if saved.revision < head.revision { return none }
+      :change(stream, position, saved)
+    }
+    else => none
+  }
 }
 
 // Rewrites the log without the records that nobody can read any more, and returns how many bytes

@@ -267,7 +267,7 @@ test "a record that can't be decoded is damage, and isn't scavenged away" {
   position = store.log.add("not a record")
   expect store.verify() fails disk.Damaged { offset: position, .. }
   query = LogQuery { is_backward: each(false, true), kinds: Set.of([Text("other")]) }
-  expect store.read_log(query, (_, _) => {}) fails disk.Damaged { offset: position, .. }
+  expect store.read_log(query, _ => {}) fails disk.Damaged { offset: position, .. }
   expect store.scavenge(_ => {}) fails disk.Damaged { offset: position, .. }
   expect Store.open(".", store.unsealed_manifest()) fails disk.Damaged { offset: position, .. }
 }
@@ -290,7 +290,15 @@ test "an event that's in the log but not in the index is reported, and not skipp
   _ = store.add("a", 0, ["a"])
   _ = store.write(each(Record.event("a", 2, "noted", "b"), :event("b", 1, "noted", "b")))
   query = LogQuery { is_backward: each(false, true) }
-  expect store.read_log(query, (_, _) => {}) fails index_file.Lost { .. }
+  expect store.read_log(query, _ => {}) fails index_file.Lost { .. }
+}
+
+test "a change that's in the log but not in the index is reported, and not skipped" {
+  var store = new_store()
+  _ = store.change("a", :cap(1))
+  _ = store.write(:changed(each("a", "b"), head_after(0, [:cap(1), :close])))
+  query = LogQuery { is_backward: each(false, true), has_changes: true }
+  expect store.read_log(query, _ => {}) fails audit.Disagreement {}
 }
 
 test "a scavenge that's cut short keeps what it has done, and a whole one leaves one index file" {
@@ -335,7 +343,7 @@ test "a pass over a store holds only a few large events in memory at once" {
       :read_links => store.read("@large", Query { is_backward: true }, (_, _) => {})
       :read_log | :read_log_backward => {
         query = LogQuery { is_backward: pass is :read_log_backward }
-        expect store.read_log(query, (_, _) => {}).count == 40
+        expect store.read_log(query, _ => {}).count == 40
       }
       :reindex => _ = Store.reindexed(".", manifest)
       :scavenge => expect store.scavenge(_ => {}) > 0
