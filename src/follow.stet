@@ -1,4 +1,4 @@
-// Prints the log's events, and then goes on printing them as they're committed.
+// Prints the log's events and changes, and then goes on printing them as they're committed.
 import tasks
 import ./folder
 import ./log { Position }

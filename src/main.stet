@@ -54,6 +54,7 @@ data ReadLog {
   limit: Size?,                     // print at most this many
   categories: List<category.Name>,  // keep only this category's events. Repeat it for more
   kinds: List<Text>,                // keep only events of this type. Repeat it for more
+  changes: Bool,                    // also print each stream's latest cap, truncation or close
   follow: Bool,                     // wait for new events, and print them as they're committed
 } where not (follow and backward), "--follow can't go with --backward"
 
@@ -133,6 +134,7 @@ fn print_log(path: Path, read: ReadLog) {
     limit: read.limit,
     categories: Set.of(read.categories.map(name => exact(name))),
     kinds: Set.of(read.kinds.map(kind => exact(kind))),
+    has_changes: read.changes,
   }
 
   if read.follow { return follow.run(path, query) }

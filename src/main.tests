@@ -29,7 +29,7 @@ const order_reads: List<Text> = [
   "db read order-1", "db info order-1", "db read order-2", "db read @order",
 ]
 
-const reads: List<Text> = order_reads + ["db log", "db log --backward"]
+const reads: List<Text> = order_reads + ["db log", "db log --backward", "db log --changes"]
 
 test "events are appended and read" with scenarios {
   with_orders(() => {
@@ -358,6 +358,7 @@ test "a batch rejects what isn't a valid request" with scenarios {
       `{"op":"log","categories":["@order"]}`,
       `{"op":"log","from":-1}`,
       `{"op":"log","follow":true}`,
+      `{"op":"log","changes":"yes"}`,
     ] {
       expect run_command("db batch", input: line).stdout.starts_with(`{"error":"invalid"`)
     }
@@ -588,6 +589,10 @@ test "a store that the first version wrote can still be used" with scenarios {
     ]
 
     expect positions(ok("log --category order")) == [28, 108, 227]
+    expect ok("log --changes --type other").lines() == [
+      `{"stream":"order-2","position":195,"change":{"version":1,"count":1,"cap":5,"closed":false}}`,
+      `{"stream":"order-1","position":281,"change":{"version":2,"count":1,"closed":true}}`,
+    ]
     expect ok("append order-2 --expect 2 -e sent post").trim()
       == `{"stream":"order-2","version":3,"count":3,"cap":5,"closed":false}`
     for command in ["scavenge", "reindex", "verify"] {
@@ -864,8 +869,10 @@ test "log doesn't wait for a writer, or show what that hasn't committed" with sc
   })
 }
 
-fn shop_page(indexes: [Int], next: Int?) -> Text {
-  events = `{"events":[` + indexes.map(i => shop_events[i]).join(",") + "]"
+fn shop_page(indexes: [Int], next: Int?) -> Text { page_of(indexes.map(i => shop_events[i]), next) }
+
+fn page_of(lines: [Text], next: Int?) -> Text {
+  events = `{"events":[` + lines.join(",") + "]"
   if next is some(position) { events + `,"next":` + "{position}}" } else { events + "}" }
 }
 
@@ -1143,5 +1150,139 @@ test "a follower doesn't read the segment again for each new event" with scenari
     damage_first_record()
     _ = ok("append a --expect 2 -e t third")
     expect follower.wait_for_exit(1s) == 0 and follower.stdout().contains("third")
+  })
+}
+
+const changed_shop: List<Text> = [
+  `{"stream":"order-2","number":1,"position":108,"type":"placed","data":"jam"}`,
+  `{"stream":"order-1","position":163,"change":{"version":2,"count":0,"closed":false}}`,
+  `{"stream":"settings","position":195,"change":{"version":0,"count":0,"cap":1,"closed":false}}`,
+  `{"stream":"settings","number":2,"position":258,"type":"changed","data":"rate"}`,
+  `{"stream":"order-2","position":289,"change":{"version":1,"count":1,"closed":true}}`,
+  `{"stream":"order-1","number":3,"position":352,"type":"refunded","data":"4.50"}`,
+  `{"stream":"payment-9","position":411,"change":{"version":0,"count":0,"closed":true}}`,
+]
+
+// The lines with these indexes in `changed_shop`.
+fn changed_lines(indexes: [Int]) -> Text { indexes.map(i => "{changed_shop[i]}\n").join("") }
+
+fn changed_page(indexes: [Int], next: Int?) -> Text {
+  page_of(indexes.map(i => changed_shop[i]), next)
+}
+
+// Runs a scene with a store whose log has `changed_shop`, and ends at 445.
+fn with_changed_shop(scene: fn()) {
+  scenarios.run(main, autostart: false, () => {
+    _ = ok("init --segment-bytes 120 --tail-bytes 150")
+    result = run_command(
+      "db batch",
+      input: [
+        `{"op":"append","stream":"order-1","expect":0,"events":`
+          + `[{"type":"placed","data":"tea"},{"type":"paid","data":"4.50"}]}`,
+        `{"op":"append","stream":"order-2","expect":0,"events":[{"type":"placed","data":"jam"}]}`,
+        `{"op":"log","changes":true}`,
+        `{"op":"truncate","stream":"order-1","through":2}`,
+        `{"op":"log","changes":true,"from":163}`,
+        `{"op":"cap","stream":"settings","count":1}`,
+        `{"op":"append","stream":"settings","expect":0,"events":[{"type":"changed","data":"vat"}]}`,
+        `{"op":"append","stream":"settings","expect":1,"events":[{"type":"changed","data":"rate"}]}`,
+        `{"op":"close","stream":"order-2"}`,
+        `{"op":"close","stream":"order-2"}`,
+        `{"op":"uncap","stream":"order-3"}`,
+        `{"op":"truncate","stream":"@order","through":1}`,
+        `{"op":"append","stream":"order-1","expect":2,"events":[{"type":"refunded","data":"4.50"}]}`,
+        `{"op":"close","stream":"payment-9"}`,
+      ].join("\n"),
+    )
+
+    expect result.exit_code == 0
+      and result.stdout.lines() == [
+        `{"stream":"order-1","version":2,"count":2,"closed":false}`,
+        `{"stream":"order-2","version":1,"count":1,"closed":false}`,
+        page_of(
+          [
+            `{"stream":"order-1","number":1,"position":0,"type":"placed","data":"tea"}`,
+            `{"stream":"order-1","number":2,"position":28,"type":"paid","data":"4.50"}`,
+            changed_shop[0],
+          ],
+          163,
+        ),
+        `{"stream":"order-1","version":2,"count":0,"closed":false}`,
+        changed_page([1], 195),
+        `{"stream":"settings","version":0,"count":0,"cap":1,"closed":false}`,
+        `{"stream":"settings","version":1,"count":1,"cap":1,"closed":false}`,
+        `{"stream":"settings","version":2,"count":1,"cap":1,"closed":false}`,
+        `{"stream":"order-2","version":1,"count":1,"closed":true}`,
+        `{"stream":"order-2","version":1,"count":1,"closed":true}`,
+        `{"stream":"order-3","version":0,"count":0,"closed":false}`,
+        `{"stream":"@order","version":3,"count":2,"closed":false}`,
+        `{"stream":"order-1","version":3,"count":1,"closed":false}`,
+        `{"stream":"payment-9","version":0,"count":0,"closed":true}`,
+      ]
+
+    scene()
+  })
+}
+
+test "log prints changes among the events, if it's asked to" with scenarios {
+  with_changed_shop(() => {
+    for command in ["verify", "scavenge", "reindex"] {
+      _ = ok(command)
+      expect ok("log --changes") == changed_lines([0, 1, 2, 3, 4, 5, 6])
+      expect ok("log") == changed_lines([0, 3, 5])
+      expect ok("log --changes --category order --type refunded") == changed_lines([1, 4, 5])
+      expect ok("log --changes --backward --from 289 --limit 3") == changed_lines([4, 3, 2])
+      expect ok("log --changes --follow --from 290 --limit 2") == changed_lines([5, 6])
+    }
+  })
+}
+
+test "a batch pages through changes as it does events" with scenarios {
+  with_changed_shop(() => {
+    input = [
+      `{"op":"log","changes":true,"limit":2}`,
+      `{"op":"log","changes":true,"limit":2,"from":164}`,
+      `{"op":"log","changes":true,"categories":["payment"],"limit":2}`,
+      `{"op":"log","changes":true,"backward":true,"limit":1}`,
+      `{"op":"log","changes":false,"limit":2}`,
+    ].join("\n")
+
+    result = run_command("db batch", input: input)
+    expect result.exit_code == 0
+      and result.stdout.lines() == [
+        changed_page([0, 1], 164),
+        changed_page([2, 3], 259),
+        changed_page([6], 445),
+        changed_page([6], none),
+        changed_page([0, 3], 259),
+      ]
+  })
+}
+
+test "a change that a later one replaced has no line, before a scavenge or after" with scenarios {
+  with_shop(() => {
+    remove_from_shop()  // This caps order-2 at 407, and then uncaps it.
+    for command in ["verify", "scavenge", "reindex"] {
+      _ = ok(command)
+      expect ok("log --changes --from 373").lines() == [
+        `{"stream":"payment-1","position":373,"change":{"version":1,"count":0,"closed":false}}`,
+        `{"stream":"order-2","position":439,"change":{"version":2,"count":1,"closed":false}}`,
+      ]
+    }
+  })
+}
+
+test "a request that changes nothing doesn't replace a stream's line" with scenarios {
+  with_changed_shop(() => {
+    for command in [
+      "cap settings 1",
+      "truncate settings 1",
+      "uncap order-1",
+      "truncate order-1 1",
+    ] {
+      _ = ok(command)
+    }
+
+    expect ok("log --changes") == changed_lines([0, 1, 2, 3, 4, 5, 6])
   })
 }

@@ -36,6 +36,7 @@ data ReadLog {
   limit: Size?,
   categories: Categories?,
   kinds: Kinds?,
+  changes: Bool = false,
 }
 
 ReadLog is Json { kinds as "types" }
@@ -92,6 +93,7 @@ fn read_log(edit store: Store, read: ReadLog) -> Text {
       Set()
     },
     kinds: if read.kinds is some(kinds) { Set.of(kinds) } else { Set() },
+    has_changes: read.changes,
   }
 
   var items = List<Text>()
