@@ -1286,3 +1286,67 @@ test "a request that changes nothing doesn't replace a stream's line" with scena
     expect ok("log --changes") == changed_lines([0, 1, 2, 3, 4, 5, 6])
   })
 }
+
+test "a follower prints each change within a second, and counts it toward its limit"
+    with scenarios {
+  with_changed_shop(() => {
+    follower = start_follower("--changes --from 445 --category order --type other --limit 4")
+    var expected = ""
+    for command in ["cap order-1 1", "uncap order-1", "truncate order-1 3", "close order-1"] {
+      _ = ok("cap settings {expected.lines().size + 2}")
+      scenarios.wait(3s)
+      expect follower.exit_code() is none
+      info = ok(command).trim().replace(`"stream":"order-1",`, "")
+      line = ok("log --changes --backward --limit 1")
+      expect line.starts_with(`{"stream":"order-1",`) and line.ends_with("\"change\":{info}}\n")
+      expected.add(line)
+      expect scenarios.becomes_true(900ms, () => follower.stdout() == expected)
+    }
+
+    expect follower.wait_for_exit(1s) == 0
+  })
+}
+
+fn close_and_give_up() {
+  folder.change("db", (edit store) => {
+    _ = store.change("uncommitted", :close)
+    _ = store.change("settings", :close)
+    _ = store.commit()
+    scenarios.wait(2s)
+    expect disk_has("uncommitted") and ok("log --changes") == changed_lines([0, 1, 2, 3, 4, 5, 6])
+    fail NoAnswer {}
+  })
+}
+
+test "a change that hasn't been committed isn't printed, and replaces no line" with scenarios {
+  with_changed_shop(() => {
+    follower = start_follower("--changes --from 445 --limit 1")
+    scenarios.main_host().run_function(() => close_and_give_up() catch NoAnswer(_) {})
+    _ = ok("close a")
+    expect follower.wait_for_exit(1s) == 0
+    expect follower.stdout()
+      == `{"stream":"a","position":445,"change":{"version":0,"count":0,"closed":true}}` + "\n"
+  })
+}
+
+test "whatever fails, a change that a follower or a batch printed lasts" with scenarios {
+  set_time_limit(120s)
+  with_orders(() => {
+    printed = simulate(() => {
+      follower = start_follower("--changes --from 163")
+      input = `{"op":"close","stream":"order-1"}` + "\n" + `{"op":"log","changes":true,"from":163}`
+      replies = run_command("db batch", input: input).stdout
+      scenarios.wait(200ms)
+      follower.signal(:kill)
+      _ = follower.wait_for_exit(1h)
+      follower.stdout() + replies
+    })
+
+    scenarios.power_loss()
+    scenarios.main_host().start()
+    if printed.contains(`"change":`) {
+      expect ok("log --changes --from 163").trim()
+        == `{"stream":"order-1","position":163,"change":{"version":2,"count":2,"closed":true}}`
+    }
+  })
+}

@@ -41,6 +41,7 @@ type Step =
   | read(Name, from: Few?, is_backward: Bool, limit: Few?)
   | read_log(LogRead)
   | read_next_page(limit: Few)
+  | feed_report(limit: Few)
   | cap(Name, count: Few)  // 0 lifts the cap.
   | truncate(Name, events_left: Few)
   | close(Name)
@@ -110,6 +111,32 @@ fn ModelStream.apply_cap(edit self) {
   }
 }
 
+// A report that follows `log --changes` as README.md says to, and knows only what it's given.
+data Report { streams: Map<Text, Reported> = Map(), checkpoint: Int = 0 }
+
+// The numbers of the events that it was given for a stream, and the last change.
+data Reported { numbers: List<Int> = [], change: Info? = none }
+
+fn Report.read_page(edit self, edit store: Store, limit: Size?) {
+  query = LogQuery { from: u64(@checkpoint), limit, has_changes: true }
+  page = store.read_log(query, entry => {
+    line = line_for(entry)
+    edit reported = @streams.get_or_insert(line.stream, Reported {})
+    match line.body {
+      :event(number, _) => reported.numbers.push(number)
+      :change(info) => reported.change = info
+    }
+  })
+
+  @checkpoint = page.next
+}
+
+fn Reported.is_gone(self, number: Int) -> Bool {
+  change = @change else return false
+  number <= change.version - change.count
+    or change.cap is some(cap) and @numbers.any(newer => newer - number >= cap)
+}
+
 // A step's counts and numbers are multiplied by `scale`.
 type World {
   scale: Size,
@@ -119,6 +146,7 @@ type World {
   saved_model: Map<Text, ModelStream> = Map(),
   events_made: Int = 0,
   checkpoint: Int = 0,
+  report: Report = Report {},
 }
 
 fn World.new(segment_bytes: u8, tail_bytes: u8, scale: Size = 1) -> World {
@@ -331,6 +359,17 @@ fn World.read_next_page(edit self, limit: Size) {
   @checkpoint = @check_log(LogQuery { from: u64(@checkpoint), limit }, @saved.log.end)
 }
 
+// Lets a copy of the report read to the end. It then has to be right about every stream.
+fn World.check_report(edit self, take report: Report) {
+  report.read_page(edit @store, none)
+  for name in Name.all.filter(name => name is not :orders | :users) {
+    reported = report.streams.get(name.text) else Reported {}
+    expect (reported.change?.is_closed else false) == @stream(name.text).is_closed
+    expect reported.numbers.filter(number => not reported.is_gone(number))
+      == @stream(name.text).numbers()
+  }
+}
+
 fn World.commit(edit self) {
   @saved = @store.commit()
   @saved_model = @model
@@ -377,6 +416,10 @@ fn World.take_step(edit self, step: Step) {
       @check_read(name.text, Query { from: from.map(n => Size(n * @scale)), is_backward, limit })
     :read_log(read) => @read_log(read)
     :read_next_page(limit) => @read_next_page(limit * @scale)
+    :feed_report(limit) => {
+      @commit()
+      @report.read_page(edit @store, limit * @scale)
+    }
     :cap(name, count) => @change(name.text, :cap(stream.Number.of(count * @scale)))
     :truncate(name, left) =>
       @change(name.text, :truncate(max(@stream(name.text).events.size - left * @scale, 0)))
@@ -414,6 +457,8 @@ fn World.check_all(edit self) {
   for is_backward in [false, true] {
     for has_changes in [false, true] { _ = @check_log(LogQuery { is_backward, has_changes }, end) }
   }
+
+  for report in [Report {}, @report] { @check_report(report) }
 }
 
 test "the store agrees with the model" (steps: List<Step>, segment_bytes: u8, tail_bytes: u8) {
@@ -440,6 +485,7 @@ fn random_step(edit rng: random.Rng) -> Step {
       :crash_in_scavenge(rng.below(5))
     }
     16 if rng.chance(0.5) => :reindex
+    20 | 21 => :feed_report(rng.below(5))
     22 => :read_log(LogRead {
       from: u8(rng.below(210)),
       is_backward: rng.chance(0.5),
