@@ -26,6 +26,13 @@ pub fn LogQuery.matches(self, stream: Str, kind: Str) -> Bool {
 }
 
 pub fn LogQuery.matches_change(self, stream: Str) -> Bool {
+  // Only the filter of categories applies, and a category stream's own changes are never wanted.
+  claim {
+    is_in_category = @categories.is_empty()
+      or stream.find('-') is some(dash) and dash > 0 and @categories.has(stream[..dash])
+    result == (@has_changes and not stream.starts_with("@") and is_in_category)
+  }
+
   @has_changes and not category.is_category(stream) and @matches_category(stream)
 }
 

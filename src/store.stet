@@ -456,6 +456,13 @@ fn wanted_entry(edit index: Index, query: LogQuery, position: Position, encoded:
     }
   }
 
+  // Whatever it picks, a scavenge keeps.
+  claim if succeeds and result is not none {
+    bytes.try_decode<Record>(encoded) is some(picked)
+      and last Index.head(_, picked.stream()) returned head
+      and scavenge.is_wanted(picked, head)
+  }
+
   record = bytes.try_decode<Record>(encoded) else fail log.damaged(position)
   match record {
     :event(stream, number, kind, data) if query.matches(stream, kind) => {

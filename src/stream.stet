@@ -124,6 +124,31 @@ pub proof fn one_writer_wins(head: Head, expected: Size, count: Number) {
   }
 }
 
+// Whether `log --changes` tells a report all about a stream with this head. `latest` is what the
+// stream's latest change left, or a new head if it has had none.
+spec fn Head.is_told_by(self, latest: Head) -> Bool {
+  // That change still has its line. Unless it gives the version, the newest event has a line too.
+  @revision == latest.revision
+    and (@version == latest.version or @has(@version))
+    // Those two say whether the stream is closed, and which of its events are gone.
+    and @is_closed == latest.is_closed
+    and @cap == latest.cap
+    and every number in 1..=@version {
+      is_gone = number <= latest.version - latest.count()
+        or latest.cap is some(cap) and number <= @version - cap
+      @has(number) == not is_gone
+    }
+}
+
+// A change's line tells all at first, and goes on doing so through appends, which have no line for
+// the events that they push out.
+pub proof fn latest_change_tells_all(latest: Head, head: Head, expected: Size, count: Number) {
+  claim latest.is_told_by(latest)
+  claim if head.is_told_by(latest) and after_append(head, expected, count) is some(next) {
+    next.is_told_by(latest)
+  }
+}
+
 // The head after an append, or none if that's refused.
 pub fn after_append(head: Head, expected: Size, count: Size) -> Head? {
   var next = head
