@@ -46,6 +46,13 @@ awk 'BEGIN {
 }' | "$PROGRAM" db batch > replies
 expect "$(cut -d , -f 2 replies | cut -d : -f 2)" "$(seq 100)"
 
+# Each of those truncations has its line in the log, in order.
+"$PROGRAM" db log --changes --type none > changes
+expect "$(sed 's/"position":[0-9]*,//' changes |
+  awk -v rest='"change":{"version":2,"count":0,"closed":false}}' '
+    $0 == "{\"stream\":\"order-" 2 * (NR - 1) "\"," rest { right++ }
+    END { print right, NR }')" "$((streams / 2)) $((streams / 2))"
+
 size_before=$(cat db/files/*.segment | wc -c)
 "$PROGRAM" db scavenge
 [ "$(cat db/files/*.segment | wc -c)" -lt $((size_before * 5 / 6)) ]
@@ -62,6 +69,8 @@ tail -n 1000 before | tac > newest
 "$PROGRAM" db read @order --backward --limit 1000 | cmp - newest
 tail -n 1000 events | tac > newest
 "$PROGRAM" db log --backward --limit 1000 | cmp - newest
+cat events changes > both
+"$PROGRAM" db log --changes | cmp - both
 expect "$("$PROGRAM" db append order-0 --expect 2 -e again x)" \
   '{"stream":"order-0","version":3,"count":1,"closed":false}'
 
