@@ -96,3 +96,115 @@ README.md or NOTES.md names most of these gaps. Each was tried, and could hurt a
    or `.index`. A hand-made `saved.segment` and a `search.index` both went. `init` accepts a folder whose
    `files/` already holds other things, and neither page warns of this.
 6. **Names have no limit.** With one of 20 KB, a 74 KB request took 116 MB of disk.
+
+## 2027-01-07, a second review, at 3e25926
+
+Found two more bugs, numbered on from those above, which weren't tried again. This review looked at
+what the first left out, above all a full or failing disk, and several batches that stay open.
+
+**Tried, with nothing wrong:**
+
+- 1,444 faults injected by `strace` into the built program, at each write, sync, rename, removal, open,
+  read, listing and lock of `append`, `batch`, `scavenge`, `reindex`, `log`, `read` and `verify`. They were
+  no room, no quota, I/O errors, no file handles and kills. Each change was whole or absent, all that was
+  printed lasted, and the next append, scavenge and `verify` passed.
+- 60,000 requests in randomly paced pieces through a pipe, a non-blocking pipe and a socket. Output to a
+  full device, and a limit on file size.
+- Single appends beside batches of 24 million writes and of 6 million reads. None waited over 2 s.
+- Names that look like commands or options, NUL in names and data, odd folder names, a store inside
+  another's `files/`, and a scavenge of 9,500 segments (36 s). A symbolic link out of the store is refused.
+
+Real power cuts still weren't tried.
+
+### Bug 3: on a nearly full disk, one truncation stops `scavenge` from working
+
+Put `db` on a disk of 1.2 GB, and `requests` on another. Nothing could be mounted here, so the built program
+ran under a tracer that gave it ENOSPC whenever `db/files/` would have passed 1,200,000,000 bytes.
+
+```sh
+awk 'BEGIN { for (i = 0; i < 12000000; i++) {
+  printf "{\"op\":\"append\",\"stream\":\"order-%d\",\"expect\":0,\"events\":[{\"type\":\"placed\",\"data\":\"%100s\"}]}\n", i, ""
+  if (i >= 1000) printf "{\"op\":\"truncate\",\"stream\":\"order-%d\",\"through\":1}\n", i - 1000 } }' > requests
+./streamlog db init
+last=$(./streamlog db batch < requests | grep -v '"count":0' | tail -1 | cut -d'"' -f4)  # fills the disk
+./streamlog db truncate "$last" 1
+./streamlog db scavenge
+```
+
+The batch stops with `the disk is full` after 4.3 million orders, as it should. That leaves about 110 MB
+free, and 570 MB of removed events.
+
+**Right:** the scavenge frees the 570 MB. There's room for it: without the `truncate`, the same scavenge
+succeeds on the same disk. Truncating and then scavenging is the only way that a user has to make room.
+
+**Seen:** the truncation succeeds, and from then on every `scavenge` exits with 3 and
+`00000341.index": the disk is full`, having freed nothing. One small append does the same. `reindex` fails
+too, and 200 KB later so did appends. No command got the store out of this, but a larger disk did.
+
+This test shows it without a small disk. Added to src/main.tests, it fails, and with 110 streams it passes.
+
+```stet
+test "a scavenge makes room on a nearly full disk" with scenarios {
+  scenarios.run(main, autostart: false, () => {
+    _ = ok("init --segment-bytes 1000 --tail-bytes 30000")
+    for i in 0..150 {
+      _ = ok("append s{i} --expect 0 -e t {"z".repeat(700)}")
+      _ = ok("truncate s{i} 1")
+    }
+    set_free_bytes(3000)
+    _ = ok("scavenge")
+  })
+}
+```
+
+### Bug 4: two open batches that take turns are 30 times slower than one
+
+An application has two workers, each with its own `batch`, and hands them requests in turn. The store has
+the size that README.md measures: three million streams and nine million events.
+
+```sh
+./streamlog db init
+awk 'BEGIN { for (v = 0; v < 3; v++) for (i = 0; i < 3000000; i++)
+  printf "{\"op\":\"append\",\"stream\":\"order-%d\",\"expect\":%d,\"events\":[{\"type\":\"placed\",\"data\":\"%50s\"}]}\n", i, v, "" }' |
+  ./streamlog db batch > /dev/null
+python3 - <<'END'
+import subprocess as sp, time
+for n in (1, 2):
+    batches = [sp.Popen(["./streamlog", "db", "batch"], stdin=sp.PIPE, stdout=sp.PIPE, text=True, bufsize=1)
+               for _ in range(n)]
+    start = time.time()
+    for i in range(10000):
+        b = batches[i % n]
+        print('{"op":"append","stream":"new-%d-%d","expect":0,"events":[{"type":"a","data":"b"}]}' % (n, i), file=b.stdin)
+        assert '"version":1' in b.stdout.readline()
+    print(n, time.time() - start)
+END
+```
+
+**Right:** about the same time for both. It's the same 10,000 commits, one at a time, and neither batch
+ever waits for the other. README.md offers `batch` "to keep the store open beside an application", and
+NOTES.md allows several writers.
+
+**Seen:** 6.5 s with one batch, and 210 s with two. That's 21 ms a request, where starting a whole command
+takes 29 ms. The answers are right. Workers that send as fast as they can suffer less: 4,000 appends took
+5 s from one, 12 s from two and 22 s from four.
+
+### For the owner to decide
+
+Each of these was tried, and could hurt a user.
+
+7. **A disk that's completely full can't be scavenged,** even apart from bug 3. With 3 MB free and nearly
+   every event of a 1 GB store removed, `scavenge` exited with 3. Neither page says how much room to keep.
+8. **One damaged byte in a removed event stops every scavenge for good,** though nobody can read that
+   event. It also fails `log` in that segment, even `--backward --limit 1` for an event appended afterwards.
+9. **A report that resumes after a restore silently misses events.** It had read up to position 38. After
+   the restore, a new event took that position, and `log --from 39` left it out and exited with 0.
+   README.md's paragraph on backups doesn't say that reports have to start again.
+10. **With `--type`, a report can't tell what a cap pushed out.** Under a cap of 1, `log --changes --type
+    paid` gave a `paid` event, and then nothing when a `sent` event replaced it. The ticket only promises
+    this unfiltered, but README.md's recipe for a report leaves that condition out.
+11. **A stalled `log` makes a scavenge use room and free none.** With its pipe unread, as under a pager, an
+    import took 1,048 MB and not 717 MB. A scavenge then raised that to 1,403 MB, where it would have left 355 MB.
+12. **An append can succeed into another store's segment.** With `init --tail-bytes 1` and the newest
+    segment replaced by a longer one from another store, it wrote over part of that file and exited with 0.
+    NOTES.md says that a command which needs such a file fails.
