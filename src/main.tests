@@ -1350,3 +1350,102 @@ test "whatever fails, a change that a follower or a batch printed lasts" with sc
     }
   })
 }
+
+// Sends one request to an open batch, and returns its reply.
+fn ask(process: scenarios.HostProcess, request: Str) -> Text {
+  answered = process.stdout().size
+  process.type_text("{request.trim()}\n")
+  _ = scenarios.becomes_true(
+    5s,
+    () => process.stdout().size > answered or process.exit_code() is not none,
+  )
+  expect process.stderr() == ""
+  process.stdout()[answered..].trim()
+}
+
+fn expect_end(process: scenarios.HostProcess, exit_code: Int) {
+  process.close_input()
+  expect process.wait_for_exit(1m) == exit_code
+}
+
+// Each of the store's files, under its path inside the folder.
+type Backup = Map<Text, List<u8>>
+
+fn back_up() -> Backup {
+  Map.of(
+    stored_files(),
+    name => (
+      Text(name.trim_prefix("db/")),
+      scenarios.read_file_bytes(name) else panic("it's listed"),
+    ),
+  )
+}
+
+// `in_place` writes over the files that are there, as `rsync --inplace --delete` does.
+type Restore = afresh | in_place
+
+fn restore(backup: Backup, how: Restore = :afresh, folder: Str = "db") {
+  scenarios.main_host().run_function(() => put_back(backup, how, "./{folder}"))
+}
+
+fn put_back(backup: Backup, how: Restore, folder: Path) {
+  if how is :afresh { io.remove_tree(folder) }
+  io.make_folders("{folder}/files")
+  for name in io.list_names("{folder}/files") {
+    if not backup.has("files/{name}") { io.remove("{folder}/files/{name}") }
+  }
+
+  for name, contents in backup {
+    file = io.open_to_write(folder.inside(name) else panic("it's a path inside the store"))
+    file.resize(0)
+    file.write_at(0, contents)
+  }
+}
+
+test "an open batch notices a restore, though as much has been written since" with scenarios {
+  scenarios.run(main, autostart: false, () => {
+    _ = ok("init")
+    _ = ok("append order-1 --expect 0 -e t d")
+    backup = back_up()
+    process = scenarios.start_command("db batch")
+    _ = ask(process, append_request("order-2", 0))
+    expect ask(process, `{"op":"read","stream":"order-2"}`).contains(`"number":1`)
+
+    restore(backup, each(Restore.all))
+    _ = ok("append order-3 --expect 0 -e t d")
+    expect ask(process, `{"op":"read","stream":"order-2"}`) == `{"events":[]}`
+    expect ask(process, append_request("order-3", 0)) == `{"error":"wrong_version","version":1}`
+    expect_end(process, 1)
+    _ = ok("verify")
+  })
+}
+
+test "an open batch goes on with a copy of its store that has taken its place" with scenarios {
+  scenarios.run(main, autostart: false, () => {
+    _ = ok("init")
+    _ = ok("append order-1 --expect 0 -e t d")
+    process = scenarios.start_command("db batch")
+    _ = ask(process, `{"op":"read","stream":"order-1"}`)
+
+    restore(back_up())
+    _ = ask(process, append_request("order-1", 1))
+    expect ask(process, `{"op":"read","stream":"order-1"}`).contains(`"number":2`)
+    expect_end(process, 0)
+  })
+}
+
+test "an open batch forgets where records started before a restore" with scenarios {
+  scenarios.run(main, autostart: false, () => {
+    _ = ok("init")
+    _ = ok("append a --expect 0 -e t d")
+    backup = back_up()
+    process = scenarios.start_command("db batch")
+    _ = ok("append a --expect 1 -e t {"z".repeat(40_000)} -e t before")
+    _ = ask(process, `{"op":"log"}`)
+
+    restore(backup)
+    _ = ok("append a --expect 1 -e t {"z".repeat(40_013)} -e t after")
+    expect ask(process, `{"op":"log","backward":true,"limit":1}`).contains("after")
+    expect_end(process, 0)
+  })
+}
