@@ -1,5 +1,6 @@
 // These tests run the real main on a simulated machine.
 import bytes
+import random
 import tasks
 import server/scenarios { CommandResult, check_all_or_nothing, check_concurrent, run_command }
 import ./frame
@@ -1447,5 +1448,65 @@ test "an open batch forgets where records started before a restore" with scenari
     _ = ok("append a --expect 1 -e t {"z".repeat(40_013)} -e t after")
     expect ask(process, `{"op":"log","backward":true,"limit":1}`).contains("after")
     expect_end(process, 0)
+  })
+}
+
+// Most of these are the same size, so that histories which differ often end at the same position.
+fn random_write(edit rng: random.Rng) -> Text {
+  name = "order-{rng.below(10)}"
+  large = "\"{"z".repeat(33_000 + rng.below(9))}\"}," + `{"type":"t","data":"d"}`
+  match rng.below(10) {
+    0 => append_request(name, 0).replace(`"d"}`, large)
+    1 => `{"op":"truncate","through":1,"stream":` + "\"{name}\"}"
+    2 => `{"op":"cap","count":1,"stream":` + "\"{name}\"}"
+    3 => append_request(name, 1)
+    else => append_request(name, 0)
+  }
+}
+
+const probes: List<Text> = [
+  `{"op":"read","stream":"@order"}`,
+  `{"op":"log","changes":true,"backward":true,"limit":1}`,
+]
+
+// A new batch on a copy of the store remembers nothing, so it says what's right.
+fn check_against_new_batch(process: scenarios.HostProcess, requests: [Text]) {
+  restore(back_up(), folder: "copy")
+  expect requests.map(request => "{ask(process, request)}\n").join("")
+    == run_command("copy batch", input: requests.join("\n")).stdout
+}
+
+test "an open batch answers as a new one would, whatever was written or restored meanwhile" (
+  seed: u64,
+) with scenarios {
+  set_time_limit(120s)
+  var rng = random.new(seed)
+  segment_bytes = [60, 1_000_000][rng.below(2)]
+  tail_bytes = [1, 100, 1_000_000][rng.below(3)]
+  scenarios.run(main, autostart: false, () => {
+    _ = ok("init --segment-bytes {segment_bytes} --tail-bytes {tail_bytes}")
+    batches = List.filled_by(2, _ => scenarios.start_command("db batch"))
+    for process in batches { check_against_new_batch(process, probes) }
+
+    var backups = List<Backup>()
+    for _ in 0..8 {
+      backups.push(back_up())
+      writes = rng.below(3)
+      for _ in 0..writes {
+        check_against_new_batch(batches[rng.below(2)], [random_write(edit rng)] + probes)
+      }
+
+      if rng.chance(0.7) {
+        chosen = if rng.chance(0.7) { backups.size - 1 } else { rng.below(backups.size) }
+        restore(backups[chosen], Restore.all[rng.below(2)])
+      }
+
+      for _ in 0..writes { _ = run_command("db batch", input: random_write(edit rng)) }
+      if rng.chance(0.3) { _ = ok(["scavenge", "reindex"][rng.below(2)]) }
+      check_against_new_batch(batches[rng.below(2)], probes)
+    }
+
+    for process in batches { process.signal(:kill) }
+    _ = ok("verify")
   })
 }
