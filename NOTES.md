@@ -2,11 +2,7 @@
 
 ## Open questions about the spec
 
-- **Should `log --changes` print a change that a later one to the same stream has replaced?** Taken as
-  no: only a stream's latest change has a line. The ticket asks for a line for each, but a scavenge drops
-  the earlier ones, and has already in existing stores, so printing them would break rules 6 and 11.
-  The latest line says all that rule 13 needs. A full history would need a scavenge to keep every change,
-  and so free less than it does today.
+None.
 
 ## Rules that must always hold
 
@@ -28,6 +24,7 @@
 13. If I read `log --changes` unfiltered to the end, at once or by resuming, I can tell which streams are
     closed, categories apart, and which of the events that I was given are gone.
 14. A change is never printed before its commit.
+15. An open batch never answers or writes from a state that the store no longer has.
 
 ## Other rules
 
@@ -55,7 +52,6 @@
 - While one of those four is reading, replaced files are left for a later writer to remove.
   `scavenge` gives them a quarter of a second to finish, and then reports how many as `files_left`.
   A follower is reading until it has caught up, even while its pipe is full.
-  An idle `batch` holds on to the space of removed files until its next request.
 - Each request in a batch stands alone, so a refusal doesn't undo or stop the others. Blank lines get
   no reply. A batch's `read` or `log` takes a writer's turn and holds its reply in memory, so give it a
   `limit` if there are many events.
@@ -81,6 +77,6 @@
   rests on a random stamp that `init` chooses, which a copy of a store shares, and which stores made
   before there were stamps don't have. Among those, only `verify` notices such a file, and only if it
   makes the index and the log disagree. So restore a backup as a whole folder.
-- Stores from before there were stamps still work. But once a store has been written to, a build from
-  before then refuses it, and says that its manifest is damaged.
+- Stores from earlier builds still work. But once this one has written to a store, or a `batch` has
+  answered a request from it, an earlier build refuses it, and says that its manifest is damaged.
 - The sizes that are given to `init` can't be changed later.

@@ -64,7 +64,9 @@ pub fn Output.finish(take self) {
 // A file that frames are read from. It keeps the pages that it read last, so that reading
 // neighbors, in either direction, takes few calls. Nothing past `size` is ever read.
 pub type Input {
-  file: io.File,
+  path: Path,
+  name: Text,
+  file: io.File?,
   stamp: Stamp?,
   pub size: Size,
   window: List<u8> = [],
@@ -72,10 +74,14 @@ pub type Input {
 }
 
 pub fn Input.open(path: Path, size: Size, stamp: Stamp? = none) -> Input {
-  Input { file: io.open(path), stamp, size }
+  file = io.open(path)
+  Input { path, name: copy file.name, file, stamp, size }
 }
 
-pub fn Input.damaged(self, offset: Int) -> Damaged { Damaged { file: @file.name, offset } }
+// The next read that needs the file opens it again, by its path.
+pub fn Input.close(edit self) { @file = none }
+
+pub fn Input.damaged(self, offset: Int) -> Damaged { Damaged { file: @name, offset } }
 
 // Calls `use` with the body of the frame at `offset`, and the size of the whole frame.
 pub fn Input.with_frame<R: Owned, E>(
@@ -118,10 +124,12 @@ fn Input.has_loaded(self, start: Size, end: Size) -> Bool {
 }
 
 fn Input.read_window(edit self, start: Size, end: Size) {
+  if @file is none { @file = io.open(@path) }
+  file = @file else panic("the file was just opened")
   @window_start = start
   @window.truncate(end - start)
   @window.grow_to(end - start, 0)
-  found = @file.read_at(start, edit @window)
+  found = file.read_at(start, edit @window)
   @window.truncate(found)
   if start + found < end { fail @damaged(start + found) }
 }

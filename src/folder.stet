@@ -11,6 +11,7 @@ import io
 import json { Json }
 import ./disk
 import ./frame
+import ./history { History }
 import ./log { Position }
 import ./store { Manifest, Settings, Store }
 
@@ -44,7 +45,7 @@ pub fn create(folder: Path, settings: Settings) {
 
   _turn = io.lock("{folder}/")
   if has_store(folder) { fail Problem.exists }
-  save_manifest(folder, Manifest { settings })
+  save_manifest(folder, Manifest { settings, history: new_history() })
 }
 
 // Calls `use` with the store as it is now. Nothing that it writes is committed.
@@ -59,8 +60,9 @@ pub fn inspect<R: Owned, E>(folder: Path, use: fn(edit Store) -> R fails E) -> R
 // the commit may not be durable yet. Use it only to decide when to `inspect`.
 pub fn peek_log_end(folder: Path) -> Position { read_manifest(folder).log.end }
 
-// Keeps the store open between turns, along with the manifest that it matches.
-pub type Writer { folder: Path, kept: (Manifest, Store)? = none }
+// Keeps what it has read of the store between turns. It keeps no file open, since a restore may
+// replace that with a copy, and a scavenge can't free the space of an open file.
+pub type Writer { folder: Path, kept: Store? = none }
 
 pub fn Writer.new(folder: Path) -> Writer { Writer { folder } }
 
@@ -71,18 +73,36 @@ pub fn Writer.change<R: Owned, E>(edit self, use: fn(edit Store) -> R fails E | 
   claim if succeeds { commit returned _ }
 
   in_turn(copy @folder, (edit saved) => {
+    if @kept is not none and saved.history.is_empty() { start_history(@folder, edit saved) }
     var store = match take @kept.take() {
-      some((manifest, open)) if manifest == saved => open
-      some((_, outdated)) => Store.open(files_in(@folder), saved, outdated.marks)
-      none => Store.open(files_in(@folder), saved)
+      some(kept) if saved.history.follows(kept.manifest.history) => if kept.manifest == saved {
+        kept
+      } else {
+        Store.open(files_in(@folder), saved, kept.marks)
+      }
+      else => Store.open(files_in(@folder), saved)
     }
 
     result = use(edit store)
     commit(@folder, edit saved, store.commit())
-    @kept = (saved, store)
+    store.close_files()
+    @kept = store
     result
   })
 }
+
+// Gives an older store a history, without which a batch that only reads would have to open it
+// afresh for each turn. That's still what it does if it can't write.
+fn start_history(folder: Path, edit saved: Manifest) {
+  manifest = Manifest { ..saved, history: new_history() }
+  save_manifest(folder, manifest) catch io.Error { reason: :full | :denied | :read_only, .. } {
+    return
+  }
+
+  saved = manifest
+}
+
+fn new_history() -> History { History {}.with_commit_by(history.new_writer()) }
 
 // Takes just one turn.
 pub fn change<R: Owned, E>(folder: Path, use: fn(edit Store) -> R fails E | io.Error) -> R {

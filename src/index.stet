@@ -36,6 +36,10 @@ pub fn Index.state(self) -> State {
   State { files: @files.map(file => file.sealed), end: @sealed_end, next_id: @next_id }
 }
 
+pub fn Index.close_files(edit self) {
+  for edit file in @files { file.close() }
+}
+
 // What the tail has for a stream.
 pub spec fn Index.tail_run(self, stream: Str) -> Run? { @tail.get(stream) }
 

@@ -168,6 +168,8 @@ pub fn IndexFile.open(folder: Path, sealed: Sealed, stamp: Stamp? = none) -> Ind
   IndexFile { sealed, input, summary }
 }
 
+pub fn IndexFile.close(edit self) { @input.close() }
+
 // Returns the stream's last run that starts at or before `number`. `hash` is that of its name.
 pub fn IndexFile.find(edit self, stream: Str, hash: u64, number: Int) -> Run? {
   if not @summary.filter.may_have(hash) { return none }

@@ -88,6 +88,10 @@ pub fn SharedLog.sync(edit self) {
   if take @output.take() is some(output) { output.finish() }
 }
 
+pub fn SharedLog.close_files(edit self) {
+  for i in 0..@readers.size() { @readers.value(i).input.close() }
+}
+
 // Cuts off whatever a run that didn't commit added to the last segment.
 pub fn cut_uncommitted(folder: Path, committed: State) {
   last = committed.segments.last() else return

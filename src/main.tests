@@ -4,6 +4,7 @@ import random
 import tasks
 import server/scenarios { CommandResult, check_all_or_nothing, check_concurrent, run_command }
 import ./frame
+import ./history
 
 // Runs a command on the store, expects it to succeed, and returns what it printed.
 fn ok(arguments: Str) -> Text {
@@ -713,11 +714,9 @@ test "a scavenge that runs out of room leaves room for an append that fitted bef
 
 // How many bytes the store's files have beyond those that the manifest counts.
 fn wasted_bytes() -> Int {
-  framed = scenarios.read_file_bytes("db/manifest") else panic("there's a store")
-  body = frame.body_of(framed, 0) else panic("its manifest is whole")
-  manifest = bytes.try_decode<store.Manifest>(body) else panic("it's a manifest")
+  manifest = saved_manifest()
   stored_contents().sum(contents => contents?.size else 0)
-    - framed.size
+    - (scenarios.read_file_bytes("db/manifest")?.size else 0)
     - manifest.log.segments.sum(segment => segment.size + segment.layout_bytes)
     - manifest.index.files.sum(file => file.size)
 }
@@ -1447,6 +1446,57 @@ test "an open batch forgets where records started before a restore" with scenari
     restore(backup)
     _ = ok("append a --expect 1 -e t {"z".repeat(40_013)} -e t after")
     expect ask(process, `{"op":"log","backward":true,"limit":1}`).contains("after")
+    expect_end(process, 0)
+  })
+}
+
+fn saved_manifest() -> store.Manifest {
+  framed = scenarios.read_file_bytes("db/manifest") else panic("there's a store")
+  body = frame.body_of(framed, 0) else panic("its manifest is whole")
+  bytes.try_decode<store.Manifest>(body) else panic("it's a manifest")
+}
+
+// Leaves the manifest as a build from before there were histories would have.
+fn remove_history() {
+  var framed = List<u8>()
+  manifest = store.Manifest { ..saved_manifest(), history: history.History {} }
+  frame.put(edit framed, bytes.encode(manifest), 0)
+  scenarios.write_file("db/manifest", framed)
+}
+
+test "an open batch tells two older copies apart, and reads them even on a full disk"
+    with scenarios {
+  is_full = each(false, true)
+  scenarios.run(main, autostart: false, () => {
+    _ = ok("init")
+    empty = back_up()
+    copies = ["a", "b"].map(name => {
+      restore(empty)
+      _ = ok("append {name} --expect 0 -e t d")
+      remove_history()
+      back_up()
+    })
+
+    expect copies[0]["manifest"] == copies[1]["manifest"]
+    process = scenarios.start_command("db batch")
+    for version in [0, 1, 0] {
+      scenarios.wait(1s)
+      set_free_bytes(10_000)
+      restore(copies[version])
+      if is_full { set_free_bytes(0) }
+      expect ask(process, `{"op":"info","stream":"b"}`).contains("\"version\":{version},")
+      expect saved_manifest().history.is_empty() == is_full
+    }
+
+    expect_end(process, 0)
+  })
+}
+
+test "an idle batch has no file open" with scenarios {
+  with_orders(() => {
+    process = scenarios.start_command("db batch")
+    _ = ask(process, `{"op":"read","stream":"@order"}`)
+    expect scenarios.main_host().edit_disk(disk => disk.open_count()) == 0
     expect_end(process, 0)
   })
 }

@@ -1,7 +1,7 @@
 // Remembers where some records start. The log can only be read on from the start of a record, so
 // without these, each read from a position would have to begin at the start of its segment.
 //
-// A committed record's position is for good, so marks stay true when their store is opened again.
+// A committed record's position is for good, so marks stay true until a backup is restored.
 import lru
 import ./log { Position }
 

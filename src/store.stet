@@ -7,6 +7,7 @@ import json { Json }
 import ./audit { Audit }
 import ./category
 import ./disk { Stamp }
+import ./history { History }
 import ./index { Index }
 import ./index_file
 import ./log { Position, SharedLog }
@@ -31,6 +32,7 @@ pub data Manifest {
   settings: Settings,
   log: log.State = log.State {},
   index: index.State = index.State {},
+  history: History = History {},
 }
 
 pub Manifest is Bytes { is_saved = true }
@@ -46,8 +48,11 @@ pub fn Manifest.file_names(self) -> Set<Text> {
   )
 }
 
+// `manifest` is the one that it was opened with or last gave out, and `writer` is its id in the
+// store's history.
 pub type Store {
-  settings: Settings,
+  pub readonly manifest: Manifest,
+  writer: Int,
   log: SharedLog,
   index: Index,
   encoded: List<u8> = [],
@@ -87,7 +92,8 @@ pub fn Store.reindexed(files: Path, manifest: Manifest) -> Store {
 
 fn Store.without_tail(files: Path, manifest: Manifest) -> Store {
   Store {
-    settings: manifest.settings,
+    manifest,
+    writer: history.new_writer(),
     log: SharedLog.new(
       files, manifest.settings.segment_bytes, manifest.log, manifest.settings.stamp,
     ),
@@ -128,8 +134,22 @@ pub fn Store.commit(edit self) -> Manifest {
   claim if succeeds { result.log == old @log.state and SharedLog.sync returned _ }
 
   @log.sync()
-  if @log.state.end - @index.sealed_end >= @settings.tail_bytes { @index.seal(@log.state.end) }
-  Manifest { settings: @settings, log: @log.state, index: @index.state() }
+  if @log.state.end - @index.sealed_end >= @manifest.settings.tail_bytes {
+    @index.seal(@log.state.end)
+  }
+
+  made = Manifest { ..@manifest, log: @log.state, index: @index.state() }
+  if made != @manifest {
+    @manifest = Manifest { ..made, history: made.history.with_commit_by(@writer) }
+  }
+
+  @manifest
+}
+
+// Keeps what has been read from the files, and opens them again as they're needed.
+pub fn Store.close_files(edit self) {
+  @log.close_files()
+  @index.close_files()
 }
 
 pub fn Store.head(edit self, stream: Str) -> Head {

@@ -203,7 +203,7 @@ fn head_after(appended: Size, changes: [Change]) -> Head {
 // Commits, but leaves the tail to be replayed.
 fn Store.unsealed_manifest(edit self) -> Manifest {
   @log.sync()
-  Manifest { settings: @settings, log: @log.state, index: @index.state() }
+  Manifest { ..@manifest, log: @log.state, index: @index.state() }
 }
 
 // Writes a record that the stream's rules wouldn't allow, with a good checksum.
