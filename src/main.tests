@@ -1560,3 +1560,98 @@ test "an open batch answers as a new one would, whatever was written or restored
     _ = ok("verify")
   })
 }
+
+fn write_files(files: [(Text, Text)]) {
+  for (name, contents) in files { scenarios.write_file("db/files/{name}", contents) }
+}
+
+fn has_files(files: [(Text, Text)]) -> Bool {
+  files.all(((name, contents)) => scenarios.read_file("db/files/{name}") == contents)
+}
+
+const own_files: List<(Text, Text)> = [
+  ("search.index", "mine\n"),
+  ("saved.segment", "a copy\n"),
+  ("todo.first", "back up\n"),
+]
+
+const later_files: List<(Text, Text)> = [
+  ("00000001.copy.segment", "another copy\n"),
+  ("2027-01-07.index", "dated\n"),
+]
+
+fn expect_replies(requests: [Text], replies: [Text]) {
+  expect run_command("db batch", input: requests.join("\n"))
+    == CommandResult { stdout: replies.join("\n") + "\n" }
+}
+
+test "a user's files are left as they are, through init, writes and a scavenge" with scenarios {
+  scenarios.run(main, autostart: false, () => {
+    write_files(own_files)
+    _ = ok("init --segment-bytes 120 --tail-bytes 150")
+    expect_replies(
+      [
+        `{"op":"append","stream":"order-1","expect":0,"events":[{"type":"placed","data":"tea"}]}`,
+        `{"op":"append","stream":"order-2","expect":0,"events":[{"type":"placed","data":"jam"}]}`,
+        `{"op":"append","stream":"order-3","expect":0,"events":[{"type":"placed","data":"rye"}]}`,
+        `{"op":"append","stream":"order-1","expect":1,"events":[{"type":"paid","data":"1.00"}]}`,
+        `{"op":"append","stream":"order-2","expect":1,"events":[{"type":"paid","data":"2.00"}]}`,
+        `{"op":"append","stream":"order-3","expect":1,"events":[{"type":"paid","data":"3.00"}]}`,
+        `{"op":"truncate","stream":"order-2","through":2}`,
+      ],
+      [
+        `{"stream":"order-1","version":1,"count":1,"closed":false}`,
+        `{"stream":"order-2","version":1,"count":1,"closed":false}`,
+        `{"stream":"order-3","version":1,"count":1,"closed":false}`,
+        `{"stream":"order-1","version":2,"count":2,"closed":false}`,
+        `{"stream":"order-2","version":2,"count":2,"closed":false}`,
+        `{"stream":"order-3","version":2,"count":2,"closed":false}`,
+        `{"stream":"order-2","version":2,"count":0,"closed":false}`,
+      ],
+    )
+
+    write_files(later_files)
+    expect ok("scavenge").trim() == `{"removed_bytes":55,"log_bytes":304,"files_left":0}`
+    expect_replies(
+      [
+        `{"op":"read","stream":"order-3"}`,
+        `{"op":"read","stream":"order-2"}`,
+        `{"op":"read","stream":"order-1","backward":true}`,
+        `{"op":"read","stream":"@order","from":4,"limit":2}`,
+        `{"op":"append","stream":"order-2","expect":2,"events":[{"type":"refunded","data":"2.00"}]}`,
+      ],
+      [
+        `{"events":[{"stream":"order-3","number":1,"position":109,"type":"placed","data":"rye"},`
+          + `{"stream":"order-3","number":2,"position":272,"type":"paid","data":"3.00"}]}`,
+        `{"events":[]}`,
+        `{"events":[{"stream":"order-1","number":2,"position":164,"type":"paid","data":"1.00"},`
+          + `{"stream":"order-1","number":1,"position":0,"type":"placed","data":"tea"}]}`,
+        `{"events":[{"stream":"@order","number":4,"position":191,"link":`
+          + `{"stream":"order-1","number":2,"position":164,"type":"paid","data":"1.00"}},`
+          + `{"stream":"@order","number":5,"position":245,"link":`
+          + `{"stream":"order-2","number":2,"position":218,"gone":true}}]}`,
+        `{"stream":"order-2","version":3,"count":1,"closed":false}`,
+      ],
+    )
+
+    expect ok("log --changes --backward --limit 3").lines() == [
+      `{"stream":"order-2","number":3,"position":359,"type":"refunded","data":"2.00"}`,
+      `{"stream":"order-2","position":327,"change":{"version":2,"count":0,"closed":false}}`,
+      `{"stream":"order-3","number":2,"position":272,"type":"paid","data":"3.00"}`,
+    ]
+    expect has_files(own_files) and has_files(later_files)
+  })
+}
+
+test "a user's files aren't taken for a store, but a store's are" with scenarios {
+  left: Text = each("00000001.segment", "100000000.index", "7.first", "unstamped.first")
+  scenarios.run(main, autostart: false, () => {
+    write_files(own_files)
+    expect run_command("db read order-1")
+      == failure(2, "there's no store in that folder. Make one with init")
+
+    write_files([(left, "left over\n")])
+    expect run_command("db init") == failure(2, "there's a store in that folder already")
+    expect has_files(own_files) and has_files([(left, "left over\n")])
+  })
+}
