@@ -9,9 +9,10 @@
 import bytes
 import io
 import json { Json }
-import ./disk
+import ./disk { Stamp }
 import ./frame
 import ./history { History }
+import ./index_file
 import ./log { Position }
 import ./store { Manifest, Settings, Store }
 
@@ -163,7 +164,18 @@ fn give_back_room(folder: Path) {
 // names none. So its first writer leaves a file with this name, to say whose files the others are.
 fn first_write_marker(manifest: Manifest) -> Text? {
   if manifest.log.end > 0 { return none }
-  if manifest.settings.stamp is some(stamp) { "{stamp}.first" } else { "unstamped.first" }
+  marker_name(manifest.settings.stamp)
+}
+
+fn marker_name(stamp: Stamp?) -> Text {
+  if stamp is some(number) { "{number}.first" } else { "unstamped.first" }
+}
+
+// Whether a store with this stamp ever gives a file this name.
+spec fn could_choose(stamp: Stamp?, name: Str) -> Bool {
+  name == marker_name(stamp) or any id: Size {
+    id >= 1 and (name == log.file_name(id) or name == index_file.file_name(id))
+  }
 }
 
 // Makes `manifest` the store's state, in place of `saved`.
@@ -191,6 +203,7 @@ fn commit(folder: Path, edit saved: Manifest, manifest: Manifest) {
 // for the next writer. Returns how many were left.
 fn sweep(folder: Path, manifest: Manifest, wait: Duration = 0s) -> Size {
   claim before remove_file(_, name) { not manifest.file_names().has(name) }
+  claim before remove_file(_, name) { could_choose(manifest.settings.stamp, name) }
 
   var in_use = manifest.file_names()
   if first_write_marker(manifest) is some(name) { in_use.add(name) }

@@ -1655,3 +1655,40 @@ test "a user's files aren't taken for a store, but a store's are" with scenarios
     expect has_files(own_files) and has_files([(left, "left over\n")])
   })
 }
+
+// Names that are like the store's, in every combination.
+fn similar_names() -> List<Text> {
+  var names: List<Text> = [""]
+  for parts in [
+    ["", "0", "+", "-", " ", "a", "."],
+    ["", "00000000", "7", "0000077", "00000099", "123456789", "99999999999999999999"],
+    ["", ".copy", "_"],
+    [".segment", ".index", ".first", ".Segment", ".index~", ".index.first", "index"],
+  ] {
+    names = names.flat_map(name => parts.map(part => "{name}{part}"))
+  }
+
+  Set.of(names).keys()
+}
+
+test "a store removes its own leftovers, and touches no other file" with scenarios {
+  leftovers = ["00000077", "00000099", "123456789"].flat_map(id => ["{id}.segment", "{id}.index"])
+  other_markers: List<Text> = ["7.first", "123456789.first", "unstamped.first"]
+  strangers =
+    similar_names().filter(name => not leftovers.has(name) and not other_markers.has(name))
+  scenarios.run(main, autostart: false, () => {
+    write_files(strangers.map(name => (name, name)))
+    expect run_command("db verify").exit_code == 2
+    _ = ok("init --segment-bytes 100 --tail-bytes 50")
+    write_files(other_markers.map(name => (name, name)))
+    _ = ok("verify")
+    _ = ok("append order-1 --expect 0 -e placed tea -e paid 4.50")
+
+    write_files(leftovers.map(name => (name, name)))
+    if each(false, true) { set_free_bytes(0) }
+    _ = run_command(each(Example.append, :truncate, :scavenge, :reindex).arguments)
+    kept = strangers + other_markers
+    expect has_files(kept.map(name => (name, name)))
+    expect stored_files().size == 1 + saved_manifest().file_names().size + kept.size
+  })
+}
