@@ -25,6 +25,7 @@ None.
     closed, categories apart, and which of the events that I was given are gone.
 14. A change is never printed before its commit.
 15. An open batch never answers or writes from a state that the store no longer has.
+16. The store never removes or changes a file whose name it couldn't have chosen.
 
 ## Other rules
 

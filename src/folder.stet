@@ -207,7 +207,9 @@ fn sweep(folder: Path, manifest: Manifest, wait: Duration = 0s) -> Size {
 
   var in_use = manifest.file_names()
   if first_write_marker(manifest) is some(name) { in_use.add(name) }
-  unused = io.list_names(files_in(folder)).filter(name => is_ours(name) and not in_use.has(name))
+  marker = marker_name(manifest.settings.stamp)
+  unused = io.list_names(files_in(folder))
+    .filter(name => not in_use.has(name) and (is_data(name) or name == marker))
   if unused.is_empty() { return 0 }
 
   // The lock needn't be held, since a reader who starts from now on gets this manifest.
@@ -223,9 +225,18 @@ fn sweep(folder: Path, manifest: Manifest, wait: Duration = 0s) -> Size {
 
 fn remove_file(folder: Path, name: Str) { io.remove(file_in(folder, name), durable: false) }
 
-fn is_ours(name: Str) -> Bool {
-  name.ends_with(".segment") or name.ends_with(".index") or name.ends_with(".first")
+// Whether this is just the name that some segment or index file would get.
+fn is_data(name: Str) -> Bool {
+  id = number_in(name) else return false
+  id >= 1 and (name == log.file_name(id) or name == index_file.file_name(id))
 }
+
+// Whether this is the marker of a store with any stamp, or with none.
+fn is_marker(name: Str) -> Bool {
+  name == marker_name(if number_in(name) is some(number) { Stamp.of(number) } else { none })
+}
+
+fn number_in(name: Str) -> Size? { Size.of(try name.cut('.').0.parse_digits(10)) }
 
 fn files_in(folder: Path) -> Path { "{folder}/files/" }
 
@@ -234,10 +245,12 @@ fn file_in(folder: Path, name: Str) -> Path { "{folder}/files/{name}" }
 fn manifest_in(folder: Path) -> Path { "{folder}/manifest" }
 
 // Either part alone is a damaged store, and a new one mustn't be made over it.
-fn has_store(folder: Path) -> Bool { io.exists(manifest_in(folder)) or has_files(folder) }
+fn has_store(folder: Path) -> Bool {
+  io.exists(manifest_in(folder)) or has_file(folder, name => is_data(name) or is_marker(name))
+}
 
-fn has_files(folder: Path) -> Bool {
-  io.exists(files_in(folder)) and io.list_names(files_in(folder)).any(name => is_ours(name))
+fn has_file(folder: Path, is_wanted: fn(Str) -> Bool) -> Bool {
+  io.exists(files_in(folder)) and io.list_names(files_in(folder)).any(name => is_wanted(name))
 }
 
 fn load_manifest(folder: Path) -> Manifest {
@@ -249,7 +262,7 @@ fn load_manifest(folder: Path) -> Manifest {
 
   // The marker is made before any other file, so a reader has to look for it after them.
   if first_write_marker(manifest) is some(name)
-      and has_files(folder)
+      and has_file(folder, other => is_data(other))
       and not io.exists(file_in(folder, name)) {
     fail WrongManifest {}
   }
