@@ -1692,3 +1692,37 @@ test "a store removes its own leftovers, and touches no other file" with scenari
     expect stored_files().size == 1 + saved_manifest().file_names().size + kept.size
   })
 }
+
+test "a scavenge makes room on a nearly full disk" with scenarios {
+  scenarios.run(main, autostart: false, () => {
+    _ = ok("init --segment-bytes 1000 --tail-bytes 30000")
+    for i in 0..150 {
+      _ = ok("append s{i} --expect 0 -e t {"z".repeat(700)}")
+      _ = ok("truncate s{i} 1")
+    }
+
+    set_free_bytes(3000)
+    _ = ok("scavenge")
+  })
+}
+
+fn run_batch(requests: [Text]) {
+  expect run_command("db batch", input: requests.join("")).exit_code == 0
+}
+
+test "truncations and closes go on though there's no room to merge the index" with scenarios {
+  scenarios.run(main, autostart: false, () => {
+    _ = ok("init --tail-bytes 300")
+    for file in 0..3 {
+      run_batch(List.filled_by(200, i => append_request("s{file}.{i}", 0)))
+    }
+
+    set_free_bytes(6000)
+    for i in 0..15 {
+      _ = ok("truncate s0.{i} 1")
+      _ = ok("close s1.{i}")
+    }
+
+    _ = ok("verify")
+  })
+}
