@@ -1726,3 +1726,44 @@ test "truncations and closes go on though there's no room to merge the index" wi
     _ = ok("verify")
   })
 }
+
+// What README.md says to keep free, with 1 KB in place of the 100 KB that covers a disk's blocks.
+fn room_to_keep(segment_bytes: Int, tail_bytes: Int, largest_event: Int, changed: [Text]) -> Int {
+  segment_bytes * 3 / 2
+    + 4 * tail_bytes
+    + largest_event
+    + 1000
+    + 100 * stored_files().size
+    + changed.sum(name => 100 + 3 * name.size)
+}
+
+// Many small streams make an index that's larger than the room. Any number of its files can be
+// waiting for a merge, and the tail can be any length.
+test "with the room that README.md asks for, truncations and a scavenge free the space" (seed: u64)
+    with scenarios {
+  set_time_limit(120s)
+  var rng = random.new(seed)
+  segment_bytes = 2000 + rng.below(4000)
+  tail_bytes = 1 + rng.below(600)
+  scenarios.run(main, autostart: false, () => {
+    _ = ok("init --segment-bytes {segment_bytes} --tail-bytes {tail_bytes}")
+    var names = List<Text>()
+    for _ in 0..[3, 15, 1 + rng.below(20)][rng.below(3)] {
+      added =
+        List.filled_by(100 + rng.below(200), i => "{["o-", "s"][rng.below(2)]}{names.size + i}")
+      run_batch(added.map(name => append_request(name, 0)))
+      names.extend(added)
+    }
+
+    largest_event = [100, 1 + rng.below(9000)][rng.below(2)]
+    _ = ok("append last --expect 0 -e t removed -e t {"z".repeat(largest_event)}")
+    changed = List.filled_by(rng.below(25), _ => copy names[rng.below(names.size)]) + ["last"]
+    set_free_bytes(room_to_keep(segment_bytes, tail_bytes, largest_event, changed))
+    for name in changed { _ = ok("truncate {name} 1") }
+
+    before = ok("log --changes")
+    expect ok("scavenge").contains(`"files_left":0`)
+    expect not disk_has("removed") and wasted_bytes() == 0
+    expect ok("log --changes") == before and ok("scavenge").starts_with(`{"removed_bytes":0,`)
+  })
+}
