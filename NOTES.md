@@ -26,6 +26,7 @@ None.
 14. A change is never printed before its commit.
 15. An open batch never answers or writes from a state that the store no longer has.
 16. The store never removes or changes a file whose name it couldn't have chosen.
+17. With the room that README.md asks for, a scavenge frees the space of removed events.
 
 ## Other rules
 
@@ -70,8 +71,9 @@ None.
   and for the manifest or the part of the log that isn't indexed yet, that's every command.
 - A folder with a manifest but no files, or files but no manifest, is a damaged store, unless nothing
   has been written to it yet. `init` refuses it.
-- A command that finds the disk full fails, and frees all that it or a killed run hadn't committed.
-  Whole files are left while there's a reader.
+- A command that finds the disk full frees all that it or a killed run hadn't committed. It fails,
+  unless all that it lacked was room to merge index files and it appended nothing. In a batch, that
+  goes for requests that arrive together. The next scavenge that has the room merges them all.
 - A store with no records yet may have a file that ends in `.first`. Without it, what a failed first
   write left is taken for another store's.
 - A manifest, segment or index file from another store is damage, and a command that needs it fails. That

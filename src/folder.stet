@@ -85,9 +85,15 @@ pub fn Writer.change<R: Owned, E>(edit self, use: fn(edit Store) -> R fails E | 
     }
 
     result = use(edit store)
-    commit(@folder, edit saved, store.commit())
-    store.close_files()
-    @kept = store
+    sealed_end = saved.index.end
+    _ = commit(@folder, edit saved, store.commit())
+
+    // A merge that didn't fit isn't tried again at each turn, but only once there's a new file.
+    if saved.index.end == sealed_end or merge_if_room(@folder, edit saved, edit store) {
+      store.close_files()
+      @kept = store
+    }
+
     result
   })
 }
@@ -118,7 +124,13 @@ pub data Scavenged is Json { removed_bytes: Int, log_bytes: Int, files_left: Int
 pub fn scavenge(folder: Path) -> Scavenged {
   in_turn(folder, (edit saved) => {
     var store = Store.open(files_in(folder), saved)
-    removed_bytes = store.scavenge(manifest => commit(folder, edit saved, manifest))
+    var wait = wait_for_followers
+    removed_bytes = store.scavenge(manifest => {
+      // The next segment needs the room of the ones just replaced. But don't wait twice in vain.
+      if commit(folder, edit saved, manifest, wait) > 0 { wait = 0s }
+    })
+
+    _ = merge_if_room(folder, edit saved, edit store, is_whole: true)
 
     // Here removing the old files is the point, so it has to succeed, and to last.
     files_left = sweep(folder, saved, wait: wait_for_followers)
@@ -131,8 +143,26 @@ pub fn scavenge(folder: Path) -> Scavenged {
 pub fn reindex(folder: Path) {
   in_turn(folder, (edit saved) => {
     var store = Store.reindexed(files_in(folder), saved)
-    commit(folder, edit saved, store.commit())
+    _ = commit(folder, edit saved, store.commit())
   })
+}
+
+// Makes the merges that are due, each in a commit of its own. Returns false at the first that the
+// disk has no room for, and then `store` may be ahead of what's saved.
+fn merge_if_room(
+  folder: Path,
+  edit saved: Manifest,
+  edit store: Store,
+  is_whole: Bool = false,
+) -> Bool {
+  {
+    while store.merge_index(is_whole) { _ = commit(folder, edit saved, store.commit()) }
+  } catch io.Error { reason: :full, .. } {
+    saved = give_back_room(folder)
+    return false
+  }
+
+  true
 }
 
 // Waits for a writer's turn, and calls `work` with the saved manifest.
@@ -143,7 +173,7 @@ fn in_turn<R: Owned, E>(folder: Path, work: fn(edit Manifest) -> R fails E | io.
   if first_write_marker(saved) is some(name) { io.save(file_in(folder, name), "") }
   work(edit saved) catch io.Error(e) {
     if e.reason is :full {
-      give_back_room(folder) catch left {
+      _ = give_back_room(folder) catch left {
         Log.line("streamlog: unused files were left for later: {left}")
       }
     }
@@ -153,11 +183,12 @@ fn in_turn<R: Owned, E>(folder: Path, work: fn(edit Manifest) -> R fails E | io.
 }
 
 // Frees all that wasn't committed. On a full disk that can't wait for the next commit, since it
-// takes the room that the commit needs.
-fn give_back_room(folder: Path) {
+// takes the room that the commit needs. Returns the manifest that's saved.
+fn give_back_room(folder: Path) -> Manifest {
   manifest = load_manifest(folder)  // A save that failed may still have replaced it.
   _ = sweep(folder, manifest)
   log.cut_uncommitted(files_in(folder), manifest.log)
+  manifest
 }
 
 // Another store's manifest is found out by the stamp in the files that it names, but a new store's
@@ -178,8 +209,8 @@ spec fn could_choose(stamp: Stamp?, name: Str) -> Bool {
   }
 }
 
-// Makes `manifest` the store's state, in place of `saved`.
-fn commit(folder: Path, edit saved: Manifest, manifest: Manifest) {
+// Makes `manifest` the store's state, in place of `saved`. Returns what `sweep` does.
+fn commit(folder: Path, edit saved: Manifest, manifest: Manifest, wait: Duration = 0s) -> Size {
   claim if succeeds {
     manifest == old saved or save_manifest(folder, manifest) returned _
   }
@@ -195,12 +226,15 @@ fn commit(folder: Path, edit saved: Manifest, manifest: Manifest) {
   }
 
   // The change has been committed, so this mustn't make it look as if it had failed.
-  _ = sweep(folder, saved) catch e { Log.line("streamlog: unused files were left for later: {e}") }
+  sweep(folder, saved, wait) catch e {
+    Log.line("streamlog: unused files were left for later: {e}")
+    0
+  }
 }
 
 // Removes the files that a durable manifest doesn't name: those that were replaced, and those of a
-// run that didn't commit. If there's still a reader after `wait`, it may need them, so they're left
-// for the next writer. Returns how many were left.
+// run that didn't commit. If there's still a reader after `wait`, it may need those that were
+// replaced, so they're left for the next writer. Returns how many were left.
 fn sweep(folder: Path, manifest: Manifest, wait: Duration = 0s) -> Size {
   claim before remove_file(_, name) { not manifest.file_names().has(name) }
   claim before remove_file(_, name) { could_choose(manifest.settings.stamp, name) }
@@ -210,17 +244,29 @@ fn sweep(folder: Path, manifest: Manifest, wait: Duration = 0s) -> Size {
   marker = marker_name(manifest.settings.stamp)
   unused = io.list_names(files_in(folder))
     .filter(name => not in_use.has(name) and (is_data(name) or name == marker))
-  if unused.is_empty() { return 0 }
+  for name in unused {
+    if is_uncommitted(manifest, name) { remove_file(folder, name) }
+  }
+
+  replaced = unused.filter(name => not is_uncommitted(manifest, name))
+  if replaced.is_empty() { return 0 }
 
   // The lock needn't be held, since a reader who starts from now on gets this manifest.
   no_readers = io.lock(files_in(folder), wait) catch io.Error { reason: :busy, .. } {
-    return unused.size
+    return replaced.size
   }
 
   _ = take no_readers
 
-  for name in unused { remove_file(folder, name) }
+  for name in replaced { remove_file(folder, name) }
   0
+}
+
+// Ids only rise, so no manifest up to this one has named such a file.
+fn is_uncommitted(manifest: Manifest, name: Str) -> Bool {
+  id = number_in(name) else return false
+  name == log.file_name(id) and id >= manifest.log.next_id
+    or name == index_file.file_name(id) and id >= manifest.index.next_id
 }
 
 fn remove_file(folder: Path, name: Str) { io.remove(file_in(folder, name), durable: false) }

@@ -8,7 +8,7 @@ import clock
 
 // A writer only gets a new id by opening the store afresh. So by the time that this many have
 // pushed another out, having to open the store again costs it little beside what they've done.
-const max_writers = 32
+const max_writers = 16
 
 pub fn new_writer() -> Int { clock.random_id(Int.max_value()) }
 

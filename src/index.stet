@@ -112,18 +112,30 @@ pub fn Index.seal(edit self, end: Position) {
   @files.push(IndexFile.open(@folder, writer.finish(level: 0), @stamp))
   @tail.clear()
   @sealed_end = end
-
-  while @files.size >= files_per_merge {
-    start = @files.size - files_per_merge
-    level = @files[start].sealed.level
-    if not @files[start..].all(file => file.sealed.level == level) { break }
-    @merge_from(start, level + 1)
-  }
 }
 
-// Merges all the files into one, which drops the positions of all removed events.
-pub fn Index.merge_all(edit self) {
-  if @files.size > 1 { @merge_from(0, @files[0].sealed.level) }
+pub fn Index.seal_and_merge(edit self, end: Position) {
+  @seal(end)
+  while @merge_newest() {}
+}
+
+// Merges the newest files if enough of them are of one level, and returns whether it did. That can
+// make another merge due. Older files that were never merged don't stand in the way.
+pub fn Index.merge_newest(edit self) -> Bool {
+  if @files.size < files_per_merge { return false }
+  start = @files.size - files_per_merge
+  level = @files[start].sealed.level
+  if not @files[start..].all(file => file.sealed.level == level) { return false }
+  @merge_from(start, level + 1)
+  true
+}
+
+// Merges all the files into one, which drops the positions of all removed events. Returns false if
+// there was nothing to merge.
+pub fn Index.merge_all(edit self) -> Bool {
+  if @files.size <= 1 { return false }
+  @merge_from(0, @files[0].sealed.level)
+  true
 }
 
 // Calls `visit` with each stream's runs, in order. The tail has to have been sealed.

@@ -1710,20 +1710,104 @@ fn run_batch(requests: [Text]) {
   expect run_command("db batch", input: requests.join("")).exit_code == 0
 }
 
-test "truncations and closes go on though there's no room to merge the index" with scenarios {
+// Runs a scene with a store whose next index file makes a merge due, which needs about 15 KB.
+fn with_merge_ahead(tail_bytes: Int, scene: fn()) {
   scenarios.run(main, autostart: false, () => {
-    _ = ok("init --tail-bytes 300")
+    _ = ok("init --tail-bytes {tail_bytes}")
     for file in 0..3 {
       run_batch(List.filled_by(200, i => append_request("s{file}.{i}", 0)))
     }
 
+    scene()
+  })
+}
+
+fn truncate_and_close() {
+  for i in 0..15 {
+    _ = ok("truncate s0.{i} 1")
+    _ = ok("close s1.{i}")
+  }
+}
+
+test "truncations and closes go on though there's no room to merge the index" with scenarios {
+  with_merge_ahead(300, () => {
     set_free_bytes(6000)
-    for i in 0..15 {
-      _ = ok("truncate s0.{i} 1")
-      _ = ok("close s1.{i}")
+    if each(false, true) {
+      scenarios.main_host().run_function(() => folder.inspect("db", _ => truncate_and_close()))
+    } else {
+      truncate_and_close()
     }
 
+    expect wasted_bytes() == 0 and index_files().size > 4
+    set_free_bytes(100_000)
+    _ = ok("scavenge")
+    expect index_files().size == 1
     _ = ok("verify")
+  })
+}
+
+test "an open batch's truncations stand, wherever their merge runs out of room" with scenarios {
+  with_merge_ahead(1, () => {
+    backup = back_up()
+    _ = ok("truncate s0.0 1")
+    merged_bytes = saved_manifest().index.files[0].size
+    restore(backup)
+
+    // In some of these the merged file fits, and its manifest doesn't.
+    process = scenarios.start_command("db batch")
+    set_free_bytes(merged_bytes + 50 * each(0..10))
+    for i in 0..3 {
+      expect ask(process, `{"op":"truncate","through":1,"stream":` + "\"s0.{i}\"}")
+        .contains(`"count":0`)
+      expect wasted_bytes() == 0
+    }
+
+    expect_end(process, 0)
+    expect ok("log --changes --type none").lines().size == 3
+    _ = ok("verify")
+  })
+}
+
+test "an append whose merge doesn't fit fails, and leaves the room for a scavenge" with scenarios {
+  with_merge_ahead(1, () => {
+    set_free_bytes(13_000)
+    expect run_command("db append a --expect 0 -e t d").stderr.contains("the disk is full")
+    expect ok("read a") == ""
+    _ = ok("truncate s0.0 1")
+    expect not ok("scavenge").starts_with(`{"removed_bytes":0,`)
+  })
+}
+
+test "a scavenge on a nearly full disk waits for a reader to give up the old segments"
+    with scenarios {
+  scenarios.run(main, autostart: false, () => {
+    _ = ok("init --segment-bytes 5000 --tail-bytes 1")
+    for i in 0..4 {
+      _ = ok("append s{i} --expect 0 -e t removed -e t {"z".repeat(5000)}")
+    }
+
+    for i in 0..4 { _ = ok("truncate s{i} 1") }
+    set_free_bytes(8000)
+    scavenger = scenarios.main_host().run_function(() => folder.inspect("db", _ => {
+      started = scenarios.start_command("db scavenge")
+      scenarios.wait(200ms)
+      started
+    }))
+
+    expect scavenger.wait_for_exit(1s) == 0 and not disk_has("removed")
+  })
+}
+
+test "whatever fails in a merge, the truncation that began it is there whole or not at all"
+    with scenarios {
+  with_orders(() => {
+    fill_level()
+    _ = ok("truncate order-1 1")
+    check_all_or_nothing(
+      Example.truncate.arguments,
+      reads: reads,
+      ignored_files: List.filled_by(5, i => "db/files/0000000{i + 1}.index"),
+    )
   })
 }
 

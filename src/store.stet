@@ -49,10 +49,11 @@ pub fn Manifest.file_names(self) -> Set<Text> {
 }
 
 // `manifest` is the one that it was opened with or last gave out, and `writer` is its id in the
-// store's history.
+// store's history. `has_appended` is since that manifest.
 pub type Store {
   pub readonly manifest: Manifest,
   writer: Int,
+  has_appended: Bool = false,
   log: SharedLog,
   index: Index,
   encoded: List<u8> = [],
@@ -80,13 +81,13 @@ pub fn Store.reindexed(files: Path, manifest: Manifest) -> Store {
   store.log.scan(0, (position, record) => {
     if (position - store.index.sealed_end) / tails_per_rebuilt_file
         >= manifest.settings.tail_bytes {
-      store.index.seal(position)
+      store.index.seal_and_merge(position)
     }
 
     replay(edit store.index, position, record, may_be_scavenged: true)
   })
 
-  store.index.seal(manifest.log.end)
+  store.index.seal_and_merge(manifest.log.end)
   store
 }
 
@@ -129,21 +130,32 @@ fn replay(edit index: Index, position: Position, encoded: [u8], may_be_scavenged
 }
 
 // Makes all that has been written durable, and returns the manifest that names it.
+//
+// A merge can take as much room as the whole index, so it mustn't stand in the way of the changes
+// that make room, and after those it's left for `merge_index`. But appends do need theirs to fit.
+// Otherwise they'd go on to fill the disk, and use up the room that a scavenge needs.
 pub fn Store.commit(edit self) -> Manifest {
   // The manifest names all of the log, and is only given out once the log has been synced.
   claim if succeeds { result.log == old @log.state and SharedLog.sync returned _ }
 
   @log.sync()
   if @log.state.end - @index.sealed_end >= @manifest.settings.tail_bytes {
-    @index.seal(@log.state.end)
+    if @has_appended { @index.seal_and_merge(@log.state.end) } else { @index.seal(@log.state.end) }
   }
 
+  @has_appended = false
   made = Manifest { ..@manifest, log: @log.state, index: @index.state() }
   if made != @manifest {
     @manifest = Manifest { ..made, history: made.history.with_commit_by(@writer) }
   }
 
   @manifest
+}
+
+// Makes one merge of index files, or returns false if none is due. With `is_whole`, they go on
+// until there's one file.
+pub fn Store.merge_index(edit self, is_whole: Bool) -> Bool {
+  @index.merge_newest() or is_whole and @index.merge_all()
 }
 
 // Keeps what has been read from the files, and opens them again as they're needed.
@@ -233,6 +245,7 @@ pub fn Store.append(edit self, stream: Str, expected: Size, events: [Payload]) -
   if category.is_category(stream) { fail Refusal.category }
   var head = @head(stream)
   head.append(expected, events.size)
+  @has_appended = true
 
   var positions = List<Position>()
   for i, event in events {
@@ -503,7 +516,7 @@ fn wanted_entry(edit index: Index, query: LogQuery, position: Position, encoded:
 
 // Rewrites the log without the records that nobody can read any more, and returns how many bytes
 // those took. It calls `commit` after each new segment, so it needs little spare room on the disk,
-// and a scavenge that's cut short keeps what it has done.
+// and a scavenge that's cut short keeps what it has done. For the same reason it merges nothing.
 pub fn Store.scavenge<E>(edit self, commit: fn(Manifest) fails E) -> Int {
   // A wrong index can be made again, but a dropped record can't. So the index only gets to say
   // what's dropped once it has been found to agree with the log.
@@ -522,7 +535,6 @@ pub fn Store.scavenge<E>(edit self, commit: fn(Manifest) fails E) -> Int {
     commit(@commit())
   }
 
-  @index.merge_all()
   commit(@commit())
   before - @log_bytes()
 }
