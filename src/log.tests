@@ -213,3 +213,31 @@ test "a walk doesn't keep the layout of each scavenged segment that it has passe
     expect count == 30_000
   })
 }
+
+fn bytes_read() -> Int {
+  Disk.read_at_yielding.calls.sum(call => if call.result is :ok(count) { count } else { 0 })
+}
+
+// How many bytes it takes from the disk to open the log and read these records.
+fn cost_of_reading(state: State, positions: [Position]) -> Int {
+  before = bytes_read()
+  var log = SharedLog.new(".", 1, state)
+  for position in positions {
+    expect record_at(edit log, position).starts_with("{position} ")
+  }
+
+  bytes_read() - before
+}
+
+test "a scavenge doesn't slow reads that go round more segments than are kept open" {
+  set_time_limit(120s)
+  var log = SharedLog.new(".", 80_000, State {})
+  kept = List.filled_by(440_000, _ => add_padded(edit log, 0)).chunks(2).map(pair => pair[0])
+  log.sync()
+  wanted = List.filled_by(500, i => kept[i * 3001 % kept.size])
+  before = cost_of_reading(log.state, wanted)
+
+  drop_all_but(edit log, Set.of(kept))
+  expect log.state.segments.size > max_open_segments
+  expect 0 < cost_of_reading(log.state, wanted) <= before * 5 / 4
+}
