@@ -1,4 +1,5 @@
 import io
+import random
 import system { FakeDisk }
 import tasks
 import ./frame
@@ -240,4 +241,19 @@ test "a scavenge doesn't slow reads that go round more segments than are kept op
   drop_all_but(edit log, Set.of(kept))
   expect log.state.segments.size > max_open_segments
   expect 0 < cost_of_reading(log.state, wanted) <= before * 5 / 4
+}
+
+// Keeping more layouts in memory would only put the slowdown off. So this opens the log afresh and
+// reads just a few records, which mustn't cost more as the segments grow in size or in number.
+test "finding a record in a scavenged log costs about the same, however large the log is" {
+  set_time_limit(120s)
+  (segment_bytes, one_in) = (each(5000, 200_000, 1 << 30), each(2, 5))
+  var log = SharedLog.new(".", segment_bytes, State {}), rng = random.new(1)
+  kept = List.filled_by(150_000, _ => add_padded(edit log, 0)).filter(_ => rng.below(one_in) == 0)
+  log.sync()
+  wanted = List.filled_by(each(1, 20), _ => kept[rng.below(kept.size)])
+  before = cost_of_reading(log.state, wanted)
+
+  drop_all_but(edit log, Set.of(kept))
+  expect 0 < cost_of_reading(log.state, wanted) <= 2 * before
 }
