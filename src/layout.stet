@@ -7,7 +7,7 @@ pub data Extent { position: Size, offset: Size, size: Size }
 
 pub fn Extent.end(self) -> Int { @position + @size }
 
-// `size` is how many bytes the extents have in all, and `end` is the position after the last.
+// `size` is the offset after the last extent, and `end` is the position after it.
 pub type Layout {
   pub readonly extents: List<Extent> = [],
   pub readonly size: Size = 0,
@@ -34,7 +34,8 @@ spec fn Layout.puts(self, position: Int, offset: Int) -> Bool {
   any i in 0..@extents.size { @extents[i].puts(position, offset) }
 }
 
-pub fn Layout.new() -> Layout { Layout {} }
+// Its first extent will be at `offset` in the file.
+pub fn Layout.new(offset: Size = 0) -> Layout { Layout { size: offset } }
 
 // Notes that the file's next `size` bytes are those of the log from `position` on.
 pub fn Layout.add(edit self, position: Size, size: Size) {
@@ -88,10 +89,10 @@ pub fn Layout.encode(self) -> List<u8> {
   bytes.encode(saved)
 }
 
-pub fn decode(encoded: [u8]) -> Layout? {
+pub fn decode(encoded: [u8], offset: Size = 0) -> Layout? {
   saved = try bytes.try_decode<Saved>(encoded)
   if saved.gaps.size != saved.sizes.size { return none }
-  var layout = Layout.new()
+  var layout = Layout.new(offset)
   for i, size in saved.sizes {
     end = try Size.of(layout.end + saved.gaps[i] + size)
     layout.add(end - size, size)

@@ -4,24 +4,38 @@
 // stays the same when a scavenge moves the record to another file, and is never used again.
 import io
 import lru
+import ./directory { Page }
 import ./disk { Stamp }
 import ./layout { Extent, Layout }
 import ./marks { Marks, bytes_between_marks }
 
 const max_open_segments = 64
+const max_unpaged_layout_bytes = 1024
 
 pub type Position = Size
 
 // `end` is the position after the segment's last record, and `size` is how many bytes its records
-// take. In a segment that a scavenge wrote, they're followed by a layout.
-pub data Segment { id: Size, end: Position, size: Size, layout_bytes: Size = 0 }
+// take. In a segment that a scavenge wrote, they're followed by a layout, whose bytes include its
+// directory's. Earlier builds saved a layout as one page of any size, with no directory.
+pub data Segment {
+  id: Size,
+  end: Position,
+  size: Size,
+  layout_bytes: Size = 0,
+  directory_bytes: Size = 0,
+}
 
 fn Segment.is_scavenged(self) -> Bool { @layout_bytes > 0 }
+
+fn Segment.is_slow_to_read(self) -> Bool {
+  @directory_bytes == 0 and @layout_bytes > max_unpaged_layout_bytes
+}
 
 // What the manifest keeps of the log.
 pub data State { segments: List<Segment> = [], end: Position = 0, next_id: Size = 1 }
 
-// `output` is the last segment, while it has records that aren't durable yet.
+// `output` is the last segment, while it has records that aren't durable yet. `directories`
+// outlast their segments' readers, so that opening one again costs no more for being scavenged.
 pub type SharedLog {
   folder: Path,
   stamp: Stamp?,
@@ -29,6 +43,7 @@ pub type SharedLog {
   pub readonly state: State,
   output: disk.Output? = none,
   readers: lru.Lru<Size, Reader>,
+  directories: Map<Size, Frozen<List<Page>>> = Map(),
 }
 
 pub fn SharedLog.new(
@@ -108,6 +123,7 @@ pub fn SharedLog.with_record<R: Owned, E>(
     else fail damaged(position)
 
   edit reader = @reader_of(copy segment)
+  reader.turn_to(reader.page_for(position))
   offset = reader.layout.offset_of(position) else fail damaged(position)
   reader.input.with_frame(offset, position, (record, _) => use(record))
 }
@@ -127,22 +143,27 @@ fn SharedLog.scan_segment<E>(
   visit: fn(Position, [u8], Size) fails E,
 ) {
   edit reader = @reader_of(segment)
-  for extent in reader.layout.extents {
-    var position = max(extent.position, start)
-    while position < extent.end() {
-      offset = extent.offset + position - extent.position
-      position += reader.input.with_frame(offset, position, (record, size) => {
-        visit(position, record, size)
-        size
-      })
+  for page in reader.page_for(start)..reader.pages.size {
+    reader.turn_to(page)
+    for extent in reader.layout.extents {
+      var position = max(extent.position, start)
+      while position < extent.end() {
+        offset = extent.offset + position - extent.position
+        position += reader.input.with_frame(offset, position, (record, size) => {
+          visit(position, record, size)
+          size
+        })
+      }
     }
   }
+
+  @forget(segment.id)
 }
 
 // Calls `visit` with each record at or after `from`, or going backward at or before it, until that
 // returns false. Unlike in a scan, `from` can be any position.
 //
-// It closes each segment that it has passed, since a scavenged one's layout can take megabytes.
+// Like a scan, it forgets each segment that it has passed, so its memory doesn't grow with the log.
 pub fn SharedLog.walk<E>(
   edit self,
   edit marks: Marks,
@@ -168,17 +189,20 @@ fn SharedLog.walk_forward<E>(
 ) {
   for at in @state.segments.partition_point(segment => segment.end <= from)..@state.segments.size {
     edit reader = @reader_of(copy @state.segments[at])
-    first = reader.layout.extents.partition_point(extent => extent.end() <= from)
-    for i in first..reader.layout.extents.size {
-      extent = copy reader.layout.extents[i]
-      is_whole = reader.walk(edit marks, extent, from, extent.end(), (position, record) => {
-        position < from or visit(position, record)
-      })
+    for page in reader.page_for(from)..reader.pages.size {
+      reader.turn_to(page)
+      first = reader.layout.extents.partition_point(extent => extent.end() <= from)
+      for i in first..reader.layout.extents.size {
+        extent = copy reader.layout.extents[i]
+        is_whole = reader.walk(edit marks, extent, from, extent.end(), (position, record) => {
+          position < from or visit(position, record)
+        })
 
-      if not is_whole { return }
+        if not is_whole { return }
+      }
     }
 
-    @readers.remove(@state.segments[at].id)
+    @forget(@state.segments[at].id)
   }
 }
 
@@ -191,24 +215,12 @@ fn SharedLog.walk_backward<E>(
   passed = @state.segments.partition_point(segment => segment.end <= from)
   for at in reverse 0..min(passed + 1, @state.segments.size) {
     edit reader = @reader_of(copy @state.segments[at])
-    for i in reverse 0..reader.layout.extents.partition_point(extent => extent.position <= from) {
-      extent = copy reader.layout.extents[i]
-      var end = min(extent.end(), from + 1)
-      while end > extent.position {
-        invariant end <= from + 1
-
-        for position in reverse reader.last_positions(edit marks, extent, end) {
-          offset = extent.offset + position - extent.position
-          if not reader.input.with_frame(offset, position, (record, _) => visit(position, record)) {
-            return
-          }
-
-          end = position
-        }
-      }
+    for page in reverse 0..=reader.page_for(from) {
+      reader.turn_to(page)
+      if not reader.walk_page_backward(edit marks, from, visit) { return }
     }
 
-    @readers.remove(@state.segments[at].id)
+    @forget(@state.segments[at].id)
   }
 }
 
@@ -235,7 +247,11 @@ pub fn SharedLog.plan_rewrites<E>(
     }
   }
 
-  groups.filter(group => group.segments.size > 1 or group.kept_bytes < group.segments[0].size)
+  groups.filter(
+    group => group.segments.size > 1
+      or group.kept_bytes < group.segments[0].size
+      or group.segments[0].is_slow_to_read()
+  )
 }
 
 // Replaces a group with a new segment that has just its wanted records, at the same positions. The
@@ -255,7 +271,7 @@ pub fn SharedLog.rewrite<E>(
   }
 
   @state.segments.remove_range(at, at + group.segments.size)
-  for segment in group.segments { @readers.remove(segment.id) }
+  for segment in group.segments { @forget(segment.id) }
 }
 
 fn SharedLog.copy_wanted<E>(
@@ -273,18 +289,19 @@ fn SharedLog.copy_wanted<E>(
   }
 
   id = @new_id()
-  var output = disk.Output.open(@path_of(id), 0, @stamp), kept = Layout.new()
+  var output = disk.Output.open(@path_of(id), 0, @stamp), pages = List<Layout>()
   for segment in group.segments {
     @scan_segment(segment, 0, (position, record, size) => if is_wanted(position, record) {
       output.add(record, position)
-      kept.add(position, size)
+      directory.add(edit pages, position, size)
     })
   }
 
-  output.add(kept.encode(), kept.end)
-  layout_bytes = output.size - kept.size
+  last = pages.last() else panic("only a group with wanted records is copied")
+  directory_bytes = directory.write(edit output, pages)
+  layout_bytes = output.size - last.size
   output.finish()
-  Segment { id, end: kept.end, size: kept.size, layout_bytes }
+  Segment { id, end: last.end, size: last.size, layout_bytes, directory_bytes }
 }
 
 // The failure for a position that doesn't have the record that it should.
@@ -295,7 +312,8 @@ pub fn damaged(position: Position) -> disk.Damaged {
 fn SharedLog.reader_of(edit self, segment: Segment) -> edit Reader fails io.Error | disk.Damaged {
   if edit @output is some(output) { output.flush() }
   if @readers.find_index(segment.id) is none {
-    _ = @readers.put(segment.id, Reader.open(@path_of(segment.id), segment, @stamp), weight: 0)
+    opened = Reader.open(@path_of(segment.id), segment, @stamp, edit @directories)
+    _ = @readers.put(segment.id, opened, weight: 0)
   }
 
   edit reader = @readers.lookup(segment.id) else panic("the segment was just opened")
@@ -303,24 +321,72 @@ fn SharedLog.reader_of(edit self, segment: Segment) -> edit Reader fails io.Erro
   reader
 }
 
-type Reader { id: Size, input: disk.Input, layout: Layout }
-
-fn Reader.open(path: Path, segment: Segment, stamp: Stamp?) -> Reader {
-  if not segment.is_scavenged() {
-    return Reader { id: segment.id, input: disk.Input.open(path, 0, stamp), layout: Layout.new() }
-  }
-
-  var input = disk.Input.open(path, segment.size + segment.layout_bytes, stamp)
-  saved = input.with_frame(segment.size, segment.end, (body, _) => layout.decode(body))
-  Reader { id: segment.id, layout: saved else fail input.damaged(segment.size), input }
+fn SharedLog.forget(edit self, id: Size) {
+  @readers.remove(id)
+  _ = @directories.swap_remove(id)
 }
 
-// A segment that hasn't been scavenged is one extent, and may have grown.
+// `layout` is that of the page at `page`, once there is one.
+type Reader {
+  id: Size,
+  input: disk.Input,
+  pages: Frozen<List<Page>>,
+  page: Size? = none,
+  layout: Layout = Layout.new(),
+}
+
+fn Reader.open(
+  path: Path,
+  segment: Segment,
+  stamp: Stamp?,
+  edit directories: Map<Size, Frozen<List<Page>>>,
+) -> Reader {
+  var input = disk.Input.open(path, segment.size + segment.layout_bytes, stamp)
+  if segment.directory_bytes == 0 {
+    whole = Page {
+      end: segment.end,
+      offset: 0,
+      frame_at: segment.size,
+      frame_bytes: segment.layout_bytes,
+    }
+
+    page: Size? = if segment.is_scavenged() { none } else { 0 }
+    return Reader { id: segment.id, input, pages: Frozen.of([whole]), page }
+  }
+
+  if not directories.has(segment.id) {
+    at = input.size - segment.directory_bytes
+    input.preload(at, copy input.size)
+    pages = input.with_frame(at, segment.end, (body, _) => directory.decode(body, segment.size))
+    directories[segment.id] = Frozen.of(pages else fail input.damaged(at))
+  }
+
+  Reader { id: segment.id, input, pages: directories[segment.id] }
+}
+
+// A segment that hasn't been scavenged is one page of one extent, and may have grown.
 fn Reader.catch_up(edit self, segment: Segment) {
+  if segment.is_scavenged() or segment.size == @layout.size { return }
   added = segment.size - @layout.size
-  if added == 0 { return }
   @layout.add(segment.end - added, added)
   @input.size = segment.size
+}
+
+// Returns the first page that goes past `position`, or else the last.
+fn Reader.page_for(self, position: Position) -> Size {
+  @pages[..@pages.size - 1].partition_point(page => page.end <= position)
+}
+
+fn Reader.turn_to(edit self, index: Size) {
+  if @page == index { return }
+  page = copy @pages[index]
+  @input.preload(page.frame_at, page.frame_at + page.frame_bytes)
+  @layout = @input.with_frame(
+    page.frame_at,
+    page.end,
+    (body, _) => layout.decode(body, page.offset),
+  ) else fail @input.damaged(page.frame_at)
+  @page = index
 }
 
 // Calls `visit` with the extent's records that start before `end`, and returns false as soon as
@@ -349,6 +415,34 @@ fn Reader.walk<E>(
       @input.with_frame(offset, position, (record, size) => (size, visit(position, record)))
     if not goes_on { return false }
     position += size
+  }
+
+  true
+}
+
+// Calls `visit` with the page's records at or before `from`, newest first, and returns false as
+// soon as that does.
+fn Reader.walk_page_backward<E>(
+  edit self,
+  edit marks: Marks,
+  from: Position,
+  visit: fn(Position, [u8]) -> Bool fails E,
+) -> Bool {
+  for i in reverse 0..@layout.extents.partition_point(extent => extent.position <= from) {
+    extent = copy @layout.extents[i]
+    var end = min(extent.end(), from + 1)
+    while end > extent.position {
+      invariant end <= from + 1
+
+      for position in reverse @last_positions(edit marks, extent, end) {
+        offset = extent.offset + position - extent.position
+        if not @input.with_frame(offset, position, (record, _) => visit(position, record)) {
+          return false
+        }
+
+        end = position
+      }
+    }
   }
 
   true

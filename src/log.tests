@@ -257,3 +257,68 @@ test "finding a record in a scavenged log costs about the same, however large th
   drop_all_but(edit log, Set.of(kept))
   expect 0 < cost_of_reading(log.state, wanted) <= 2 * before
 }
+
+// Returns the positions that are left in a log whose one segment has several pages.
+fn fill_pages(edit log: SharedLog, seed: u64) -> List<Position> {
+  var rng = random.new(seed)
+  kept =
+    List.filled_by(2000, _ => add_padded(edit log, rng.below(200))).filter(_ => rng.chance(0.5))
+  drop_all_but(edit log, Set.of(kept))
+  expect log.state.segments.size == 1 and log.reader_of(copy log.state.segments[0]).pages.size > 2
+  kept
+}
+
+test "records are found, scanned and walked across a layout's pages" (seed: u64) {
+  var log = SharedLog.new(".", 1 << 20, State {}), marks = Marks.new()
+  kept = fill_pages(edit log, seed)
+  expect records_from(edit log, 0).map(it => it.0) == kept
+  expect walked(edit log, edit marks, log.state.end, 9999, is_backward: true) == kept.reversed()
+  for i, position in kept {
+    expect record_at(edit log, position).starts_with("{position} ")
+    expect walked(edit log, edit marks, position + 1, 2) == kept[i + 1..].first_items(2)
+    expect walked(edit log, edit marks, position, 2, is_backward: true)
+      == kept[..i + 1].last_items(2).reversed()
+  }
+}
+
+test "damage to any page or to the directory is reported" (seed: u64, at: u16, bit: u8) {
+  var written = SharedLog.new(".", 1 << 20, State {}), marks = Marks.new()
+  _ = fill_pages(edit written, seed)
+  segment = written.state.segments[0]
+  offset = segment.size + segment.layout_bytes - 1 - Int(at) % segment.layout_bytes
+  Fs.files[file_name(segment.id)][offset] ^= u8(1) << (bit % 8)
+
+  var log = SharedLog.new(".", 1 << 20, written.state)
+  expect records_from(edit log, 0) fails disk.Damaged { .. }
+  expect walked(edit log, edit marks, 0, 9999) fails disk.Damaged { .. }
+  expect walked(edit log, edit marks, segment.end, 9999, is_backward: true) fails disk.Damaged {
+    ..,
+  }
+}
+
+test "a layout that an earlier build saved whole is read, and the next scavenge pages it" {
+  var output = disk.Output.open("./{file_name(1)}", 0), whole = Layout.new(), marks = Marks.new()
+  kept = List.filled_by(1000, i => Size(100 * i))
+  for position in kept {
+    output.add("{position} ", position)
+    whole.add(position, output.size - whole.size)
+  }
+
+  output.add(whole.encode(), whole.end)
+  segment = Segment {
+    id: 1,
+    end: whole.end,
+    size: whole.size,
+    layout_bytes: output.size - whole.size,
+  }
+
+  output.finish()
+
+  var log = SharedLog.new(".", 1 << 20, State { segments: [segment], end: whole.end, next_id: 2 })
+  for id in [1, 2, 2] {
+    expect log.state.segments.map(it => it.id) == [id]
+    for position in kept { expect record_at(edit log, position) == "{position} ".bytes }
+    expect walked(edit log, edit marks, whole.end, 9999, is_backward: true) == kept.reversed()
+    drop_all_but(edit log, Set.of(kept))
+  }
+}

@@ -1,6 +1,7 @@
 // These tests run the real main on a simulated machine.
 import bytes
 import random
+import sim
 import tasks
 import server/scenarios { CommandResult, check_all_or_nothing, check_concurrent, run_command }
 import ./frame
@@ -1079,6 +1080,10 @@ test "a follower gets each event once and in order, from several writers and a s
   with_orders(() => {
     before = ok("log")
     follower = start_follower("--limit 9")
+
+    // Left to itself, the simulator can hold a task up for seconds, and the follower is one.
+    is_prompt = each(true, false)
+    if is_prompt { sim.set_max_delay(20ms) }
     scenarios.wait(1s)
     simulate(only: [], () => {
       _ = tasks.map_index(
@@ -1096,7 +1101,7 @@ test "a follower gets each event once and in order, from several writers and a s
       )
     })
 
-    expect follower.wait_for_exit(1s) == 0
+    expect follower.wait_for_exit(if is_prompt { 1s } else { 1m }) == 0
     expect follower.stdout() == before + ok("log --category user")
   })
 }
