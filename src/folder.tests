@@ -1,0 +1,34 @@
+import system { FakeDisk }
+import ./record { Payload }
+
+with Fs, Disk, FileInfo, FileControl = FakeDisk.new()
+
+fn bytes_read() -> Int {
+  Disk.read_at_yielding.calls.sum(call => if call.result is :ok(count) { count } else { 0 })
+}
+
+fn add_stream(edit store: Store, name: Str) {
+  _ = store.append(name, 0, [Payload { kind: "t", data: "d" }])
+}
+
+// Returns writers that have each had a turn, on a store that takes over 40 KB of reading to open.
+fn start_writers(count: Size, tail_bytes: store.ByteCount) -> List<Writer> {
+  create("db", Settings { segment_bytes: 1 << 30, tail_bytes })
+  change("db", (edit store) => for i in 0..20_000 { add_stream(edit store, "old-{i}") })
+  var writers = List.filled_by(count, _ => Writer.new("db"))
+  for edit writer in writers {
+    writer.change(_ => {})
+  }
+
+  writers
+}
+
+test "two writers that take turns don't open the store again for each" {
+  var writers = start_writers(2, 256 << 10)
+  before = bytes_read()
+  for i in 0..100 {
+    writers[i % 2].change((edit store) => add_stream(edit store, "new-{i}"))
+  }
+
+  expect 0 < bytes_read() - before <= 100 * 10_000
+}
