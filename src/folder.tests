@@ -1,3 +1,4 @@
+import random
 import system { FakeDisk }
 import ./record { Payload }
 
@@ -31,4 +32,35 @@ test "two writers that take turns don't open the store again for each" {
   }
 
   expect 0 < bytes_read() - before <= 100 * 10_000
+}
+
+fn bytes_written() -> Int { Disk.write_at.calls.sum(call => call.args.data.size) }
+
+type WriterCount = Size where 2 <= it <= 16
+
+// Small tails make the writers seal and merge files, and a large one is long to replay.
+test "a turn reads only as much as has been written since that writer's last" (
+  count: WriterCount,
+  seed: u64,
+) {
+  var rng = random.new(seed)
+  var writers = start_writers(count, [500, 256 << 10, 1 << 30][rng.below(3)])
+  var written_at = List.filled(count, bytes_written())
+  for round in 0..20 {
+    at = rng.below(count)
+    for turn in 0..[1, 1, 20][rng.below(3)] {
+      before = bytes_read()
+      name = "new-{round}-{turn}"
+      only_reads = rng.chance(0.2)
+      writers[at].change((edit store) => if only_reads {
+        _ = store.head(name)
+      } else {
+        add_stream(edit store, name)
+      })
+
+      written = bytes_written()
+      expect bytes_read() - before <= 20_000 + 2 * (written - written_at[at])
+      written_at[at] = written
+    }
+  }
 }
