@@ -75,14 +75,9 @@ pub fn Writer.change<R: Owned, E>(edit self, use: fn(edit Store) -> R fails E | 
 
   in_turn(copy @folder, (edit saved) => {
     if @kept is not none and saved.history.is_empty() { start_history(@folder, edit saved) }
-    var store = match take @kept.take() {
-      some(kept) if saved.history.follows(kept.manifest.history) => if kept.manifest == saved {
-        kept
-      } else {
-        Store.open(files_in(@folder), saved, kept.marks)
-      }
-      else => Store.open(files_in(@folder), saved)
-    }
+    if @kept is some(kept) and not saved.history.follows(kept.manifest.history) { @kept = none }
+    var store = @kept.take() else Store.open(files_in(@folder), saved)
+    store.catch_up(saved)
 
     result = use(edit store)
     sealed_end = saved.index.end

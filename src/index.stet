@@ -32,6 +32,19 @@ pub fn Index.open(folder: Path, state: State, stamp: Stamp?) -> Index {
   Index { folder, stamp, files, sealed_end: state.end, next_id: state.next_id }
 }
 
+// Moves on to a later state, and keeps the files that it still has. The tail is emptied if it has
+// been sealed.
+pub fn Index.catch_up(edit self, state: State) {
+  // Only the newest files are ever replaced.
+  kept = @files.count(file => state.files.has(file.sealed))
+  @files.truncate(kept)
+  for sealed in state.files[kept..] { @files.push(IndexFile.open(@folder, sealed, @stamp)) }
+
+  if state.end != @sealed_end { @tail.clear() }
+  @sealed_end = state.end
+  @next_id = state.next_id
+}
+
 pub fn Index.state(self) -> State {
   State { files: @files.map(file => file.sealed), end: @sealed_end, next_id: @next_id }
 }

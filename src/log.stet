@@ -103,6 +103,14 @@ pub fn SharedLog.sync(edit self) {
   if take @output.take() is some(output) { output.finish() }
 }
 
+// Moves on to a later state.
+pub fn SharedLog.catch_up(edit self, state: State) {
+  ids = Set.of(state.segments.map(segment => segment.id))
+  for segment in replace(edit @state, state).segments {
+    if not ids.has(segment.id) { @forget(segment.id) }
+  }
+}
+
 pub fn SharedLog.close_files(edit self) {
   for i in 0..@readers.size() { @readers.value(i).input.close() }
 }

@@ -47,6 +47,7 @@ type Step =
   | close(Name)
   | commit
   | reopen
+  | change_writer
   | crash
   | reindex
   | scavenge
@@ -137,10 +138,11 @@ fn Reported.is_gone(self, number: Int) -> Bool {
     or change.cap is some(cap) and @numbers.any(newer => newer - number >= cap)
 }
 
-// A step's counts and numbers are multiplied by `scale`.
+// A step's counts and numbers are multiplied by `scale`. `idle` is another writer's store.
 type World {
   scale: Size,
   store: Store,
+  idle: Store,
   model: Map<Text, ModelStream> = Map(),
   saved: Manifest,
   saved_model: Map<Text, ModelStream> = Map(),
@@ -152,7 +154,7 @@ type World {
 fn World.new(segment_bytes: u8, tail_bytes: u8, scale: Size = 1) -> World {
   settings = Settings { segment_bytes: segment_bytes * scale + 1, tail_bytes: tail_bytes + Size(1) }
   saved = Manifest { settings }
-  World { scale, store: Store.open(".", saved), saved }
+  World { scale, store: Store.open(".", saved), idle: Store.open(".", saved), saved }
 }
 
 fn World.stream(edit self, name: Str) -> edit ModelStream {
@@ -431,6 +433,12 @@ fn World.take_step(edit self, step: Step) {
       @commit()
       @store = Store.open(".", @saved)
     }
+    :change_writer => {
+      @commit()
+      @store.close_files()
+      swap(edit @store, edit @idle)
+      @store.catch_up(@saved)
+    }
     :reindex => {
       @commit()
       @store = Store.reindexed(".", @saved)
@@ -473,7 +481,7 @@ test "the store agrees with the model" (steps: List<Step>, segment_bytes: u8, ta
 
 fn random_step(edit rng: random.Rng) -> Step {
   name = Name.all[rng.below(Name.all.size)]
-  match rng.below(25) {
+  match rng.below(27) {
     0..=8 => :append(name, rng.below(3))
     9 => :read(name, rng.below(5), rng.chance(0.5), rng.below(5))
     10 => :reopen
@@ -497,6 +505,7 @@ fn random_step(edit rng: random.Rng) -> Step {
       has_changes: rng.chance(0.5),
     })
     23 | 24 => :read_next_page(rng.below(5))
+    25 | 26 => :change_writer
     else => :commit
   }
 }

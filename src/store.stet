@@ -60,15 +60,30 @@ pub type Store {
   pub marks: Marks = Marks.new(),
 }
 
-// `marks` can be those that the same store had when it was last open.
-pub fn Store.open(files: Path, manifest: Manifest, take marks: Marks = Marks.new()) -> Store {
+pub fn Store.open(files: Path, manifest: Manifest) -> Store {
   var store = Store.without_tail(files, manifest)
-  store.marks = marks
-  store.log.scan(
-    manifest.index.end,
-    (position, record) => replay(edit store.index, position, record, may_be_scavenged: false),
-  )
+  store.replay_from(manifest.index.end)
   store
+}
+
+// Takes in what other writers have committed, and reads only what's new. `manifest` has to follow
+// on from this store's, and nothing may be left uncommitted.
+pub fn Store.catch_up(edit self, manifest: Manifest) {
+  if manifest == @manifest { return }
+
+  // A scavenge seals the tail, so while that hasn't been sealed, the log has only been added to.
+  start = if manifest.index.end == @index.sealed_end { @log.state.end } else { manifest.index.end }
+  @log.catch_up(manifest.log)
+  @index.catch_up(manifest.index)
+  @manifest = manifest
+  @replay_from(start)
+}
+
+fn Store.replay_from(edit self, start: Position) {
+  @log.scan(
+    start,
+    (position, record) => replay(edit @index, position, record, may_be_scavenged: false),
+  )
 }
 
 // Opens a store with a new index, which is made from the log alone. It doesn't read the old one.
