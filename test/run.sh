@@ -66,3 +66,24 @@ for version in 0 1 2; do
   expect_text out '"files_left":0'
 done
 wait "$follower"
+
+# An open batch answers from a backup that's put back, though as much has been written since.
+mkfifo requests replies
+cp -a db backup
+timeout 60 "$PROGRAM" db batch < requests > replies &
+batch=$!
+exec 4> requests 5< replies
+ask() { echo "$1" >&4; read -r reply <&5; echo "$reply" > out; }
+ask '{"op":"append","stream":"order-2","expect":0,"events":[{"type":"paid","data":"2.00"}]}'
+ask '{"op":"read","stream":"order-2"}'
+expect_text out '"data":"2.00"'
+rm -r db
+cp -a backup db
+expect_exit 0 "$PROGRAM" db append order-3 --expect 0 -e paid 3.00
+ask '{"op":"read","stream":"order-2"}'
+expect_text out '{"events":[]}'
+ask '{"op":"read","stream":"order-3"}'
+expect_text out '"data":"3.00"'
+exec 4>&-
+wait "$batch"
+expect_exit 0 "$PROGRAM" db verify
