@@ -3,6 +3,7 @@
 //
 //     | records | a frame for each page | a frame for the directory |
 import bytes { Bytes }
+import io
 import ./disk
 import ./layout { Layout }
 import ./log { Position }
@@ -27,6 +28,8 @@ data Saved is Bytes { spans: List<Size> = [], sizes: List<Size> = [], frames: Li
 
 // Adds the pages and their directory after a segment's records, and returns the directory's size.
 pub fn write(edit output: disk.Output, pages: [Layout]) -> Size {
+  claim if succeeds { io.File.write_at never failed }
+
   var saved = Saved {}, end = 0, offset = 0
   for page in pages {
     frame_at = output.size

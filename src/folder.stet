@@ -73,6 +73,11 @@ pub fn Writer.change<R: Owned, E>(edit self, use: fn(edit Store) -> R fails E | 
   claim before commit(_, _, manifest) { last Store.commit returned made and made == manifest }
   claim if succeeds { commit returned _ }
 
+  // What was kept from an earlier turn is only used if the store follows on from it.
+  claim before Store.catch_up(open, saved) {
+    Store.open returned _ or saved.history.follows(open.manifest.history)
+  }
+
   in_turn(copy @folder, (edit saved) => {
     if @kept is not none and saved.history.is_empty() { start_history(@folder, edit saved) }
     if @kept is some(kept) and not saved.history.follows(kept.manifest.history) { @kept = none }

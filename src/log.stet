@@ -195,6 +195,8 @@ fn SharedLog.walk_forward<E>(
   from: Position,
   visit: fn(Position, [u8]) -> Bool fails E,
 ) {
+  claim if succeeds { disk.Input.with_frame never failed } except [visit]
+
   for at in @state.segments.partition_point(segment => segment.end <= from)..@state.segments.size {
     edit reader = @reader_of(copy @state.segments[at])
     for page in reader.page_for(from)..reader.pages.size {
@@ -220,6 +222,8 @@ fn SharedLog.walk_backward<E>(
   from: Position,
   visit: fn(Position, [u8]) -> Bool fails E,
 ) {
+  claim if succeeds { disk.Input.with_frame never failed } except [visit]
+
   passed = @state.segments.partition_point(segment => segment.end <= from)
   for at in reverse 0..min(passed + 1, @state.segments.size) {
     edit reader = @reader_of(copy @state.segments[at])
@@ -298,7 +302,10 @@ fn SharedLog.copy_wanted<E>(
 
   id = @new_id()
   var output = disk.Output.open(@path_of(id), 0, @stamp), pages = List<Layout>()
-  for segment in group.segments {
+  for i, segment in group.segments {
+    invariant SharedLog.scan_segment.calls.size == i and SharedLog.scan_segment never failed
+    invariant disk.Input.with_frame never failed and io.File.write_at never failed
+
     @scan_segment(segment, 0, (position, record, size) => if is_wanted(position, record) {
       output.add(record, position)
       directory.add(edit pages, position, size)
@@ -349,6 +356,8 @@ fn Reader.open(
   stamp: Stamp?,
   edit directories: Map<Size, Frozen<List<Page>>>,
 ) -> Reader {
+  claim if succeeds { disk.Input.with_frame never failed }
+
   var input = disk.Input.open(path, segment.size + segment.layout_bytes, stamp)
   if segment.directory_bytes == 0 {
     whole = Page {
@@ -386,6 +395,8 @@ fn Reader.page_for(self, position: Position) -> Size {
 }
 
 fn Reader.turn_to(edit self, index: Size) {
+  claim if succeeds { disk.Input.with_frame never failed }
+
   if @page == index { return }
   page = copy @pages[index]
   @input.preload(page.frame_at, page.frame_at + page.frame_bytes)
@@ -436,6 +447,8 @@ fn Reader.walk_page_backward<E>(
   from: Position,
   visit: fn(Position, [u8]) -> Bool fails E,
 ) -> Bool {
+  claim if succeeds { disk.Input.with_frame never failed } except [visit]
+
   for i in reverse 0..@layout.extents.partition_point(extent => extent.position <= from) {
     extent = copy @layout.extents[i]
     var end = min(extent.end(), from + 1)
