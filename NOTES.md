@@ -52,7 +52,8 @@ None.
   writers wait for it. `read`, `log`, `info` and `verify` don't wait, and see the store as it was when
   they began. A follower sees it afresh each time that the log has grown.
 - While one of those four is reading, replaced files are left for a later writer to remove.
-  `scavenge` gives them a quarter of a second to finish, and then reports how many as `files_left`.
+  `scavenge` gives them a quarter of a second to finish after each segment, until that fails once, and
+  again at its end. It then reports how many as `files_left`.
   A follower is reading until it has caught up, even while its pipe is full.
 - Each request in a batch stands alone, so a refusal doesn't undo or stop the others. Blank lines get
   no reply. A batch's `read` or `log` takes a writer's turn and holds its reply in memory, so give it a

@@ -1,5 +1,7 @@
 # Reviews
 
+Bugs 1 to 4 and gap 5 have since been fixed, and README.md now covers gaps 7 and 9.
+
 ## 2027-01-07, at 577b277
 
 Found two bugs. All of this was run on the built program.
