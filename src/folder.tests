@@ -15,7 +15,10 @@ fn add_stream(edit store: Store, name: Str) {
 // Returns writers that have each had a turn, on a store that takes over 40 KB of reading to open.
 fn start_writers(count: Size, tail_bytes: store.ByteCount) -> List<Writer> {
   create("db", Settings { segment_bytes: 1 << 30, tail_bytes })
-  change("db", (edit store) => for i in 0..20_000 { add_stream(edit store, "old-{i}") })
+
+  // Opening reads about 50 bytes for a stream in the tail, and 2 for one that's been sealed.
+  streams = if tail_bytes > 1 << 20 { 2000 } else { 20_000 }
+  change("db", (edit store) => for i in 0..streams { add_stream(edit store, "old-{i}") })
   var writers = List.filled_by(count, _ => Writer.new("db"))
   for edit writer in writers {
     writer.change(_ => {})
@@ -43,6 +46,7 @@ test "a turn reads only as much as has been written since that writer's last" (
   count: WriterCount,
   seed: u64,
 ) {
+  set_time_limit(120s)
   var rng = random.new(seed)
   var writers = start_writers(count, [500, 256 << 10, 1 << 30][rng.below(3)])
   var written_at = List.filled(count, bytes_written())
