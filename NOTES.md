@@ -1,9 +1,5 @@
 # Notes
 
-## Open questions about the spec
-
-None.
-
 ## Rules that must always hold
 
 1. My append succeeds only if the stream is open and at the version that I expected. Of several
@@ -13,20 +9,20 @@ None.
    whole, with its links, or not at all.
 4. A link gives me the event that it was made for, or says that it's gone. It never gives another.
 5. I lose an event only to a cap or a truncation that I asked for, and then it never comes back.
-6. Scavenging and merging change nothing that I can read, and that includes every position.
-7. Damage to a file is reported. It's never passed off as an event, or as a missing one.
+6. Scavenging, merging and reindexing change nothing that I can read. That includes every position,
+   and every answer of `log` with its `next`.
+7. Damage to a file is reported by any command that meets it, `log` included. It's never stepped over,
+   or passed off as an event or as a missing one.
 8. A batch that runs to its end has given one reply to each request, in order.
 9. If `verify` passes, the index agrees with the log.
-10. Whether I page forward through `log`, resume or follow, I get each matching event once and in order,
-    and never before its commit. I miss one only if it was capped or truncated away before I reached it.
-11. Scavenging, merging and reindexing change no answer of `log`, including `next`.
-12. `log` reports damage that it meets, and never steps over it.
-13. If I read `log --changes` unfiltered to the end, at once or by resuming, I can tell which streams are
+10. No event or change is printed before its commit. Whether I page forward through `log`, resume or
+    follow, I get each matching event once and in order. I miss one only if it was capped or truncated
+    away before I reached it.
+11. If I read `log --changes` unfiltered to the end, at once or by resuming, I can tell which streams are
     closed, categories apart, and which of the events that I was given are gone.
-14. A change is never printed before its commit.
-15. An open batch never answers or writes from a state that the store no longer has.
-16. The store never removes or changes a file whose name it couldn't have chosen.
-17. With the room that README.md asks for, a scavenge frees the space of removed events.
+12. An open batch never answers or writes from a state that the store no longer has.
+13. The store never removes or changes a file whose name it couldn't have chosen.
+14. With the room that README.md asks for, a scavenge frees the space of removed events.
 
 ## Other rules
 
