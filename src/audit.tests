@@ -1,12 +1,5 @@
 import ./disk
-import ./stream { Change }
-
-fn head_after(appended: Size, changes: [Change]) -> Head {
-  var head = Head.new()
-  head.append(0, appended)
-  for change in changes { head.change(change) }
-  head
-}
+import ./stream { head_after }
 
 // Audits the runs against a log in which `a` has two events, and `b` has the second of its two.
 fn audit(runs: [(Text, Run)]) {

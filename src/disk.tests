@@ -2,6 +2,13 @@ import system { FakeDisk }
 
 with Fs, Disk, FileInfo, FileControl = FakeDisk.new()
 
+// How much this test has read from the disk so far, and how much it has written.
+pub fn bytes_read() -> Int {
+  Disk.read_at_yielding.calls.sum(call => if call.result is :ok(count) { count } else { 0 })
+}
+
+pub fn bytes_written() -> Int { Disk.write_at.calls.sum(call => call.args.data.size) }
+
 // Adds a frame for each body after the first `size` bytes. Returns their offsets, and then the end.
 fn write(size: Size, bodies: [List<u8>]) -> List<Size> {
   var output = Output.open("file", size), offsets: List<Size> = [size]

@@ -1,12 +1,9 @@
 import random
 import system { FakeDisk }
+import ./disk { bytes_read, bytes_written }
 import ./record { Payload }
 
 with Fs, Disk, FileInfo, FileControl = FakeDisk.new()
-
-fn bytes_read() -> Int {
-  Disk.read_at_yielding.calls.sum(call => if call.result is :ok(count) { count } else { 0 })
-}
 
 fn add_stream(edit store: Store, name: Str) {
   _ = store.append(name, 0, [Payload { kind: "t", data: "d" }])
@@ -36,8 +33,6 @@ test "two writers that take turns don't open the store again for each" {
 
   expect 0 < bytes_read() - before <= 100 * 10_000
 }
-
-fn bytes_written() -> Int { Disk.write_at.calls.sum(call => call.args.data.size) }
 
 type WriterCount = Size where 2 <= it <= 16
 

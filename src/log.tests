@@ -2,6 +2,7 @@ import io
 import random
 import system { FakeDisk }
 import tasks
+import ./disk { bytes_read }
 import ./frame
 
 with Fs, Disk, FileInfo, FileControl = FakeDisk.new()
@@ -213,10 +214,6 @@ test "a walk doesn't keep the layout of each scavenged segment that it has passe
 
     expect count == 30_000
   })
-}
-
-fn bytes_read() -> Int {
-  Disk.read_at_yielding.calls.sum(call => if call.result is :ok(count) { count } else { 0 })
 }
 
 // How many bytes it takes from the disk to open the log and read these records.

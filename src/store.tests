@@ -1,5 +1,6 @@
 import system { FakeDisk }
 import tasks
+import ./stream { head_after }
 
 with Fs, Disk, FileInfo, FileControl = FakeDisk.new()
 
@@ -191,13 +192,6 @@ test "all that a scavenge leaves of an emptied stream is its latest change" {
   var rebuilt = Store.reindexed(".", store.commit())
   expect rebuilt.add("emptied", 0, ["c"]) fails Refusal.wrong_version(2)
   expect rebuilt.head("never used").cap == 2
-}
-
-fn head_after(appended: Size, changes: [Change]) -> Head {
-  var head = Head.new()
-  head.append(0, appended)
-  for change in changes { head.change(change) }
-  head
 }
 
 // Commits, but leaves the tail to be replayed.
