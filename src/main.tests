@@ -466,8 +466,9 @@ fn age_store() {
   _ = ok("append plain --expect 0 -e a b")
 }
 
-fn stored_files() -> List<Text> {
-  scenarios.main_host().edit_disk(disk => disk.files.keys().filter(name => name.starts_with("db/")))
+fn stored_files(folder: Str = "db") -> List<Text> {
+  scenarios.main_host()
+    .edit_disk(disk => disk.files.keys().filter(name => name.starts_with("{folder}/")))
 }
 
 type Harm = flip(bit: u8) | cut | remove
@@ -538,13 +539,8 @@ test "whatever fails in a reindex, nothing that can be read changes" with scenar
   })
 }
 
-// Copies the files whose names start with `from`, as `cp -r` would.
-fn copy_files(from: Str, to: Str) {
-  for name in scenarios.main_host().edit_disk(disk => disk.files.keys()) {
-    rest = name.strip_prefix(from) else continue
-    scenarios.write_file("{to}{rest}", scenarios.read_file_bytes(name) else panic("it's listed"))
-  }
-}
+// Puts one file of the store in other/ in place of ours.
+fn take_from_other(name: Str) { scenarios.write_file("db/{name}", back_up("other")[name]) }
 
 test "verify reports an index file from a copy of the store that went another way" with scenarios {
   (ours, theirs) = each(
@@ -554,13 +550,12 @@ test "verify reports an index file from a copy of the store that went another wa
 
   scenarios.run(main, autostart: false, () => {
     _ = ok("init --tail-bytes 1")
-    expect run_command("other init").exit_code == 0
-    copy_files("db/", "other/")
+    restore(back_up(), folder: "other")
     _ = ok(ours)
     expect run_command("other {theirs}").exit_code == 0
     before = ok("info o-1")
 
-    copy_files("other/files/00000001.index", "db/files/00000001.index")
+    take_from_other("files/00000001.index")
     expect run_command("db verify") == failure(3, "the index doesn't agree with the log")
     _ = ok("reindex")
     _ = ok("verify")
@@ -614,7 +609,7 @@ test "a file from another store is damage, and no number is used again because o
     expect run_command("other init {options}").exit_code == 0
     expect run_command("other append o-2 --expect 0 -e a b").exit_code == 0
 
-    copy_files("other/files/{file}", "db/files/{file}")
+    take_from_other("files/{file}")
     for command in [
       "verify",
       "info o-1",
@@ -640,12 +635,12 @@ test "a scavenge removes no event on the word of an index that disagrees with th
   scenarios.run(main, autostart: false, () => {
     _ = ok("init --tail-bytes 1")
     _ = ok("append a --expect 0 -e t one -e t two -e t three")
-    copy_files("db/", "other/")
+    restore(back_up(), folder: "other")
     _ = ok("truncate a 1")
     expect run_command("other truncate a 3").exit_code == 0
     before = ok("read a")
 
-    copy_files("other/files/00000002.index", "db/files/00000002.index")
+    take_from_other("files/00000002.index")
     expect run_command("db scavenge") == failure(3, "the index doesn't agree with the log")
     _ = ok("reindex")
     expect ok("read a") == before
@@ -655,14 +650,10 @@ test "a scavenge removes no event on the word of an index that disagrees with th
 test "a new store's manifest, in place of a lost one, doesn't wipe the store" with scenarios {
   with_orders(() => {
     expect run_command("other init").exit_code == 0
-    copy_files("other/manifest", "db/manifest")
+    take_from_other("manifest")
     result = run_command("db append order-1 --expect 0 -e a b")
     expect disk_has("4.50") and result.exit_code == 3
   })
-}
-
-fn stored_contents() -> List<List<u8>?> {
-  stored_files().sorted().map(name => scenarios.read_file_bytes(name))
 }
 
 test "with any other store's manifest, every command fails and leaves the files alone"
@@ -672,11 +663,11 @@ test "with any other store's manifest, every command fails and leaves the files 
   with_orders(() => {
     expect run_command("other init {options}").exit_code == 0
     for command in history { expect run_command("other {command}").exit_code == 0 }
-    copy_files("other/manifest", "db/manifest")
+    take_from_other("manifest")
 
-    before = stored_contents()
+    before = back_up()
     for command in store_commands() { expect run_command(command).exit_code == 3 }
-    expect stored_contents() == before
+    expect back_up() == before
   })
 }
 
@@ -716,8 +707,9 @@ test "a scavenge that runs out of room leaves room for an append that fitted bef
 // How many bytes the store's files have beyond those that the manifest counts.
 fn wasted_bytes() -> Int {
   manifest = saved_manifest()
-  stored_contents().sum(contents => contents?.size else 0)
-    - (scenarios.read_file_bytes("db/manifest")?.size else 0)
+  files = back_up()
+  files.values().sum(contents => contents.size)
+    - files["manifest"].size
     - manifest.log.segments.sum(segment => segment.size + segment.layout_bytes)
     - manifest.index.files.sum(file => file.size)
 }
@@ -764,20 +756,35 @@ fn positions(output: Str) -> List<Int> {
     .map(rest => rest.cut(',').0.to_int() else panic("a position"))
 }
 
-const shop_events: List<Text> = [
-  `{"stream":"order-1","number":1,"position":0,"type":"placed","data":"tea"}`,
-  `{"stream":"payment-1","number":1,"position":54,"type":"paid","data":"4.50"}`,
-  `{"stream":"settings","number":1,"position":114,"type":"changed","data":"vat"}`,
-  `{"stream":"order-2","number":1,"position":177,"type":"placed","data":"jam"}`,
-  `{"stream":"order-2","number":2,"position":205,"type":"paid","data":"2.00"}`,
-  `{"stream":"payment-2","number":1,"position":286,"type":"paid","data":"2.00"}`,
-  `{"stream":"order-1","number":2,"position":315,"type":"shipped","data":"post"}`,
-]
+// The lines that `log` has for a store. Tests pick from them by index.
+data ExpectedLog { lines: List<Text> }
 
-// The lines for the events with these indexes in `shop_events`.
-fn shop_lines(indexes: [Int]) -> Text { indexes.map(i => "{shop_events[i]}\n").join("") }
+// What the command prints for these lines.
+fn ExpectedLog.printed(self, indexes: [Int]) -> Text { indexes.map(i => "{@lines[i]}\n").join("") }
 
-// Runs a scene with a store that has `shop_events`, and whose log ends at 373.
+// A batch's reply with these lines.
+fn ExpectedLog.page(self, indexes: [Int], next: Int?) -> Text {
+  page_of(indexes.map(i => @lines[i]), next)
+}
+
+fn page_of(lines: [Text], next: Int?) -> Text {
+  events = `{"events":[` + lines.join(",") + "]"
+  if next is some(position) { events + `,"next":` + "{position}}" } else { events + "}" }
+}
+
+const shop = ExpectedLog {
+  lines: [
+    `{"stream":"order-1","number":1,"position":0,"type":"placed","data":"tea"}`,
+    `{"stream":"payment-1","number":1,"position":54,"type":"paid","data":"4.50"}`,
+    `{"stream":"settings","number":1,"position":114,"type":"changed","data":"vat"}`,
+    `{"stream":"order-2","number":1,"position":177,"type":"placed","data":"jam"}`,
+    `{"stream":"order-2","number":2,"position":205,"type":"paid","data":"2.00"}`,
+    `{"stream":"payment-2","number":1,"position":286,"type":"paid","data":"2.00"}`,
+    `{"stream":"order-1","number":2,"position":315,"type":"shipped","data":"post"}`,
+  ],
+}
+
+// Runs a scene with a store whose log has `shop`, and ends at 373.
 fn with_shop(scene: fn()) {
   scenarios.run(main, autostart: false, () => {
     for command in [
@@ -807,13 +814,13 @@ fn remove_from_shop() {
 
 test "log prints the events of all streams, either way and from anywhere" with scenarios {
   with_shop(() => {
-    expect ok("log") == shop_lines([0, 1, 2, 3, 4, 5, 6])
-    expect ok("log --from 55 --limit 2") == shop_lines([2, 3])
-    expect ok("log --backward --limit 2") == shop_lines([6, 5])
-    expect ok("log --backward --from 113") == shop_lines([1, 0])
+    expect ok("log") == shop.printed([0, 1, 2, 3, 4, 5, 6])
+    expect ok("log --from 55 --limit 2") == shop.printed([2, 3])
+    expect ok("log --backward --limit 2") == shop.printed([6, 5])
+    expect ok("log --backward --from 113") == shop.printed([1, 0])
     expect ok(
       "log --category order --category payment --type paid --type changed --backward --from 286"
-    ) == shop_lines([5, 4, 1])
+    ) == shop.printed([5, 4, 1])
     for options in ["--limit 0", "--from 373", "--category settings", "--type ''"] {
       expect ok("log {options}") == ""
     }
@@ -826,11 +833,11 @@ test "log leaves out removed events, and gives the same after a scavenge or a re
     remove_from_shop()
     for command in ["verify", "scavenge", "reindex"] {
       _ = ok(command)
-      expect ok("log") == shop_lines([0, 2, 4, 5, 6])
-      expect ok("log --category order") == shop_lines([0, 4, 6])
-      expect ok("log --backward --from 204") == shop_lines([2, 0])
+      expect ok("log") == shop.printed([0, 2, 4, 5, 6])
+      expect ok("log --category order") == shop.printed([0, 4, 6])
+      expect ok("log --backward --from 204") == shop.printed([2, 0])
       expect ok("log --from 502") == ""
-        and ok("log --from 502 --backward --limit 1") == shop_lines([6])
+        and ok("log --from 502 --backward --limit 1") == shop.printed([6])
       for options in [
         "503", "503 --backward", "503 --limit 0", "503 --follow", "18446744073709551615",
       ] {
@@ -870,13 +877,6 @@ test "log doesn't wait for a writer, or show what that hasn't committed" with sc
   })
 }
 
-fn shop_page(indexes: [Int], next: Int?) -> Text { page_of(indexes.map(i => shop_events[i]), next) }
-
-fn page_of(lines: [Text], next: Int?) -> Text {
-  events = `{"events":[` + lines.join(",") + "]"
-  if next is some(position) { events + `,"next":` + "{position}}" } else { events + "}" }
-}
-
 test "a batch pages through the log" with scenarios {
   with_shop(() => {
     input = [
@@ -893,14 +893,14 @@ test "a batch pages through the log" with scenarios {
     result = run_command("db batch", input: input)
     expect result.exit_code == 0
       and result.stdout.lines() == [
-        shop_page([0, 1], 55),
-        shop_page([2, 3], 178),
-        shop_page([4, 5, 6], 316),
-        shop_page([4, 5, 6], 373),
-        shop_page([], 7),
-        shop_page([], 0),
-        shop_page([], 373),
-        shop_page([4], 373),
+        shop.page([0, 1], 55),
+        shop.page([2, 3], 178),
+        shop.page([4, 5, 6], 316),
+        shop.page([4, 5, 6], 373),
+        shop.page([], 7),
+        shop.page([], 0),
+        shop.page([], 373),
+        shop.page([4], 373),
       ]
   })
 }
@@ -922,12 +922,12 @@ test "a batch's pages are the same after a scavenge or a reindex" with scenarios
       result = run_command("db batch", input: input)
       expect result.exit_code == 1
         and result.stdout.lines() == [
-          shop_page([0, 4, 6], 316),
-          shop_page([2, 4], 206),
-          shop_page([2, 0], none),
+          shop.page([0, 4, 6], 316),
+          shop.page([2, 4], 206),
+          shop.page([2, 0], none),
           `{"error":"past_end","end":502}`,
           `{"error":"past_end","end":502}`,
-          shop_page([], 502),
+          shop.page([], 502),
         ]
     }
   })
@@ -994,7 +994,7 @@ test "a follower ends at its limit, without waiting for more" with scenarios {
   with_shop(() => {
     remove_from_shop()
     expect ok("scavenge").trim() == `{"removed_bytes":197,"log_bytes":305,"files_left":0}`
-    expect ok("log --follow --from 54 --limit 4") == shop_lines([2, 4, 5, 6])
+    expect ok("log --follow --from 54 --limit 4") == shop.printed([2, 4, 5, 6])
     expect ok("log --follow --limit 0") == ""
   })
 }
@@ -1055,20 +1055,26 @@ test "a scavenge frees its space though a reader has the store for a moment" wit
   })
 }
 
-fn write_and_give_up() {
+// Takes a writer's turn, and gives up just short of saving the manifest. `write` has to put the
+// word "uncommitted" in the log. Meanwhile `log --changes` has to print just `committed`.
+fn write_and_give_up<E>(committed: Str, write: fn(edit store.Store) fails E) {
   folder.change("db", (edit store) => {
-    _ = store.append("a", 0, [Payload { kind: "t", data: "uncommitted" }])
+    write(edit store)
     _ = store.commit()
     scenarios.wait(2s)
+    expect disk_has("uncommitted") and ok("log --changes") == committed
     fail NoAnswer {}
-  })
+  }) catch NoAnswer(_) {}
 }
 
 test "a follower prints nothing that hasn't been committed" with scenarios {
   scenarios.run(main, autostart: false, () => {
     _ = ok("init")
     follower = start_follower("--limit 1")
-    scenarios.main_host().run_function(() => write_and_give_up() catch NoAnswer(_) {})
+    scenarios.main_host().run_function(() => write_and_give_up("", (edit store) => {
+      _ = store.append("a", 0, [Payload { kind: "t", data: "uncommitted" }])
+    }))
+
     expect disk_has("uncommitted")
     _ = ok("append a --expect 0 -e t d")
     expect follower.wait_for_exit(1s) == 0 and follower.stdout() == ok("read a")
@@ -1158,21 +1164,16 @@ test "a follower doesn't read the segment again for each new event" with scenari
   })
 }
 
-const changed_shop: List<Text> = [
-  `{"stream":"order-2","number":1,"position":108,"type":"placed","data":"jam"}`,
-  `{"stream":"order-1","position":163,"change":{"version":2,"count":0,"closed":false}}`,
-  `{"stream":"settings","position":195,"change":{"version":0,"count":0,"cap":1,"closed":false}}`,
-  `{"stream":"settings","number":2,"position":258,"type":"changed","data":"rate"}`,
-  `{"stream":"order-2","position":289,"change":{"version":1,"count":1,"closed":true}}`,
-  `{"stream":"order-1","number":3,"position":352,"type":"refunded","data":"4.50"}`,
-  `{"stream":"payment-9","position":411,"change":{"version":0,"count":0,"closed":true}}`,
-]
-
-// The lines with these indexes in `changed_shop`.
-fn changed_lines(indexes: [Int]) -> Text { indexes.map(i => "{changed_shop[i]}\n").join("") }
-
-fn changed_page(indexes: [Int], next: Int?) -> Text {
-  page_of(indexes.map(i => changed_shop[i]), next)
+const changed_shop = ExpectedLog {
+  lines: [
+    `{"stream":"order-2","number":1,"position":108,"type":"placed","data":"jam"}`,
+    `{"stream":"order-1","position":163,"change":{"version":2,"count":0,"closed":false}}`,
+    `{"stream":"settings","position":195,"change":{"version":0,"count":0,"cap":1,"closed":false}}`,
+    `{"stream":"settings","number":2,"position":258,"type":"changed","data":"rate"}`,
+    `{"stream":"order-2","position":289,"change":{"version":1,"count":1,"closed":true}}`,
+    `{"stream":"order-1","number":3,"position":352,"type":"refunded","data":"4.50"}`,
+    `{"stream":"payment-9","position":411,"change":{"version":0,"count":0,"closed":true}}`,
+  ],
 }
 
 // Runs a scene with a store whose log has `changed_shop`, and ends at 445.
@@ -1208,12 +1209,12 @@ fn with_changed_shop(scene: fn()) {
           [
             `{"stream":"order-1","number":1,"position":0,"type":"placed","data":"tea"}`,
             `{"stream":"order-1","number":2,"position":28,"type":"paid","data":"4.50"}`,
-            changed_shop[0],
+            changed_shop.lines[0],
           ],
           163,
         ),
         `{"stream":"order-1","version":2,"count":0,"closed":false}`,
-        changed_page([1], 195),
+        changed_shop.page([1], 195),
         `{"stream":"settings","version":0,"count":0,"cap":1,"closed":false}`,
         `{"stream":"settings","version":1,"count":1,"cap":1,"closed":false}`,
         `{"stream":"settings","version":2,"count":1,"cap":1,"closed":false}`,
@@ -1233,11 +1234,11 @@ test "log prints changes among the events, if it's asked to" with scenarios {
   with_changed_shop(() => {
     for command in ["verify", "scavenge", "reindex"] {
       _ = ok(command)
-      expect ok("log --changes") == changed_lines([0, 1, 2, 3, 4, 5, 6])
-      expect ok("log") == changed_lines([0, 3, 5])
-      expect ok("log --changes --category order --type refunded") == changed_lines([1, 4, 5])
-      expect ok("log --changes --backward --from 289 --limit 3") == changed_lines([4, 3, 2])
-      expect ok("log --changes --follow --from 290 --limit 2") == changed_lines([5, 6])
+      expect ok("log --changes") == changed_shop.printed([0, 1, 2, 3, 4, 5, 6])
+      expect ok("log") == changed_shop.printed([0, 3, 5])
+      expect ok("log --changes --category order --type refunded") == changed_shop.printed([1, 4, 5])
+      expect ok("log --changes --backward --from 289 --limit 3") == changed_shop.printed([4, 3, 2])
+      expect ok("log --changes --follow --from 290 --limit 2") == changed_shop.printed([5, 6])
     }
   })
 }
@@ -1255,11 +1256,11 @@ test "a batch pages through changes as it does events" with scenarios {
     result = run_command("db batch", input: input)
     expect result.exit_code == 0
       and result.stdout.lines() == [
-        changed_page([0, 1], 164),
-        changed_page([2, 3], 259),
-        changed_page([6], 445),
-        changed_page([6], none),
-        changed_page([0, 3], 259),
+        changed_shop.page([0, 1], 164),
+        changed_shop.page([2, 3], 259),
+        changed_shop.page([6], 445),
+        changed_shop.page([6], none),
+        changed_shop.page([0, 3], 259),
       ]
   })
 }
@@ -1288,7 +1289,7 @@ test "a request that changes nothing doesn't replace a stream's line" with scena
       _ = ok(command)
     }
 
-    expect ok("log --changes") == changed_lines([0, 1, 2, 3, 4, 5, 6])
+    expect ok("log --changes") == changed_shop.printed([0, 1, 2, 3, 4, 5, 6])
   })
 }
 
@@ -1312,21 +1313,15 @@ test "a follower prints each change within a second, and counts it toward its li
   })
 }
 
-fn close_and_give_up() {
-  folder.change("db", (edit store) => {
-    _ = store.change("uncommitted", :close)
-    _ = store.change("settings", :close)
-    _ = store.commit()
-    scenarios.wait(2s)
-    expect disk_has("uncommitted") and ok("log --changes") == changed_lines([0, 1, 2, 3, 4, 5, 6])
-    fail NoAnswer {}
-  })
-}
-
 test "a change that hasn't been committed isn't printed, and replaces no line" with scenarios {
   with_changed_shop(() => {
     follower = start_follower("--changes --from 445 --limit 1")
-    scenarios.main_host().run_function(() => close_and_give_up() catch NoAnswer(_) {})
+    committed = changed_shop.printed([0, 1, 2, 3, 4, 5, 6])
+    scenarios.main_host().run_function(() => write_and_give_up(committed, (edit store) => {
+      _ = store.change("uncommitted", :close)
+      _ = store.change("settings", :close)
+    }))
+
     _ = ok("close a")
     expect follower.wait_for_exit(1s) == 0
     expect follower.stdout()
@@ -1376,11 +1371,11 @@ fn expect_end(process: scenarios.HostProcess, exit_code: Int) {
 // Each of the store's files, under its path inside the folder.
 type Backup = Map<Text, List<u8>>
 
-fn back_up() -> Backup {
+fn back_up(folder: Str = "db") -> Backup {
   Map.of(
-    stored_files(),
+    stored_files(folder),
     name => (
-      Text(name.trim_prefix("db/")),
+      Text(name.trim_prefix("{folder}/")),
       scenarios.read_file_bytes(name) else panic("it's listed"),
     ),
   )
