@@ -374,19 +374,16 @@ test "a batch rejects what isn't a valid request" with scenarios {
 test "a batch that stays open sees what other writers do meanwhile" with scenarios {
   with_orders(() => {
     process = scenarios.start_command("db batch")
-    process.type_text(append_request("order-2", 1))
-    expect scenarios.becomes_true(5s, () => process.stdout().lines().size == 1)
+    expect ask(process, append_request("order-2", 1))
+      == `{"stream":"order-2","version":2,"count":2,"closed":false}`
 
     _ = ok("append order-2 --expect 2 -e paid 3.00")
     _ = ok("truncate order-2 2")
     _ = ok("scavenge")
-    process.type_text(append_request("order-2", 2) + append_request("order-2", 3))
-    process.close_input()
-    expect process.wait_for_exit(1m) == 1
-    expect process.stdout().lines()[1..] == [
-      `{"error":"wrong_version","version":3}`,
-      `{"stream":"order-2","version":4,"count":2,"closed":false}`,
-    ]
+    expect ask(process, append_request("order-2", 2)) == `{"error":"wrong_version","version":3}`
+    expect ask(process, append_request("order-2", 3))
+      == `{"stream":"order-2","version":4,"count":2,"closed":false}`
+    expect_end(process, 1)
   })
 }
 
@@ -395,14 +392,12 @@ test "a batch that stays open notices that files were replaced, though the log d
   with_orders(() => {
     _ = ok("truncate order-1 1")
     process = scenarios.start_command("db batch")
-    process.type_text(append_request("a", 0))
-    expect scenarios.becomes_true(5s, () => process.stdout().lines().size == 1)
+    expect ask(process, append_request("a", 0)).contains(`"version":1,`)
 
     before = read_all(order_reads)
     _ = ok(each("scavenge", "reindex"))
-    process.type_text(append_request("a", 1))
-    process.close_input()
-    expect process.wait_for_exit(1m) == 0
+    expect ask(process, append_request("a", 1)).contains(`"version":2,`)
+    expect_end(process, 0)
     _ = ok("verify")
     expect read_all(order_reads) == before and ok("read a").lines().size == 2
   })
@@ -412,12 +407,10 @@ test "a batch waits for the rest of a line that arrives in pieces" with scenario
   with_orders(() => {
     process = scenarios.start_command("db batch")
     second = append_request("a", 1)
-    process.type_text(append_request("a", 0) + second[..20])
-    expect scenarios.becomes_true(5s, () => process.stdout().lines().size == 1)
-    process.type_text(second[20..])
-    process.close_input()
-    expect process.wait_for_exit(1m) == 0
-    expect process.stdout().lines()[1..] == [`{"stream":"a","version":2,"count":2,"closed":false}`]
+    expect reply_to(process, append_request("a", 0) + second[..20])
+      == `{"stream":"a","version":1,"count":1,"closed":false}`
+    expect reply_to(process, second[20..]) == `{"stream":"a","version":2,"count":2,"closed":false}`
+    expect_end(process, 0)
   })
 }
 
@@ -437,6 +430,7 @@ test "a batch and the command read the same range" with scenarios {
 
 test "whatever fails in a batch, each append that got a reply lasts, with its link" with scenarios {
   with_orders(() => {
+    // A fault may stop the batch at any point, so this can't use `ask`, which expects a reply.
     replies = simulate(() => {
       process = scenarios.start_command("db batch")
       for version in 0..3 {
@@ -974,14 +968,12 @@ test "a batch resumes without reading the segment again, though others have writ
   scenarios.run(main, autostart: false, () => {
     from = append_past_a_mark() + 1
     process = scenarios.start_command("db batch")
-    process.type_text(`{"op":"log","limit":2}` + "\n")
-    expect scenarios.becomes_true(5s, () => process.stdout().lines().size == 1)
+    expect ask(process, `{"op":"log","limit":2}`).contains("second")
 
     _ = ok("append a --expect 2 -e t third")
     damage_first_record()
-    process.type_text(`{"op":"log","from":` + "{from}}")
-    process.close_input()
-    expect process.wait_for_exit(1m) == 0 and process.stdout().contains("third")
+    expect ask(process, `{"op":"log","from":` + "{from}}").contains("third")
+    expect_end(process, 0)
     expect run_command("db log --from {from}").exit_code == 3
   })
 }
@@ -1353,9 +1345,14 @@ test "whatever fails, a change that a follower or a batch printed lasts" with sc
 
 // Sends one request to an open batch, and returns its reply.
 fn ask(process: scenarios.HostProcess, request: Str) -> Text {
+  reply_to(process, "{request.trim()}\n")
+}
+
+// Sends an open batch exactly this input, and returns what it prints next.
+fn reply_to(process: scenarios.HostProcess, input: Str) -> Text {
   answered = process.stdout().size
-  process.type_text("{request.trim()}\n")
-  _ = scenarios.becomes_true(
+  process.type_text(input)
+  expect scenarios.becomes_true(
     5s,
     () => process.stdout().size > answered or process.exit_code() is not none,
   )
@@ -1363,9 +1360,11 @@ fn ask(process: scenarios.HostProcess, request: Str) -> Text {
   process.stdout()[answered..].trim()
 }
 
+// Ends an open batch's input. It has to exit with this code, and print nothing more.
 fn expect_end(process: scenarios.HostProcess, exit_code: Int) {
+  printed = process.stdout()
   process.close_input()
-  expect process.wait_for_exit(1m) == exit_code
+  expect process.wait_for_exit(1m) == exit_code and process.stdout() == printed
 }
 
 // Each of the store's files, under its path inside the folder.
