@@ -3,36 +3,25 @@ import bytes
 import random
 import sim
 import tasks
-import server/scenarios { CommandResult, check_all_or_nothing, check_concurrent, run_command }
+import server/scenarios { check_all_or_nothing, check_concurrent, run_command }
 import ./frame
 import ./history
-
-// Runs a command on the store, expects it to succeed, and returns what it printed.
-fn ok(arguments: Str) -> Text {
-  result = run_command("db {arguments}")
-  expect result.exit_code == 0 and result.stderr == ""
-  result.stdout
+import ./scenes/helpers/commands {
+  Example, failure, fill_level, ok, order_reads, positions, read_all, reads, start_follower,
+  store_commands, with_orders, write_and_give_up,
 }
-
-fn failure(exit_code: Int, message: Str) -> CommandResult {
-  CommandResult { exit_code, stderr: "streamlog: {message}\n" }
+import ./scenes/helpers/files {
+  Backup, Restore, back_up, disk_has, index_files, restore, saved_manifest, set_free_bytes,
+  stored_files,
 }
-
-// Runs a scene with a store of tiny files, in which order-1 has two events and order-2 has one.
-fn with_orders(scene: fn()) {
-  scenarios.run(main, autostart: false, () => {
-    _ = ok("init --segment-bytes 100 --tail-bytes 50")
-    _ = ok("append order-1 --expect 0 -e placed tea -e paid 4.50")
-    _ = ok("append order-2 --expect 0 -e placed jam")
-    scene()
-  })
+import ./scenes/helpers/requests {
+  append_request, ask, expect_end, expect_replies, reply_to, run_batch,
 }
+import ./scenes/helpers/shop { changed_shop, remove_from_shop, shop, with_changed_shop, with_shop }
+import ./store { Manifest }
 
-const order_reads: List<Text> = [
-  "db read order-1", "db info order-1", "db read order-2", "db read @order",
-]
-
-const reads: List<Text> = order_reads + ["db log", "db log --backward", "db log --changes"]
+// Runs a scene on a machine that has the program, and no store yet.
+pub fn with_machine(scene: fn()) { scenarios.run(main, autostart: false, scene) }
 
 test "events are appended and read" with scenarios {
   with_orders(() => {
@@ -111,25 +100,10 @@ test "of several writers who expect the same version, one wins" with scenarios {
 }
 
 test "of several runs that make a store in one folder, one does" with scenarios {
-  scenarios.run(main, autostart: false, () => {
+  with_machine(() => {
     results = simulate(only: [], () => tasks.map_index(3, _ => run_command("db init")))
     expect results.map(result => result.exit_code).sorted() == [0, 2, 2]
   })
-}
-
-table Example  | arguments: Str {
-  append       | "db append order-1 --expect 2 -e sent post -e received thanks"
-  append_other | "db append order-2 --expect 1 -e paid 3.00"
-  truncate     | "db truncate order-1 2"
-  close        | "db close order-1"
-  scavenge     | "db scavenge"
-  reindex      | "db reindex"
-  read         | "db read order-1"
-  log          | "db log"
-}
-
-fn store_commands() -> List<Text> {
-  Example.all.map(example => Text(example.arguments)) + ["db verify", "db batch"]
 }
 
 table Remains       | is_store: Bool {
@@ -161,7 +135,7 @@ test "any part of a store is a damaged store, and init works wherever it's advis
 }
 
 test "a file is the wrong folder for every command" with scenarios {
-  scenarios.run(main, autostart: false, () => {
+  with_machine(() => {
     scenarios.write_file("db", "This isn't a folder.")
     for command in store_commands() + ["db init"] { expect run_command(command).exit_code == 2 }
   })
@@ -178,19 +152,6 @@ test "two commands at once act as if one ran after the other" (first: Example, s
 test "whatever fails, a change is there whole or not at all" with scenarios {
   set_time_limit(120s)
   with_orders(() => check_all_or_nothing(each(Example.append, :truncate).arguments, reads: reads))
-}
-
-// Leaves three index files, so that the next one starts a merge.
-fn fill_level() {
-  _ = ok("append a --expect 0 -e one 1 -e two 2 -e three 3")
-
-  expect index_files().size == 3
-}
-
-fn index_files() -> List<Text> {
-  scenarios.main_host()
-    .run_function(() => io.list_names("db/files"))
-    .filter(name => name.ends_with(".index"))
 }
 
 test "whatever fails in a merge, the append that began it is there whole or not at all"
@@ -224,14 +185,6 @@ test "merged files are removed, but not while there's a reader" with scenarios {
     expect index_files() == ["00000005.index"]
     expect scenarios.read_file("db/files/README") is not none
   })
-}
-
-fn read_all(commands: [Text] = reads) -> List<Text> {
-  commands.map(command => run_command(command).stdout)
-}
-
-fn disk_has(text: Str) -> Bool {
-  scenarios.main_host().edit_disk(disk => disk.files.any((_, contents) => contents.contains(text)))
 }
 
 test "a scavenge takes removed events off the disk, and changes nothing that can be read"
@@ -280,15 +233,6 @@ test "a reader keeps the events that it began with, through a scavenge" with sce
 
     expect ok("scavenge").contains(`"files_left":0`) and not disk_has("4.50")
   })
-}
-
-fn append_request(stream: Str, expected: Int) -> Text {
-  `{"op":"append","stream":"`
-    + stream
-    + `","expect":`
-    + "{expected}"
-    + `,"events":[{"type":"t","data":"d"}]}`
-    + "\n"
 }
 
 test "a batch answers each request in order, and goes on after a refusal" with scenarios {
@@ -460,11 +404,6 @@ fn age_store() {
   _ = ok("append plain --expect 0 -e a b")
 }
 
-fn stored_files(folder: Str = "db") -> List<Text> {
-  scenarios.main_host()
-    .edit_disk(disk => disk.files.keys().filter(name => name.starts_with("{folder}/")))
-}
-
 type Harm = flip(bit: u8) | cut | remove
 
 // Returns the name of the file that was harmed.
@@ -542,7 +481,7 @@ test "verify reports an index file from a copy of the store that went another wa
     ("cap o-1 1", "cap o-1 2"),
   )
 
-  scenarios.run(main, autostart: false, () => {
+  with_machine(() => {
     _ = ok("init --tail-bytes 1")
     restore(back_up(), folder: "other")
     _ = ok(ours)
@@ -562,7 +501,7 @@ test "verify reports an index file from a copy of the store that went another wa
 const first_format = embed "golden/first_format/"
 
 test "a store that the first version wrote can still be used" with scenarios {
-  scenarios.run(main, autostart: false, () => {
+  with_machine(() => {
     for (name, contents) in first_format {
       scenarios.write_file(
         if name == "manifest" { "db/manifest" } else { "db/files/{name}" },
@@ -597,7 +536,7 @@ test "a store that the first version wrote can still be used" with scenarios {
 test "a file from another store is damage, and no number is used again because of it"
     with scenarios {
   (options, file) = each(("--tail-bytes 1", "00000001.index"), ("", "00000001.segment"))
-  scenarios.run(main, autostart: false, () => {
+  with_machine(() => {
     _ = ok("init {options}")
     _ = ok("append o-1 --expect 0 -e a b")
     expect run_command("other init {options}").exit_code == 0
@@ -626,7 +565,7 @@ test "a file from another store is damage, and no number is used again because o
 
 test "a scavenge removes no event on the word of an index that disagrees with the log"
     with scenarios {
-  scenarios.run(main, autostart: false, () => {
+  with_machine(() => {
     _ = ok("init --tail-bytes 1")
     _ = ok("append a --expect 0 -e t one -e t two -e t three")
     restore(back_up(), folder: "other")
@@ -668,7 +607,7 @@ test "with any other store's manifest, every command fails and leaves the files 
 // What a first write leaves before its commit looks much the same, and isn't damage.
 test "a store's first append can fail, or meet another command" with scenarios {
   set_time_limit(120s)
-  scenarios.run(main, autostart: false, () => {
+  with_machine(() => {
     _ = ok("init")
     first = "db append order-1 --expect 0 -e a b"
     if each(false, true) {
@@ -680,10 +619,6 @@ test "a store's first append can fail, or meet another command" with scenarios {
 
     _ = ok("verify")
   })
-}
-
-fn set_free_bytes(count: Int) {
-  scenarios.main_host().edit_disk(disk => disk.free_bytes = count)
 }
 
 test "a scavenge that runs out of room leaves room for an append that fitted before it"
@@ -742,68 +677,6 @@ test "the room that a killed run took is given back by the first command that la
     expect run_command(Example.append.arguments).exit_code == 3
     expect run_command(Example.append.arguments).exit_code == 0
   })
-}
-
-fn positions(output: Str) -> List<Int> {
-  output.split_text(`"position":`)
-    .list()[1..]
-    .map(rest => rest.cut(',').0.to_int() else panic("a position"))
-}
-
-// The lines that `log` has for a store. Tests pick from them by index.
-data ExpectedLog { lines: List<Text> }
-
-// What the command prints for these lines.
-fn ExpectedLog.printed(self, indexes: [Int]) -> Text { indexes.map(i => "{@lines[i]}\n").join("") }
-
-// A batch's reply with these lines.
-fn ExpectedLog.page(self, indexes: [Int], next: Int?) -> Text {
-  page_of(indexes.map(i => @lines[i]), next)
-}
-
-fn page_of(lines: [Text], next: Int?) -> Text {
-  events = `{"events":[` + lines.join(",") + "]"
-  if next is some(position) { events + `,"next":` + "{position}}" } else { events + "}" }
-}
-
-const shop = ExpectedLog {
-  lines: [
-    `{"stream":"order-1","number":1,"position":0,"type":"placed","data":"tea"}`,
-    `{"stream":"payment-1","number":1,"position":54,"type":"paid","data":"4.50"}`,
-    `{"stream":"settings","number":1,"position":114,"type":"changed","data":"vat"}`,
-    `{"stream":"order-2","number":1,"position":177,"type":"placed","data":"jam"}`,
-    `{"stream":"order-2","number":2,"position":205,"type":"paid","data":"2.00"}`,
-    `{"stream":"payment-2","number":1,"position":286,"type":"paid","data":"2.00"}`,
-    `{"stream":"order-1","number":2,"position":315,"type":"shipped","data":"post"}`,
-  ],
-}
-
-// Runs a scene with a store whose log has `shop`, and ends at 373.
-fn with_shop(scene: fn()) {
-  scenarios.run(main, autostart: false, () => {
-    for command in [
-      "init --segment-bytes 120 --tail-bytes 150",
-      "append order-1 --expect 0 -e placed tea",
-      "append payment-1 --expect 0 -e paid 4.50",
-      "append settings --expect 0 -e changed vat",
-      "close @payment",
-      "append order-2 --expect 0 -e placed jam -e paid 2.00",
-      "append payment-2 --expect 0 -e paid 2.00",
-      "append order-1 --expect 1 -e shipped post",
-    ] {
-      _ = ok(command)
-    }
-
-    scene()
-  })
-}
-
-// Removes the events with the indexes 1 and 3, and all the links of @order. The log then ends
-// at 502.
-fn remove_from_shop() {
-  for command in ["truncate payment-1 1", "cap order-2 1", "uncap order-2", "truncate @order 4"] {
-    _ = ok(command)
-  }
 }
 
 test "log prints the events of all streams, either way and from anywhere" with scenarios {
@@ -928,7 +801,7 @@ test "a batch's pages are the same after a scavenge or a reindex" with scenarios
 }
 
 test "a batch's log sees its earlier requests, from an empty store on" with scenarios {
-  scenarios.run(main, autostart: false, () => {
+  with_machine(() => {
     _ = ok("init")
     whole = `{"op":"log"}` + "\n"
     input = whole
@@ -965,7 +838,7 @@ fn damage_first_record() {
 
 test "a batch resumes without reading the segment again, though others have written"
     with scenarios {
-  scenarios.run(main, autostart: false, () => {
+  with_machine(() => {
     from = append_past_a_mark() + 1
     process = scenarios.start_command("db batch")
     expect ask(process, `{"op":"log","limit":2}`).contains("second")
@@ -976,10 +849,6 @@ test "a batch resumes without reading the segment again, though others have writ
     expect_end(process, 0)
     expect run_command("db log --from {from}").exit_code == 3
   })
-}
-
-fn start_follower(options: Str = "") -> scenarios.HostProcess {
-  scenarios.start_command("db log --follow {options}", has_piped_output: true)
 }
 
 test "a follower ends at its limit, without waiting for more" with scenarios {
@@ -1047,20 +916,8 @@ test "a scavenge frees its space though a reader has the store for a moment" wit
   })
 }
 
-// Takes a writer's turn, and gives up just short of saving the manifest. `write` has to put the
-// word "uncommitted" in the log. Meanwhile `log --changes` has to print just `committed`.
-fn write_and_give_up<E>(committed: Str, write: fn(edit store.Store) fails E) {
-  folder.change("db", (edit store) => {
-    write(edit store)
-    _ = store.commit()
-    scenarios.wait(2s)
-    expect disk_has("uncommitted") and ok("log --changes") == committed
-    fail NoAnswer {}
-  }) catch NoAnswer(_) {}
-}
-
 test "a follower prints nothing that hasn't been committed" with scenarios {
-  scenarios.run(main, autostart: false, () => {
+  with_machine(() => {
     _ = ok("init")
     follower = start_follower("--limit 1")
     scenarios.main_host().run_function(() => write_and_give_up("", (edit store) => {
@@ -1146,79 +1003,13 @@ test "a follower fails at damage, and doesn't go on past it" with scenarios {
 }
 
 test "a follower doesn't read the segment again for each new event" with scenarios {
-  scenarios.run(main, autostart: false, () => {
+  with_machine(() => {
     _ = append_past_a_mark()
     follower = start_follower("--limit 3")
     scenarios.wait(1s)
     damage_first_record()
     _ = ok("append a --expect 2 -e t third")
     expect follower.wait_for_exit(1s) == 0 and follower.stdout().contains("third")
-  })
-}
-
-const changed_shop = ExpectedLog {
-  lines: [
-    `{"stream":"order-2","number":1,"position":108,"type":"placed","data":"jam"}`,
-    `{"stream":"order-1","position":163,"change":{"version":2,"count":0,"closed":false}}`,
-    `{"stream":"settings","position":195,"change":{"version":0,"count":0,"cap":1,"closed":false}}`,
-    `{"stream":"settings","number":2,"position":258,"type":"changed","data":"rate"}`,
-    `{"stream":"order-2","position":289,"change":{"version":1,"count":1,"closed":true}}`,
-    `{"stream":"order-1","number":3,"position":352,"type":"refunded","data":"4.50"}`,
-    `{"stream":"payment-9","position":411,"change":{"version":0,"count":0,"closed":true}}`,
-  ],
-}
-
-// Runs a scene with a store whose log has `changed_shop`, and ends at 445.
-fn with_changed_shop(scene: fn()) {
-  scenarios.run(main, autostart: false, () => {
-    _ = ok("init --segment-bytes 120 --tail-bytes 150")
-    result = run_command(
-      "db batch",
-      input: [
-        `{"op":"append","stream":"order-1","expect":0,"events":`
-          + `[{"type":"placed","data":"tea"},{"type":"paid","data":"4.50"}]}`,
-        `{"op":"append","stream":"order-2","expect":0,"events":[{"type":"placed","data":"jam"}]}`,
-        `{"op":"log","changes":true}`,
-        `{"op":"truncate","stream":"order-1","through":2}`,
-        `{"op":"log","changes":true,"from":163}`,
-        `{"op":"cap","stream":"settings","count":1}`,
-        `{"op":"append","stream":"settings","expect":0,"events":[{"type":"changed","data":"vat"}]}`,
-        `{"op":"append","stream":"settings","expect":1,"events":[{"type":"changed","data":"rate"}]}`,
-        `{"op":"close","stream":"order-2"}`,
-        `{"op":"close","stream":"order-2"}`,
-        `{"op":"uncap","stream":"order-3"}`,
-        `{"op":"truncate","stream":"@order","through":1}`,
-        `{"op":"append","stream":"order-1","expect":2,"events":[{"type":"refunded","data":"4.50"}]}`,
-        `{"op":"close","stream":"payment-9"}`,
-      ].join("\n"),
-    )
-
-    expect result.exit_code == 0
-      and result.stdout.lines() == [
-        `{"stream":"order-1","version":2,"count":2,"closed":false}`,
-        `{"stream":"order-2","version":1,"count":1,"closed":false}`,
-        page_of(
-          [
-            `{"stream":"order-1","number":1,"position":0,"type":"placed","data":"tea"}`,
-            `{"stream":"order-1","number":2,"position":28,"type":"paid","data":"4.50"}`,
-            changed_shop.lines[0],
-          ],
-          163,
-        ),
-        `{"stream":"order-1","version":2,"count":0,"closed":false}`,
-        changed_shop.page([1], 195),
-        `{"stream":"settings","version":0,"count":0,"cap":1,"closed":false}`,
-        `{"stream":"settings","version":1,"count":1,"cap":1,"closed":false}`,
-        `{"stream":"settings","version":2,"count":1,"cap":1,"closed":false}`,
-        `{"stream":"order-2","version":1,"count":1,"closed":true}`,
-        `{"stream":"order-2","version":1,"count":1,"closed":true}`,
-        `{"stream":"order-3","version":0,"count":0,"closed":false}`,
-        `{"stream":"@order","version":3,"count":2,"closed":false}`,
-        `{"stream":"order-1","version":3,"count":1,"closed":false}`,
-        `{"stream":"payment-9","version":0,"count":0,"closed":true}`,
-      ]
-
-    scene()
   })
 }
 
@@ -1343,66 +1134,8 @@ test "whatever fails, a change that a follower or a batch printed lasts" with sc
   })
 }
 
-// Sends one request to an open batch, and returns its reply.
-fn ask(process: scenarios.HostProcess, request: Str) -> Text {
-  reply_to(process, "{request.trim()}\n")
-}
-
-// Sends an open batch exactly this input, and returns what it prints next.
-fn reply_to(process: scenarios.HostProcess, input: Str) -> Text {
-  answered = process.stdout().size
-  process.type_text(input)
-  expect scenarios.becomes_true(
-    5s,
-    () => process.stdout().size > answered or process.exit_code() is not none,
-  )
-  expect process.stderr() == ""
-  process.stdout()[answered..].trim()
-}
-
-// Ends an open batch's input. It has to exit with this code, and print nothing more.
-fn expect_end(process: scenarios.HostProcess, exit_code: Int) {
-  printed = process.stdout()
-  process.close_input()
-  expect process.wait_for_exit(1m) == exit_code and process.stdout() == printed
-}
-
-// Each of the store's files, under its path inside the folder.
-type Backup = Map<Text, List<u8>>
-
-fn back_up(folder: Str = "db") -> Backup {
-  Map.of(
-    stored_files(folder),
-    name => (
-      Text(name.trim_prefix("{folder}/")),
-      scenarios.read_file_bytes(name) else panic("it's listed"),
-    ),
-  )
-}
-
-// `in_place` writes over the files that are there, as `rsync --inplace --delete` does.
-type Restore = afresh | in_place
-
-fn restore(backup: Backup, how: Restore = :afresh, folder: Str = "db") {
-  scenarios.main_host().run_function(() => put_back(backup, how, "./{folder}"))
-}
-
-fn put_back(backup: Backup, how: Restore, folder: Path) {
-  if how is :afresh { io.remove_tree(folder) }
-  io.make_folders("{folder}/files")
-  for name in io.list_names("{folder}/files") {
-    if not backup.has("files/{name}") { io.remove("{folder}/files/{name}") }
-  }
-
-  for name, contents in backup {
-    file = io.open_to_write(folder.inside(name) else panic("it's a path inside the store"))
-    file.resize(0)
-    file.write_at(0, contents)
-  }
-}
-
 test "an open batch notices a restore, though as much has been written since" with scenarios {
-  scenarios.run(main, autostart: false, () => {
+  with_machine(() => {
     _ = ok("init")
     _ = ok("append order-1 --expect 0 -e t d")
     backup = back_up()
@@ -1420,7 +1153,7 @@ test "an open batch notices a restore, though as much has been written since" wi
 }
 
 test "an open batch goes on with a copy of its store that has taken its place" with scenarios {
-  scenarios.run(main, autostart: false, () => {
+  with_machine(() => {
     _ = ok("init")
     _ = ok("append order-1 --expect 0 -e t d")
     process = scenarios.start_command("db batch")
@@ -1434,7 +1167,7 @@ test "an open batch goes on with a copy of its store that has taken its place" w
 }
 
 test "an open batch forgets where records started before a restore" with scenarios {
-  scenarios.run(main, autostart: false, () => {
+  with_machine(() => {
     _ = ok("init")
     _ = ok("append a --expect 0 -e t d")
     backup = back_up()
@@ -1449,16 +1182,10 @@ test "an open batch forgets where records started before a restore" with scenari
   })
 }
 
-fn saved_manifest() -> store.Manifest {
-  framed = scenarios.read_file_bytes("db/manifest") else panic("there's a store")
-  body = frame.body_of(framed, 0) else panic("its manifest is whole")
-  bytes.try_decode<store.Manifest>(body) else panic("it's a manifest")
-}
-
 // Leaves the manifest as a build from before there were histories would have.
 fn remove_history() {
   var framed = List<u8>()
-  manifest = store.Manifest { ..saved_manifest(), history: history.History {} }
+  manifest = Manifest { ..saved_manifest(), history: history.History {} }
   frame.put(edit framed, bytes.encode(manifest), 0)
   scenarios.write_file("db/manifest", framed)
 }
@@ -1466,7 +1193,7 @@ fn remove_history() {
 test "an open batch tells two older copies apart, and reads them even on a full disk"
     with scenarios {
   is_full = each(false, true)
-  scenarios.run(main, autostart: false, () => {
+  with_machine(() => {
     _ = ok("init")
     empty = back_up()
     copies = ["a", "b"].map(name => {
@@ -1532,7 +1259,7 @@ test "an open batch answers as a new one would, whatever was written or restored
   var rng = random.new(seed)
   segment_bytes = [60, 1_000_000][rng.below(2)]
   tail_bytes = [1, 100, 1_000_000][rng.below(3)]
-  scenarios.run(main, autostart: false, () => {
+  with_machine(() => {
     _ = ok("init --segment-bytes {segment_bytes} --tail-bytes {tail_bytes}")
     batches = List.filled_by(2, _ => scenarios.start_command("db batch"))
     for process in batches { check_against_new_batch(process, probes) }
@@ -1579,13 +1306,8 @@ const later_files: List<(Text, Text)> = [
   ("2027-01-07.index", "dated\n"),
 ]
 
-fn expect_replies(requests: [Text], replies: [Text]) {
-  expect run_command("db batch", input: requests.join("\n"))
-    == CommandResult { stdout: replies.join("\n") + "\n" }
-}
-
 test "a user's files are left as they are, through init, writes and a scavenge" with scenarios {
-  scenarios.run(main, autostart: false, () => {
+  with_machine(() => {
     write_files(own_files)
     _ = ok("init --segment-bytes 120 --tail-bytes 150")
     expect_replies(
@@ -1644,7 +1366,7 @@ test "a user's files are left as they are, through init, writes and a scavenge" 
 
 test "a user's files aren't taken for a store, but a store's are" with scenarios {
   left: Text = each("00000001.segment", "100000000.index", "7.first", "unstamped.first")
-  scenarios.run(main, autostart: false, () => {
+  with_machine(() => {
     write_files(own_files)
     expect run_command("db read order-1")
       == failure(2, "there's no store in that folder. Make one with init")
@@ -1675,7 +1397,7 @@ test "a store removes its own leftovers, and touches no other file" with scenari
   other_markers: List<Text> = ["7.first", "123456789.first", "unstamped.first"]
   strangers =
     similar_names().filter(name => not leftovers.has(name) and not other_markers.has(name))
-  scenarios.run(main, autostart: false, () => {
+  with_machine(() => {
     write_files(strangers.map(name => (name, name)))
     expect run_command("db verify").exit_code == 2
     _ = ok("init --segment-bytes 100 --tail-bytes 50")
@@ -1693,7 +1415,7 @@ test "a store removes its own leftovers, and touches no other file" with scenari
 }
 
 test "a scavenge makes room on a nearly full disk" with scenarios {
-  scenarios.run(main, autostart: false, () => {
+  with_machine(() => {
     _ = ok("init --segment-bytes 1000 --tail-bytes 30000")
     for i in 0..150 {
       _ = ok("append s{i} --expect 0 -e t {"z".repeat(700)}")
@@ -1705,13 +1427,9 @@ test "a scavenge makes room on a nearly full disk" with scenarios {
   })
 }
 
-fn run_batch(requests: [Text]) {
-  expect run_command("db batch", input: requests.join("")).exit_code == 0
-}
-
 // Runs a scene with a store whose next index file makes a merge due, which needs about 15 KB.
 fn with_merge_ahead(tail_bytes: Int, scene: fn()) {
-  scenarios.run(main, autostart: false, () => {
+  with_machine(() => {
     _ = ok("init --tail-bytes {tail_bytes}")
     for file in 0..3 {
       run_batch(List.filled_by(200, i => append_request("s{file}.{i}", 0)))
@@ -1779,7 +1497,7 @@ test "an append whose merge doesn't fit fails, and leaves the room for a scaveng
 
 test "a scavenge on a nearly full disk waits for a reader to give up the old segments"
     with scenarios {
-  scenarios.run(main, autostart: false, () => {
+  with_machine(() => {
     _ = ok("init --segment-bytes 5000 --tail-bytes 1")
     for i in 0..4 {
       _ = ok("append s{i} --expect 0 -e t removed -e t {"z".repeat(5000)}")
@@ -1828,7 +1546,7 @@ test "with the room that README.md asks for, truncations and a scavenge free the
   var rng = random.new(seed)
   segment_bytes = 2000 + rng.below(4000)
   tail_bytes = 1 + rng.below(600)
-  scenarios.run(main, autostart: false, () => {
+  with_machine(() => {
     _ = ok("init --segment-bytes {segment_bytes} --tail-bytes {tail_bytes}")
     var names = List<Text>()
     for _ in 0..[3, 15, 1 + rng.below(20)][rng.below(3)] {
