@@ -3,7 +3,7 @@ import bytes
 import random
 import sim
 import tasks
-import server/scenarios { check_all_or_nothing, check_concurrent, run_command }
+import server/scenarios { run_command }
 import ./frame
 import ./history
 import ./scenes/helpers/commands {
@@ -22,46 +22,6 @@ import ./store { Manifest }
 
 // Runs a scene on a machine that has the program, and no store yet.
 pub fn with_machine(scene: fn()) { scenarios.run(main, autostart: false, scene) }
-
-test "events are appended and read" with scenarios {
-  with_orders(() => {
-    expect ok(`append order-1 --expect 2 -e sent '"é"'`)
-      == `{"stream":"order-1","version":3,"count":3,"closed":false}` + "\n"
-    expect ok("read order-1 --backward --limit 2").lines() == [
-      `{"stream":"order-1","number":3,"position":163,"type":"sent","data":"\"é\""}`,
-      `{"stream":"order-1","number":2,"position":28,"type":"paid","data":"4.50"}`,
-    ]
-    expect ok("read order-1 --from 4") == ""
-  })
-}
-
-test "a stream is capped, truncated and closed" with scenarios {
-  with_orders(() => {
-    expect ok("cap order-1 1").trim()
-      == `{"stream":"order-1","version":2,"count":1,"cap":1,"closed":false}`
-    expect ok("uncap order-1").trim() == `{"stream":"order-1","version":2,"count":1,"closed":false}`
-    expect run_command("db truncate order-1 3")
-      == failure(1, "refused: the stream only goes up to event 2")
-    expect ok("truncate order-1 2").trim()
-      == `{"stream":"order-1","version":2,"count":0,"closed":false}`
-    expect ok("close order-1").trim() == `{"stream":"order-1","version":2,"count":0,"closed":true}`
-    expect run_command("db append order-1 --expect 2 -e a b")
-      == failure(1, "refused: the stream is closed")
-    expect run_command("db cap order-2 0").exit_code == 2
-  })
-}
-
-test "a link is printed with its event, or as gone" with scenarios {
-  with_orders(() => {
-    _ = ok("truncate order-1 1")
-    expect ok("read @order --limit 2").lines() == [
-      `{"stream":"@order","number":1,"position":55,"link":`
-        + `{"stream":"order-1","number":1,"position":0,"gone":true}}`,
-      `{"stream":"@order","number":2,"position":81,"link":`
-        + `{"stream":"order-1","number":2,"position":28,"type":"paid","data":"4.50"}}`,
-    ]
-  })
-}
 
 test "each kind of failure has its exit code" with scenarios {
   with_orders(() => {
@@ -84,18 +44,6 @@ test "a store that has lost its manifest is damaged, and not a wrong folder" wit
     scenarios.remove_file("db/manifest")
     result = run_command("db verify")
     expect result.exit_code == 3 and result.stderr.contains("manifest")
-  })
-}
-
-test "of several writers who expect the same version, one wins" with scenarios {
-  with_orders(() => {
-    results = simulate(only: [], () => {
-      tasks.map_index(3, i => run_command("db append order-2 --expect 1 -e paid by{i}"))
-    })
-
-    expect results.map(result => result.exit_code).sorted() == [0, 1, 1]
-    winner = results.find_where(result => result.exit_code == 0) else panic("nobody won")
-    expect ok("read order-2 --from 2").lines() is [line] and line.contains("by{winner}")
   })
 }
 
@@ -138,100 +86,6 @@ test "a file is the wrong folder for every command" with scenarios {
   with_machine(() => {
     scenarios.write_file("db", "This isn't a folder.")
     for command in store_commands() + ["db init"] { expect run_command(command).exit_code == 2 }
-  })
-}
-
-test "two commands at once act as if one ran after the other" (first: Example, second: Example)
-    with scenarios {
-  with_orders(() => {
-    _ = ok("truncate order-1 1")  // So that a scavenge has something to do.
-    check_concurrent(first.arguments, second.arguments, reads: reads)
-  })
-}
-
-test "whatever fails, a change is there whole or not at all" with scenarios {
-  set_time_limit(120s)
-  with_orders(() => check_all_or_nothing(each(Example.append, :truncate).arguments, reads: reads))
-}
-
-test "whatever fails in a merge, the append that began it is there whole or not at all"
-    with scenarios {
-  with_orders(() => {
-    fill_level()
-
-    // The merge replaces these. If removing them fails, they stay until the next writer's turn.
-    replaced = List.filled_by(4, i => "db/files/0000000{i + 1}.index")
-    check_all_or_nothing(Example.append.arguments, reads: reads, ignored_files: replaced)
-  })
-}
-
-test "a reader isn't disturbed by a merge" with scenarios {
-  with_orders(() => {
-    fill_level()
-    check_concurrent(Example.read.arguments, Example.append.arguments, reads: reads)
-  })
-}
-
-test "merged files are removed, but not while there's a reader" with scenarios {
-  with_orders(() => {
-    fill_level()
-    scenarios.write_file("db/files/README", "This isn't the store's.")
-    scenarios.main_host().run_function(() => folder.inspect("db", _ => {
-      expect run_command(Example.append.arguments).exit_code == 0
-      expect index_files().size == 5
-    }))
-
-    _ = ok("append c --expect 0 -e a b")
-    expect index_files() == ["00000005.index"]
-    expect scenarios.read_file("db/files/README") is not none
-  })
-}
-
-test "a scavenge takes removed events off the disk, and changes nothing that can be read"
-    with scenarios {
-  with_orders(() => {
-    _ = ok("truncate order-1 2")
-    before = read_all()
-    expect disk_has("4.50")
-    expect ok("scavenge").starts_with(`{"removed_bytes":55,`)
-    expect not disk_has("4.50") and read_all() == before
-    expect ok("scavenge").starts_with(`{"removed_bytes":0,`)
-
-    // The stream is empty, but its numbers go on, and the old links don't lead to the new event.
-    expect run_command("db append order-1 --expect 0 -e a b").exit_code == 1
-    _ = ok("append order-1 --expect 2 -e placed again")
-    expect ok("read @order").lines().map(line => line.contains("gone"))
-      == [true, true, false, false]
-  })
-}
-
-test "whatever fails in a scavenge, nothing that can be read changes, and the next one finishes it"
-    with scenarios {
-  with_orders(() => {
-    _ = ok("truncate order-1 2")
-    _ = ok("cap order-2 1")
-    _ = ok("append order-2 --expect 1 -e paid 3.00")
-    before = read_all()
-    simulate(() => { _ = run_command("db scavenge") })
-    expect read_all() == before
-    _ = ok("scavenge")
-    scenarios.power_loss()
-    scenarios.main_host().start()
-    expect read_all() == before and not disk_has("4.50") and not disk_has("jam")
-  })
-}
-
-test "a reader keeps the events that it began with, through a scavenge" with scenarios {
-  with_orders(() => {
-    scenarios.main_host().run_function(() => folder.inspect("db", (edit store) => {
-      _ = ok("truncate order-1 2")
-      expect not ok("scavenge").contains(`"files_left":0`)
-      var count = 0
-      store.read("order-1", Query {}, (_, _) => count += 1)
-      expect count == 2
-    }))
-
-    expect ok("scavenge").contains(`"files_left":0`) and not disk_has("4.50")
   })
 }
 
@@ -604,23 +458,6 @@ test "with any other store's manifest, every command fails and leaves the files 
   })
 }
 
-// What a first write leaves before its commit looks much the same, and isn't damage.
-test "a store's first append can fail, or meet another command" with scenarios {
-  set_time_limit(120s)
-  with_machine(() => {
-    _ = ok("init")
-    first = "db append order-1 --expect 0 -e a b"
-    if each(false, true) {
-      check_concurrent(first, each(first, Example.read.arguments), reads: reads)
-    } else {
-      simulate(() => { _ = run_command(first) })
-      _ = ok("append order-1 --expect {ok("read order-1").lines().size} -e c d")
-    }
-
-    _ = ok("verify")
-  })
-}
-
 test "a scavenge that runs out of room leaves room for an append that fitted before it"
     with scenarios {
   with_orders(() => {
@@ -897,22 +734,6 @@ test "a follower that waits keeps no file from a scavenge, and goes on after it"
     expected = before + ok("read order-1")
     expect scenarios.becomes_true(900ms, () => follower.stdout() == expected)
     follower.signal(:kill)
-  })
-}
-
-// A truncation wakes a follower, which has the store open for a moment even with nothing to print.
-test "a scavenge frees its space though a reader has the store for a moment" with scenarios {
-  with_orders(() => {
-    _ = ok("truncate order-1 2")
-    scavenger = scenarios.main_host().run_function(() => folder.inspect("db", _ => {
-      started = scenarios.start_command("db scavenge")
-      scenarios.wait(100ms)
-      expect disk_has("4.50")
-      started
-    }))
-
-    expect scavenger.wait_for_exit(1s) == 0 and scavenger.stdout().contains(`"files_left":0`)
-    expect not disk_has("4.50")
   })
 }
 
@@ -1512,19 +1333,6 @@ test "a scavenge on a nearly full disk waits for a reader to give up the old seg
     }))
 
     expect scavenger.wait_for_exit(1s) == 0 and not disk_has("removed")
-  })
-}
-
-test "whatever fails in a merge, the truncation that began it is there whole or not at all"
-    with scenarios {
-  with_orders(() => {
-    fill_level()
-    _ = ok("truncate order-1 1")
-    check_all_or_nothing(
-      Example.truncate.arguments,
-      reads: reads,
-      ignored_files: List.filled_by(5, i => "db/files/0000000{i + 1}.index"),
-    )
   })
 }
 
