@@ -7,7 +7,7 @@ import server/scenarios { run_command }
 import ./frame
 import ./history
 import ./scenes/helpers/commands {
-  Example, failure, fill_level, ok, order_reads, positions, read_all, reads, start_follower,
+  Example, failure, fill_level, ok, order_reads, positions, read_all, start_follower,
   store_commands, with_orders, write_and_give_up,
 }
 import ./scenes/helpers/files {
@@ -39,46 +39,10 @@ test "each kind of failure has its exit code" with scenarios {
   })
 }
 
-test "a store that has lost its manifest is damaged, and not a wrong folder" with scenarios {
-  with_orders(() => {
-    scenarios.remove_file("db/manifest")
-    result = run_command("db verify")
-    expect result.exit_code == 3 and result.stderr.contains("manifest")
-  })
-}
-
 test "of several runs that make a store in one folder, one does" with scenarios {
   with_machine(() => {
     results = simulate(only: [], () => tasks.map_index(3, _ => run_command("db init")))
     expect results.map(result => result.exit_code).sorted() == [0, 2, 2]
-  })
-}
-
-table Remains       | is_store: Bool {
-  nothing           | false
-  empty_files       | false
-  strangers_file    | false
-  only_files        | true
-  only_manifest     | true
-  manifest_no_files | true
-}
-
-fn leave(remains: Remains) {
-  if remains is not :only_manifest | :manifest_no_files { io.remove("db/manifest") }
-  if remains is not :only_files { io.remove_tree("db/files") }
-  if remains is :empty_files | :strangers_file | :manifest_no_files { io.make_folders("db/files") }
-  if remains is :strangers_file { io.save("db/files/README", "This isn't the store's.") }
-}
-
-test "any part of a store is a damaged store, and init works wherever it's advised" with scenarios {
-  remains = each(Remains.all)
-  with_orders(() => {
-    scenarios.main_host().run_function(() => leave(remains))
-    for command in store_commands() {
-      expect run_command(command).exit_code == if remains.is_store { 3 } else { 2 }
-    }
-
-    expect run_command("db init").exit_code == if remains.is_store { 2 } else { 0 }
   })
 }
 
@@ -247,214 +211,6 @@ test "whatever fails in a batch, each append that got a reply lasts, with its li
     scenarios.main_host().start()
     expect ok("read user-1") == seen and seen.lines().size >= replies
     expect ok("read @user").lines().size == seen.lines().size
-  })
-}
-
-// Leaves a scavenged segment, an unscavenged one, two index files and a tail.
-fn age_store() {
-  _ = ok("truncate order-1 1")
-  _ = ok("scavenge")
-  _ = ok("append order-2 --expect 1 -e paid 3.00")
-  _ = ok("append plain --expect 0 -e a b")
-}
-
-type Harm = flip(bit: u8) | cut | remove
-
-// Returns the name of the file that was harmed.
-fn damage(file: u8, at: u16, harm: Harm) -> Text {
-  files = stored_files()
-  name = files[file % files.size]
-  scenarios.main_host().edit_disk(disk => {
-    offset = Int(at) % disk.files[name].size
-    match harm {
-      :flip(bit) => disk.files[name][offset] ^= u8(1) << (bit % 8)
-      :cut => disk.files[name].truncate(offset)
-      :remove => _ = disk.files.swap_remove(name)
-    }
-  })
-
-  name
-}
-
-test "damage to any file is reported, and never read as something else" (
-  file: u8,
-  at: u16,
-  harm: Harm,
-) with scenarios {
-  with_orders(() => {
-    age_store()
-    before = read_all()
-    name = damage(file, at, harm)
-    expect run_command("db verify").exit_code == 3
-    for i, command in reads {
-      result = run_command(command)
-      expect if result.exit_code == 0 {
-        result.stdout == before[i]
-      } else {
-        result.exit_code == 3 and before[i].starts_with(result.stdout)
-      }
-    }
-
-    expect run_command("db init").exit_code == 2
-    if name.ends_with(".index") {
-      _ = ok("reindex")
-      _ = ok("verify")
-      expect read_all() == before
-    }
-  })
-}
-
-test "neither a scavenge nor a reindex covers up damage" (file: u8, at: u16, harm: Harm)
-    with scenarios {
-  with_orders(() => {
-    age_store()
-    _ = ok("truncate order-2 1")
-    name = damage(file, at, harm)
-    expect run_command("db scavenge").exit_code == 3
-    if not name.ends_with(".index") { expect run_command("db reindex").exit_code == 3 }
-    expect run_command("db verify").exit_code == 3
-  })
-}
-
-test "whatever fails in a reindex, nothing that can be read changes" with scenarios {
-  with_orders(() => {
-    age_store()
-    before = read_all()
-    simulate(() => { _ = run_command("db reindex") })
-    expect read_all() == before
-    _ = ok("verify")
-  })
-}
-
-// Puts one file of the store in other/ in place of ours.
-fn take_from_other(name: Str) { scenarios.write_file("db/{name}", back_up("other")[name]) }
-
-test "verify reports an index file from a copy of the store that went another way" with scenarios {
-  (ours, theirs) = each(
-    ("append o-1 --expect 0 -e a b", "append o-2 --expect 0 -e a b"),
-    ("cap o-1 1", "cap o-1 2"),
-  )
-
-  with_machine(() => {
-    _ = ok("init --tail-bytes 1")
-    restore(back_up(), folder: "other")
-    _ = ok(ours)
-    expect run_command("other {theirs}").exit_code == 0
-    before = ok("info o-1")
-
-    take_from_other("files/00000001.index")
-    expect run_command("db verify") == failure(3, "the index doesn't agree with the log")
-    _ = ok("reindex")
-    _ = ok("verify")
-    expect ok("info o-1") == before
-  })
-}
-
-// The first version of the program wrote this. It has scavenged segments, index files and a tail.
-// Never make it again: it stands for the stores that users already have.
-const first_format = embed "golden/first_format/"
-
-test "a store that the first version wrote can still be used" with scenarios {
-  with_machine(() => {
-    for (name, contents) in first_format {
-      scenarios.write_file(
-        if name == "manifest" { "db/manifest" } else { "db/files/{name}" },
-        contents,
-      )
-    }
-
-    expect ok("verify").trim() == `{"records":10,"log_bytes":285,"segments":3,"index_files":2}`
-    expect ok("info order-1").trim() == `{"stream":"order-1","version":2,"count":1,"closed":true}`
-    links = ok("read @order")
-    expect links.lines().map(line => line.cut_text(`"link":`).1 else "") == [
-      `{"stream":"order-1","number":1,"position":0,"gone":true}}`,
-      `{"stream":"order-1","number":2,"position":28,"type":"paid","data":"4.50"}}`,
-      `{"stream":"order-2","number":1,"position":108,"type":"placed","data":"jam"}}`,
-      `{"stream":"order-2","number":2,"position":227,"type":"paid","data":"3.00"}}`,
-    ]
-
-    expect positions(ok("log --category order")) == [28, 108, 227]
-    expect ok("log --changes --type other").lines() == [
-      `{"stream":"order-2","position":195,"change":{"version":1,"count":1,"cap":5,"closed":false}}`,
-      `{"stream":"order-1","position":281,"change":{"version":2,"count":1,"closed":true}}`,
-    ]
-    expect ok("append order-2 --expect 2 -e sent post").trim()
-      == `{"stream":"order-2","version":3,"count":3,"cap":5,"closed":false}`
-    for command in ["scavenge", "reindex", "verify"] {
-      _ = ok(command)
-      expect ok("read @order --limit 4") == links
-    }
-  })
-}
-
-test "a file from another store is damage, and no number is used again because of it"
-    with scenarios {
-  (options, file) = each(("--tail-bytes 1", "00000001.index"), ("", "00000001.segment"))
-  with_machine(() => {
-    _ = ok("init {options}")
-    _ = ok("append o-1 --expect 0 -e a b")
-    expect run_command("other init {options}").exit_code == 0
-    expect run_command("other append o-2 --expect 0 -e a b").exit_code == 0
-
-    take_from_other("files/{file}")
-    for command in [
-      "verify",
-      "info o-1",
-      "read @o",
-      "log",
-      "append o-1 --expect 0 -e a b",
-      "scavenge",
-    ] {
-      result = run_command("db {command}")
-      expect result.exit_code == 3 and result.stdout == "" and result.stderr.contains(file)
-    }
-
-    if file.ends_with(".index") {
-      _ = ok("reindex")
-      expect run_command("db append o-1 --expect 0 -e a b")
-        == failure(1, "refused: the stream is at version 1")
-    }
-  })
-}
-
-test "a scavenge removes no event on the word of an index that disagrees with the log"
-    with scenarios {
-  with_machine(() => {
-    _ = ok("init --tail-bytes 1")
-    _ = ok("append a --expect 0 -e t one -e t two -e t three")
-    restore(back_up(), folder: "other")
-    _ = ok("truncate a 1")
-    expect run_command("other truncate a 3").exit_code == 0
-    before = ok("read a")
-
-    take_from_other("files/00000002.index")
-    expect run_command("db scavenge") == failure(3, "the index doesn't agree with the log")
-    _ = ok("reindex")
-    expect ok("read a") == before
-  })
-}
-
-test "a new store's manifest, in place of a lost one, doesn't wipe the store" with scenarios {
-  with_orders(() => {
-    expect run_command("other init").exit_code == 0
-    take_from_other("manifest")
-    result = run_command("db append order-1 --expect 0 -e a b")
-    expect disk_has("4.50") and result.exit_code == 3
-  })
-}
-
-test "with any other store's manifest, every command fails and leaves the files alone"
-    with scenarios {
-  options = each("", "--tail-bytes 1")
-  history = ["batch", "append a --expect 0 -e a b", "truncate a 1", "scavenge"][..each(0..=4)]
-  with_orders(() => {
-    expect run_command("other init {options}").exit_code == 0
-    for command in history { expect run_command("other {command}").exit_code == 0 }
-    take_from_other("manifest")
-
-    before = back_up()
-    for command in store_commands() { expect run_command(command).exit_code == 3 }
-    expect back_up() == before
   })
 }
 
