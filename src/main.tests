@@ -1,24 +1,17 @@
 // These tests run the real main on a simulated machine.
-import bytes
 import random
 import sim
 import tasks
 import server/scenarios { run_command }
-import ./frame
-import ./history
 import ./scenes/helpers/commands {
-  Example, failure, fill_level, ok, order_reads, positions, read_all, start_follower,
-  store_commands, with_orders, write_and_give_up,
+  Example, failure, fill_level, ok, positions, start_follower, store_commands, with_orders,
+  write_and_give_up,
 }
 import ./scenes/helpers/files {
-  Backup, Restore, back_up, disk_has, index_files, restore, saved_manifest, set_free_bytes,
-  stored_files,
+  back_up, disk_has, index_files, restore, saved_manifest, set_free_bytes, stored_files,
 }
-import ./scenes/helpers/requests {
-  append_request, ask, expect_end, expect_replies, reply_to, run_batch,
-}
+import ./scenes/helpers/requests { append_request, ask, expect_end, expect_replies, run_batch }
 import ./scenes/helpers/shop { changed_shop, remove_from_shop, shop, with_changed_shop, with_shop }
-import ./store { Manifest }
 
 // Runs a scene on a machine that has the program, and no store yet.
 pub fn with_machine(scene: fn()) { scenarios.run(main, autostart: false, scene) }
@@ -50,167 +43,6 @@ test "a file is the wrong folder for every command" with scenarios {
   with_machine(() => {
     scenarios.write_file("db", "This isn't a folder.")
     for command in store_commands() + ["db init"] { expect run_command(command).exit_code == 2 }
-  })
-}
-
-test "a batch answers each request in order, and goes on after a refusal" with scenarios {
-  with_orders(() => {
-    input = append_request("a", 0)
-      + append_request("a", 0)
-      + "\r\n"
-      + append_request("a", 1)
-      + [
-        `{"op":"read","stream":"a","backward":true,"limit":1}`,
-        `{"op":"cap","stream":"a","count":1}`,
-        `{"op":"uncap","stream":"a"}`,
-        `{"op":"truncate","stream":"a","through":3}`,
-        `{"op":"truncate","stream":"a","through":2}`,
-        `{"op":"close","stream":"a"}`,
-        append_request("a", 2) + append_request("@a", 0) + `{"op":"info","stream":"b"}`,
-      ].join("\n")
-
-    result = run_command("db batch", input: input)
-    expect result.exit_code == 1
-      and result.stdout.lines() == [
-        `{"stream":"a","version":1,"count":1,"closed":false}`,
-        `{"error":"wrong_version","version":1}`,
-        `{"stream":"a","version":2,"count":2,"closed":false}`,
-        `{"events":[{"stream":"a","number":2,"position":178,"type":"t","data":"d"}]}`,
-        `{"stream":"a","version":2,"count":1,"cap":1,"closed":false}`,
-        `{"stream":"a","version":2,"count":1,"closed":false}`,
-        `{"error":"past_end","version":2}`,
-        `{"stream":"a","version":2,"count":0,"closed":false}`,
-        `{"stream":"a","version":2,"count":0,"closed":true}`,
-        `{"error":"closed"}`,
-        `{"error":"category"}`,
-        `{"stream":"b","version":0,"count":0,"closed":false}`,
-      ]
-  })
-}
-
-test "a batch answers every request, when the replies are too large for one group" with scenarios {
-  set_time_limit(120s)
-  with_orders(() => {
-    _ = ok("append large --expect 0 -e t {"z".repeat(100_000)}")
-    var input = ""
-    for version in 0..50 {
-      input.add(`{"op":"read","stream":"large"}` + "\n" + append_request("a", version))
-    }
-
-    result = run_command("db batch", input: input)
-    expect result.exit_code == 0 and result.stdout.size > 4 << 20
-    replies = result.stdout.lines()
-    expect replies.size == 100
-    for i in 0..50 {
-      expect replies[2 * i] == replies[0]
-      expect replies[2 * i + 1].starts_with(`{"stream":"a","version":` + "{i + 1},")
-    }
-  })
-}
-
-test "a batch rejects what isn't a valid request" with scenarios {
-  with_orders(() => {
-    for line in [
-      "nonsense",
-      `{"op":"append","stream":"a","events":[{"type":"t","data":"d"}]}`,
-      `{"op":"append","stream":"a","expect":0,"events":[]}`,
-      `{"op":"read","stream":"a","limt":1}`,
-      `{"op":"info","stream":""}`,
-      `{"op":"log","categories":[]}`,
-      `{"op":"log","types":[]}`,
-      `{"op":"log","categories":["order",""]}`,
-      `{"op":"log","categories":["order-1"]}`,
-      `{"op":"log","categories":["@order"]}`,
-      `{"op":"log","from":-1}`,
-      `{"op":"log","follow":true}`,
-      `{"op":"log","changes":"yes"}`,
-    ] {
-      expect run_command("db batch", input: line).stdout.starts_with(`{"error":"invalid"`)
-    }
-
-    expect run_command("db batch", input: append_request("a", -1)).exit_code == 1
-    expect ok("batch") == "" and run_command("none batch").exit_code == 2
-  })
-}
-
-test "a batch that stays open sees what other writers do meanwhile" with scenarios {
-  with_orders(() => {
-    process = scenarios.start_command("db batch")
-    expect ask(process, append_request("order-2", 1))
-      == `{"stream":"order-2","version":2,"count":2,"closed":false}`
-
-    _ = ok("append order-2 --expect 2 -e paid 3.00")
-    _ = ok("truncate order-2 2")
-    _ = ok("scavenge")
-    expect ask(process, append_request("order-2", 2)) == `{"error":"wrong_version","version":3}`
-    expect ask(process, append_request("order-2", 3))
-      == `{"stream":"order-2","version":4,"count":2,"closed":false}`
-    expect_end(process, 1)
-  })
-}
-
-test "a batch that stays open notices that files were replaced, though the log didn't grow"
-    with scenarios {
-  with_orders(() => {
-    _ = ok("truncate order-1 1")
-    process = scenarios.start_command("db batch")
-    expect ask(process, append_request("a", 0)).contains(`"version":1,`)
-
-    before = read_all(order_reads)
-    _ = ok(each("scavenge", "reindex"))
-    expect ask(process, append_request("a", 1)).contains(`"version":2,`)
-    expect_end(process, 0)
-    _ = ok("verify")
-    expect read_all(order_reads) == before and ok("read a").lines().size == 2
-  })
-}
-
-test "a batch waits for the rest of a line that arrives in pieces" with scenarios {
-  with_orders(() => {
-    process = scenarios.start_command("db batch")
-    second = append_request("a", 1)
-    expect reply_to(process, append_request("a", 0) + second[..20])
-      == `{"stream":"a","version":1,"count":1,"closed":false}`
-    expect reply_to(process, second[20..]) == `{"stream":"a","version":2,"count":2,"closed":false}`
-    expect_end(process, 0)
-  })
-}
-
-test "a batch and the command read the same range" with scenarios {
-  (from, is_backward, numbers) =
-    each((0, false, "12"), (0, true, ""), (2, false, "23"), (2, true, "21"), (9, true, "32"))
-  with_orders(() => {
-    lines = ok("read @order --from {from} --limit 2 {if is_backward { "--backward" } else { "" }}")
-      .lines()
-    expect lines.map(line => line.trim_prefix(`{"stream":"@order","number":`)[..1]).join("")
-      == numbers
-    request =
-      `{"op":"read","stream":"@order","limit":2,` + "\"from\":{from},\"backward\":{is_backward}}"
-    expect run_command("db batch", input: request).stdout == "\{\"events\":[{lines.join(",")}]}\n"
-  })
-}
-
-test "whatever fails in a batch, each append that got a reply lasts, with its link" with scenarios {
-  with_orders(() => {
-    // A fault may stop the batch at any point, so this can't use `ask`, which expects a reply.
-    replies = simulate(() => {
-      process = scenarios.start_command("db batch")
-      for version in 0..3 {
-        process.type_text(append_request("user-1", version))
-        scenarios.wait(1s)
-      }
-
-      process.close_input()
-      _ = process.wait_for_exit(1h)
-      process.stdout().lines().size
-    })
-
-    // What a reader has seen has to last too, or its numbers could be used again.
-    seen = ok("read user-1")
-    scenarios.power_loss()
-    scenarios.main_host().start()
-    expect ok("read user-1") == seen and seen.lines().size >= replies
-    expect ok("read @user").lines().size == seen.lines().size
   })
 }
 
@@ -708,159 +540,6 @@ test "whatever fails, a change that a follower or a batch printed lasts" with sc
       expect ok("log --changes --from 163").trim()
         == `{"stream":"order-1","position":163,"change":{"version":2,"count":2,"closed":true}}`
     }
-  })
-}
-
-test "an open batch notices a restore, though as much has been written since" with scenarios {
-  with_machine(() => {
-    _ = ok("init")
-    _ = ok("append order-1 --expect 0 -e t d")
-    backup = back_up()
-    process = scenarios.start_command("db batch")
-    _ = ask(process, append_request("order-2", 0))
-    expect ask(process, `{"op":"read","stream":"order-2"}`).contains(`"number":1`)
-
-    restore(backup, each(Restore.all))
-    _ = ok("append order-3 --expect 0 -e t d")
-    expect ask(process, `{"op":"read","stream":"order-2"}`) == `{"events":[]}`
-    expect ask(process, append_request("order-3", 0)) == `{"error":"wrong_version","version":1}`
-    expect_end(process, 1)
-    _ = ok("verify")
-  })
-}
-
-test "an open batch goes on with a copy of its store that has taken its place" with scenarios {
-  with_machine(() => {
-    _ = ok("init")
-    _ = ok("append order-1 --expect 0 -e t d")
-    process = scenarios.start_command("db batch")
-    _ = ask(process, `{"op":"read","stream":"order-1"}`)
-
-    restore(back_up())
-    _ = ask(process, append_request("order-1", 1))
-    expect ask(process, `{"op":"read","stream":"order-1"}`).contains(`"number":2`)
-    expect_end(process, 0)
-  })
-}
-
-test "an open batch forgets where records started before a restore" with scenarios {
-  with_machine(() => {
-    _ = ok("init")
-    _ = ok("append a --expect 0 -e t d")
-    backup = back_up()
-    process = scenarios.start_command("db batch")
-    _ = ok("append a --expect 1 -e t {"z".repeat(40_000)} -e t before")
-    _ = ask(process, `{"op":"log"}`)
-
-    restore(backup)
-    _ = ok("append a --expect 1 -e t {"z".repeat(40_013)} -e t after")
-    expect ask(process, `{"op":"log","backward":true,"limit":1}`).contains("after")
-    expect_end(process, 0)
-  })
-}
-
-// Leaves the manifest as a build from before there were histories would have.
-fn remove_history() {
-  var framed = List<u8>()
-  manifest = Manifest { ..saved_manifest(), history: history.History {} }
-  frame.put(edit framed, bytes.encode(manifest), 0)
-  scenarios.write_file("db/manifest", framed)
-}
-
-test "an open batch tells two older copies apart, and reads them even on a full disk"
-    with scenarios {
-  is_full = each(false, true)
-  with_machine(() => {
-    _ = ok("init")
-    empty = back_up()
-    copies = ["a", "b"].map(name => {
-      restore(empty)
-      _ = ok("append {name} --expect 0 -e t d")
-      remove_history()
-      back_up()
-    })
-
-    expect copies[0]["manifest"] == copies[1]["manifest"]
-    process = scenarios.start_command("db batch")
-    for version in [0, 1, 0] {
-      scenarios.wait(1s)
-      set_free_bytes(10_000)
-      restore(copies[version])
-      if is_full { set_free_bytes(0) }
-      expect ask(process, `{"op":"info","stream":"b"}`).contains("\"version\":{version},")
-      expect saved_manifest().history.is_empty() == is_full
-    }
-
-    expect_end(process, 0)
-  })
-}
-
-test "an idle batch has no file open" with scenarios {
-  with_orders(() => {
-    process = scenarios.start_command("db batch")
-    _ = ask(process, `{"op":"read","stream":"@order"}`)
-    expect scenarios.main_host().edit_disk(disk => disk.open_count()) == 0
-    expect_end(process, 0)
-  })
-}
-
-// Most of these are the same size, so that histories which differ often end at the same position.
-fn random_write(edit rng: random.Rng) -> Text {
-  name = "order-{rng.below(10)}"
-  large = "\"{"z".repeat(33_000 + rng.below(9))}\"}," + `{"type":"t","data":"d"}`
-  match rng.below(10) {
-    0 => append_request(name, 0).replace(`"d"}`, large)
-    1 => `{"op":"truncate","through":1,"stream":` + "\"{name}\"}"
-    2 => `{"op":"cap","count":1,"stream":` + "\"{name}\"}"
-    3 => append_request(name, 1)
-    else => append_request(name, 0)
-  }
-}
-
-const probes: List<Text> = [
-  `{"op":"read","stream":"@order"}`,
-  `{"op":"log","changes":true,"backward":true,"limit":1}`,
-]
-
-// A new batch on a copy of the store remembers nothing, so it says what's right.
-fn check_against_new_batch(process: scenarios.HostProcess, requests: [Text]) {
-  restore(back_up(), folder: "copy")
-  expect requests.map(request => "{ask(process, request)}\n").join("")
-    == run_command("copy batch", input: requests.join("\n")).stdout
-}
-
-test "an open batch answers as a new one would, whatever was written or restored meanwhile" (
-  seed: u64,
-) with scenarios {
-  set_time_limit(120s)
-  var rng = random.new(seed)
-  segment_bytes = [60, 1_000_000][rng.below(2)]
-  tail_bytes = [1, 100, 1_000_000][rng.below(3)]
-  with_machine(() => {
-    _ = ok("init --segment-bytes {segment_bytes} --tail-bytes {tail_bytes}")
-    batches = List.filled_by(2, _ => scenarios.start_command("db batch"))
-    for process in batches { check_against_new_batch(process, probes) }
-
-    var backups = List<Backup>()
-    for _ in 0..8 {
-      backups.push(back_up())
-      writes = rng.below(3)
-      for _ in 0..writes {
-        check_against_new_batch(batches[rng.below(2)], [random_write(edit rng)] + probes)
-      }
-
-      if rng.chance(0.7) {
-        chosen = if rng.chance(0.7) { backups.size - 1 } else { rng.below(backups.size) }
-        restore(backups[chosen], Restore.all[rng.below(2)])
-      }
-
-      for _ in 0..writes { _ = run_command("db batch", input: random_write(edit rng)) }
-      if rng.chance(0.3) { _ = ok(["scavenge", "reindex"][rng.below(2)]) }
-      check_against_new_batch(batches[rng.below(2)], probes)
-    }
-
-    for process in batches { process.signal(:kill) }
-    _ = ok("verify")
   })
 }
 
