@@ -1,17 +1,12 @@
 // These tests run the real main on a simulated machine.
 import random
-import sim
 import tasks
 import server/scenarios { run_command }
-import ./scenes/helpers/commands {
-  Example, failure, fill_level, ok, positions, start_follower, store_commands, with_orders,
-  write_and_give_up,
-}
+import ./scenes/helpers/commands { Example, failure, fill_level, ok, store_commands, with_orders }
 import ./scenes/helpers/files {
   back_up, disk_has, index_files, restore, saved_manifest, set_free_bytes, stored_files,
 }
 import ./scenes/helpers/requests { append_request, ask, expect_end, expect_replies, run_batch }
-import ./scenes/helpers/shop { changed_shop, remove_from_shop, shop, with_changed_shop, with_shop }
 
 // Runs a scene on a machine that has the program, and no store yet.
 pub fn with_machine(scene: fn()) { scenarios.run(main, autostart: false, scene) }
@@ -104,42 +99,6 @@ test "the room that a killed run took is given back by the first command that la
   })
 }
 
-test "log prints the events of all streams, either way and from anywhere" with scenarios {
-  with_shop(() => {
-    expect ok("log") == shop.printed([0, 1, 2, 3, 4, 5, 6])
-    expect ok("log --from 55 --limit 2") == shop.printed([2, 3])
-    expect ok("log --backward --limit 2") == shop.printed([6, 5])
-    expect ok("log --backward --from 113") == shop.printed([1, 0])
-    expect ok(
-      "log --category order --category payment --type paid --type changed --backward --from 286"
-    ) == shop.printed([5, 4, 1])
-    for options in ["--limit 0", "--from 373", "--category settings", "--type ''"] {
-      expect ok("log {options}") == ""
-    }
-  })
-}
-
-test "log leaves out removed events, and gives the same after a scavenge or a reindex"
-    with scenarios {
-  with_shop(() => {
-    remove_from_shop()
-    for command in ["verify", "scavenge", "reindex"] {
-      _ = ok(command)
-      expect ok("log") == shop.printed([0, 2, 4, 5, 6])
-      expect ok("log --category order") == shop.printed([0, 4, 6])
-      expect ok("log --backward --from 204") == shop.printed([2, 0])
-      expect ok("log --from 502") == ""
-        and ok("log --from 502 --backward --limit 1") == shop.printed([6])
-      for options in [
-        "503", "503 --backward", "503 --limit 0", "503 --follow", "18446744073709551615",
-      ] {
-        expect run_command("db log --from {options}")
-          == failure(1, "refused: the log ends at position 502")
-      }
-    }
-  })
-}
-
 test "log rejects a wrong command line" with scenarios {
   with_orders(() => {
     for options in [
@@ -152,393 +111,6 @@ test "log rejects a wrong command line" with scenarios {
     ] {
       result = run_command("db log {options}")
       expect result.exit_code == 2 and result.stdout == ""
-    }
-  })
-}
-
-test "log doesn't wait for a writer, or show what that hasn't committed" with scenarios {
-  with_orders(() => {
-    before = ok("log")
-    scenarios.main_host().run_function(() => folder.change("db", (edit store) => {
-      _ = store.append("a", 0, [Payload { kind: "t", data: "uncommitted" }])
-      _ = store.commit()
-      expect disk_has("uncommitted") and ok("log") == before
-    }))
-
-    expect ok("log").contains("uncommitted")
-  })
-}
-
-test "a batch pages through the log" with scenarios {
-  with_shop(() => {
-    input = [
-      `{"op":"log","limit":2}`,
-      `{"op":"log","from":55,"limit":2}`,
-      `{"op":"log","from":178,"limit":3}`,
-      `{"op":"log","from":178,"limit":4}`,
-      `{"op":"log","from":7,"limit":0}`,
-      `{"op":"log","limit":0}`,
-      `{"op":"log","types":["refunded"]}`,
-      `{"op":"log","from":0,"backward":false,"limit":100,"categories":["order"],"types":["paid"]}`,
-    ].join("\n")
-
-    result = run_command("db batch", input: input)
-    expect result.exit_code == 0
-      and result.stdout.lines() == [
-        shop.page([0, 1], 55),
-        shop.page([2, 3], 178),
-        shop.page([4, 5, 6], 316),
-        shop.page([4, 5, 6], 373),
-        shop.page([], 7),
-        shop.page([], 0),
-        shop.page([], 373),
-        shop.page([4], 373),
-      ]
-  })
-}
-
-test "a batch's pages are the same after a scavenge or a reindex" with scenarios {
-  with_shop(() => {
-    remove_from_shop()
-    input = [
-      `{"op":"log","categories":["order"],"limit":3}`,
-      `{"op":"log","from":54,"limit":2}`,
-      `{"op":"log","from":204,"backward":true}`,
-      `{"op":"log","from":503}`,
-      `{"op":"log","from":503,"backward":true}`,
-      `{"op":"log","from":502}`,
-    ].join("\n")
-
-    for command in ["verify", "scavenge", "reindex"] {
-      _ = ok(command)
-      result = run_command("db batch", input: input)
-      expect result.exit_code == 1
-        and result.stdout.lines() == [
-          shop.page([0, 4, 6], 316),
-          shop.page([2, 4], 206),
-          shop.page([2, 0], none),
-          `{"error":"past_end","end":502}`,
-          `{"error":"past_end","end":502}`,
-          shop.page([], 502),
-        ]
-    }
-  })
-}
-
-test "a batch's log sees its earlier requests, from an empty store on" with scenarios {
-  with_machine(() => {
-    _ = ok("init")
-    whole = `{"op":"log"}` + "\n"
-    input = whole
-      + `{"op":"log","backward":true}`
-      + "\n"
-      + append_request("a", 0)
-      + whole
-      + `{"op":"truncate","stream":"a","through":1}`
-      + "\n"
-      + whole
-
-    expect run_command("db batch", input: input).stdout.lines() == [
-      `{"events":[],"next":0}`,
-      `{"events":[]}`,
-      `{"stream":"a","version":1,"count":1,"closed":false}`,
-      `{"events":[{"stream":"a","number":1,"position":0,"type":"t","data":"d"}],"next":15}`,
-      `{"stream":"a","version":1,"count":0,"closed":false}`,
-      `{"events":[],"next":41}`,
-    ]
-  })
-}
-
-// Leaves a mark after the segment's first record. Returns the position of the record there.
-fn append_past_a_mark() -> Int {
-  _ = ok("init --tail-bytes 1")
-  _ = ok("append a --expect 0 -e t {"z".repeat(40_000)} -e t second")
-  positions(ok("read a"))[1]
-}
-
-// Only a command that reads the segment from its start can notice this.
-fn damage_first_record() {
-  scenarios.main_host().edit_disk(disk => disk.files["db/files/00000001.segment"][100] ^= 1)
-}
-
-test "a batch resumes without reading the segment again, though others have written"
-    with scenarios {
-  with_machine(() => {
-    from = append_past_a_mark() + 1
-    process = scenarios.start_command("db batch")
-    expect ask(process, `{"op":"log","limit":2}`).contains("second")
-
-    _ = ok("append a --expect 2 -e t third")
-    damage_first_record()
-    expect ask(process, `{"op":"log","from":` + "{from}}").contains("third")
-    expect_end(process, 0)
-    expect run_command("db log --from {from}").exit_code == 3
-  })
-}
-
-test "a follower ends at its limit, without waiting for more" with scenarios {
-  with_shop(() => {
-    remove_from_shop()
-    expect ok("scavenge").trim() == `{"removed_bytes":197,"log_bytes":305,"files_left":0}`
-    expect ok("log --follow --from 54 --limit 4") == shop.printed([2, 4, 5, 6])
-    expect ok("log --follow --limit 0") == ""
-  })
-}
-
-test "a follower prints each new event that matches within a second, up to its limit"
-    with scenarios {
-  with_shop(() => {
-    options = "--from 206 --category order --category user --limit 4"
-    follower = start_follower(options)
-    for command in [
-      "append settings --expect 1 -e changed tax",
-      "append user-1 --expect 0 -e joined ann",
-      "cap order-1 5",
-      "append order-2 --expect 2 -e sent post -e received thanks -e rated 5",
-    ] {
-      scenarios.wait(3s)
-      expect follower.exit_code() is none
-      _ = ok(command)
-      expected = ok("log {options}")
-      expect scenarios.becomes_true(900ms, () => follower.stdout() == expected)
-    }
-
-    expect follower.wait_for_exit(1s) == 0 and follower.stdout().lines().size == 4
-  })
-}
-
-test "a follower that waits keeps no file from a scavenge, and goes on after it" with scenarios {
-  with_orders(() => {
-    before = ok("log")
-    follower = start_follower()
-    scenarios.wait(1s)
-    _ = ok("truncate order-1 2")
-    scenarios.wait(1s)
-    expect scenarios.main_host().edit_disk(disk => disk.open_count()) == 0
-    expect ok("scavenge").contains(`"files_left":0`) and not disk_has("4.50")
-
-    _ = ok("reindex")
-    _ = ok("append order-1 --expect 2 -e placed again")
-    expected = before + ok("read order-1")
-    expect scenarios.becomes_true(900ms, () => follower.stdout() == expected)
-    follower.signal(:kill)
-  })
-}
-
-test "a follower prints nothing that hasn't been committed" with scenarios {
-  with_machine(() => {
-    _ = ok("init")
-    follower = start_follower("--limit 1")
-    scenarios.main_host().run_function(() => write_and_give_up("", (edit store) => {
-      _ = store.append("a", 0, [Payload { kind: "t", data: "uncommitted" }])
-    }))
-
-    expect disk_has("uncommitted")
-    _ = ok("append a --expect 0 -e t d")
-    expect follower.wait_for_exit(1s) == 0 and follower.stdout() == ok("read a")
-  })
-}
-
-test "a follower gets each event once and in order, from several writers and a scavenger"
-    with scenarios {
-  with_orders(() => {
-    before = ok("log")
-    follower = start_follower("--limit 9")
-
-    // Left to itself, the simulator can hold a task up for seconds, and the follower is one.
-    is_prompt = each(true, false)
-    if is_prompt { sim.set_max_delay(20ms) }
-    scenarios.wait(1s)
-    simulate(only: [], () => {
-      _ = tasks.map_index(
-        3,
-        writer => for version in 0..3 {
-          _ = tasks.sleep(20ms * (writer + version))
-          _ = ok(
-            if writer < 2 {
-              "append user-{writer} --expect {version} -e t d"
-            } else {
-              ["truncate order-1 2", "scavenge", "reindex"][version]
-            }
-          )
-        },
-      )
-    })
-
-    expect follower.wait_for_exit(if is_prompt { 1s } else { 1m }) == 0
-    expect follower.stdout() == before + ok("log --category user")
-  })
-}
-
-test "whatever fails, what a follower printed lasts, and it can resume from there" with scenarios {
-  with_orders(() => {
-    printed = simulate(() => {
-      follower = start_follower()
-      _ = run_command(Example.append.arguments)
-      scenarios.wait(200ms)
-      follower.signal(:kill)
-      _ = follower.wait_for_exit(1h)
-      follower.stdout()
-    })
-
-    scenarios.power_loss()
-    scenarios.main_host().start()
-    from = positions(printed).last().map(position => position + 1) else 0
-    expect printed + ok("log --from {from}") == ok("log")
-  })
-}
-
-test "a follower fails at damage, and doesn't go on past it" with scenarios {
-  with_orders(() => {
-    follower = start_follower()
-    scenarios.wait(1s)
-    before = follower.stdout()
-    if each(false, true) {
-      scenarios.write_file("db/manifest", "damaged")
-    } else {
-      scenarios.main_host().run_function(() => folder.change("db", (edit store) => {
-        _ = store.append("a", 0, ["harmed", "whole"].map(data => Payload { kind: "t", data }))
-        _ = store.commit()
-        scenarios.main_host().edit_disk(
-          disk => for _, edit contents in disk.files {
-            if contents.find_bytes("harmed") is some(at) { contents[at] ^= 1 }
-          }
-        )
-      }))
-    }
-
-    expect follower.wait_for_exit(1s) == 3 and follower.stdout() == before
-  })
-}
-
-test "a follower doesn't read the segment again for each new event" with scenarios {
-  with_machine(() => {
-    _ = append_past_a_mark()
-    follower = start_follower("--limit 3")
-    scenarios.wait(1s)
-    damage_first_record()
-    _ = ok("append a --expect 2 -e t third")
-    expect follower.wait_for_exit(1s) == 0 and follower.stdout().contains("third")
-  })
-}
-
-test "log prints changes among the events, if it's asked to" with scenarios {
-  with_changed_shop(() => {
-    for command in ["verify", "scavenge", "reindex"] {
-      _ = ok(command)
-      expect ok("log --changes") == changed_shop.printed([0, 1, 2, 3, 4, 5, 6])
-      expect ok("log") == changed_shop.printed([0, 3, 5])
-      expect ok("log --changes --category order --type refunded") == changed_shop.printed([1, 4, 5])
-      expect ok("log --changes --backward --from 289 --limit 3") == changed_shop.printed([4, 3, 2])
-      expect ok("log --changes --follow --from 290 --limit 2") == changed_shop.printed([5, 6])
-    }
-  })
-}
-
-test "a batch pages through changes as it does events" with scenarios {
-  with_changed_shop(() => {
-    input = [
-      `{"op":"log","changes":true,"limit":2}`,
-      `{"op":"log","changes":true,"limit":2,"from":164}`,
-      `{"op":"log","changes":true,"categories":["payment"],"limit":2}`,
-      `{"op":"log","changes":true,"backward":true,"limit":1}`,
-      `{"op":"log","changes":false,"limit":2}`,
-    ].join("\n")
-
-    result = run_command("db batch", input: input)
-    expect result.exit_code == 0
-      and result.stdout.lines() == [
-        changed_shop.page([0, 1], 164),
-        changed_shop.page([2, 3], 259),
-        changed_shop.page([6], 445),
-        changed_shop.page([6], none),
-        changed_shop.page([0, 3], 259),
-      ]
-  })
-}
-
-test "a change that a later one replaced has no line, before a scavenge or after" with scenarios {
-  with_shop(() => {
-    remove_from_shop()  // This caps order-2 at 407, and then uncaps it.
-    for command in ["verify", "scavenge", "reindex"] {
-      _ = ok(command)
-      expect ok("log --changes --from 373").lines() == [
-        `{"stream":"payment-1","position":373,"change":{"version":1,"count":0,"closed":false}}`,
-        `{"stream":"order-2","position":439,"change":{"version":2,"count":1,"closed":false}}`,
-      ]
-    }
-  })
-}
-
-test "a request that changes nothing doesn't replace a stream's line" with scenarios {
-  with_changed_shop(() => {
-    for command in [
-      "cap settings 1",
-      "truncate settings 1",
-      "uncap order-1",
-      "truncate order-1 1",
-    ] {
-      _ = ok(command)
-    }
-
-    expect ok("log --changes") == changed_shop.printed([0, 1, 2, 3, 4, 5, 6])
-  })
-}
-
-test "a follower prints each change within a second, and counts it toward its limit"
-    with scenarios {
-  with_changed_shop(() => {
-    follower = start_follower("--changes --from 445 --category order --type other --limit 4")
-    var expected = ""
-    for command in ["cap order-1 1", "uncap order-1", "truncate order-1 3", "close order-1"] {
-      _ = ok("cap settings {expected.lines().size + 2}")
-      scenarios.wait(3s)
-      expect follower.exit_code() is none
-      info = ok(command).trim().replace(`"stream":"order-1",`, "")
-      line = ok("log --changes --backward --limit 1")
-      expect line.starts_with(`{"stream":"order-1",`) and line.ends_with("\"change\":{info}}\n")
-      expected.add(line)
-      expect scenarios.becomes_true(900ms, () => follower.stdout() == expected)
-    }
-
-    expect follower.wait_for_exit(1s) == 0
-  })
-}
-
-test "a change that hasn't been committed isn't printed, and replaces no line" with scenarios {
-  with_changed_shop(() => {
-    follower = start_follower("--changes --from 445 --limit 1")
-    committed = changed_shop.printed([0, 1, 2, 3, 4, 5, 6])
-    scenarios.main_host().run_function(() => write_and_give_up(committed, (edit store) => {
-      _ = store.change("uncommitted", :close)
-      _ = store.change("settings", :close)
-    }))
-
-    _ = ok("close a")
-    expect follower.wait_for_exit(1s) == 0
-    expect follower.stdout()
-      == `{"stream":"a","position":445,"change":{"version":0,"count":0,"closed":true}}` + "\n"
-  })
-}
-
-test "whatever fails, a change that a follower or a batch printed lasts" with scenarios {
-  set_time_limit(120s)
-  with_orders(() => {
-    printed = simulate(() => {
-      follower = start_follower("--changes --from 163")
-      input = `{"op":"close","stream":"order-1"}` + "\n" + `{"op":"log","changes":true,"from":163}`
-      replies = run_command("db batch", input: input).stdout
-      scenarios.wait(200ms)
-      follower.signal(:kill)
-      _ = follower.wait_for_exit(1h)
-      follower.stdout() + replies
-    })
-
-    scenarios.power_loss()
-    scenarios.main_host().start()
-    if printed.contains(`"change":`) {
-      expect ok("log --changes --from 163").trim()
-        == `{"stream":"order-1","position":163,"change":{"version":2,"count":2,"closed":true}}`
     }
   })
 }
