@@ -1,6 +1,7 @@
 // Damaged and missing files are reported, and a reindex replaces a damaged index.
 import io
 import server/scenarios { run_command }
+import ../main { with_machine }
 import ./helpers/commands { ok, read_all, reads, store_commands, with_orders }
 import ./helpers/files { stored_files }
 
@@ -85,6 +86,15 @@ test "a store that has lost its manifest is damaged, and not a wrong folder" wit
     scenarios.remove_file("db/manifest")
     result = run_command("db verify")
     expect result.exit_code == 3 and result.stderr.contains("manifest")
+  })
+}
+
+test "a manifest that isn't one is reported as damaged" with scenarios {
+  with_machine(() => {
+    scenarios.write_file("db/manifest", "not a manifest\n")
+    scenarios.write_file("db/files/00000001.segment", "not a segment\n")
+    result = run_command("db info order-1")
+    expect result.exit_code == 3 and result.stdout == "" and result.stderr.contains("damaged")
   })
 }
 

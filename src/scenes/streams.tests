@@ -44,6 +44,67 @@ test "a link is printed with its event, or as gone" with scenarios {
   })
 }
 
+test "refusals, caps, truncations and closes hold through a scavenge and a reindex" with scenarios {
+  with_machine(() => {
+    expect ok("init --segment-bytes 120 --tail-bytes 150") == ""
+    requests = [
+      `{"op":"append","stream":"order-1","expect":0,"events":`
+        + `[{"type":"placed","data":"tea"},{"type":"paid","data":"4.50"}]}`,
+      `{"op":"append","stream":"order-1","expect":1,"events":[{"type":"paid","data":"9.00"}]}`,
+      `{"op":"append","stream":"@order","expect":2,"events":[{"type":"placed","data":"x"}]}`,
+      "",
+      `{"op":"cap","stream":"order-2","count":1}`,
+      `{"op":"append","stream":"order-2","expect":0,"events":`
+        + `[{"type":"placed","data":"jam"},{"type":"paid","data":"2.00"}]}`,
+      `{"op":"uncap","stream":"order-2"}`,
+      `{"op":"truncate","stream":"order-1","through":3}`,
+      `{"op":"truncate","stream":"order-1","through":2}`,
+      `{"op":"close","stream":"order-3"}`,
+      `{"op":"append","stream":"order-3","expect":0,"events":[{"type":"placed","data":"rye"}]}`,
+      `{"op":"close","stream":"@payment"}`,
+      `{"op":"append","stream":"payment-1","expect":0,"events":[{"type":"paid","data":"2.00"}]}`,
+      `{"op":"read","stream":"@payment"}`,
+      `{"op":"info","stream":"order-9"}`,
+    ]
+
+    result = run_command("db batch", input: requests.join("\n") + "\n")
+    expect result.exit_code == 1
+      and result.stdout.lines() == [
+        `{"stream":"order-1","version":2,"count":2,"closed":false}`,
+        `{"error":"wrong_version","version":2}`,
+        `{"error":"category"}`,
+        `{"stream":"order-2","version":0,"count":0,"cap":1,"closed":false}`,
+        `{"stream":"order-2","version":2,"count":1,"cap":1,"closed":false}`,
+        `{"stream":"order-2","version":2,"count":1,"closed":false}`,
+        `{"error":"past_end","version":2}`,
+        `{"stream":"order-1","version":2,"count":0,"closed":false}`,
+        `{"stream":"order-3","version":0,"count":0,"closed":true}`,
+        `{"error":"closed"}`,
+        `{"stream":"@payment","version":0,"count":0,"closed":true}`,
+        `{"stream":"payment-1","version":1,"count":1,"closed":false}`,
+        `{"events":[]}`,
+        `{"stream":"order-9","version":0,"count":0,"closed":false}`,
+      ]
+
+    expect ok("scavenge").trim() == `{"removed_bytes":115,"log_bytes":292,"files_left":0}`
+    expect ok("reindex") == ""
+    expect run_command("db append order-1 --expect 0 -e placed again")
+      == failure(1, "refused: the stream is at version 2")
+    expect ok("append order-1 --expect 2 -e placed again").trim()
+      == `{"stream":"order-1","version":3,"count":1,"closed":false}`
+    expect ok("read @order --backward --limit 4").lines() == [
+      `{"stream":"@order","number":5,"position":437,"link":`
+        + `{"stream":"order-1","number":3,"position":407,"type":"placed","data":"again"}}`,
+      `{"stream":"@order","number":4,"position":222,"link":`
+        + `{"stream":"order-2","number":2,"position":168,"type":"paid","data":"2.00"}}`,
+      `{"stream":"@order","number":3,"position":195,"link":`
+        + `{"stream":"order-2","number":1,"position":140,"gone":true}}`,
+      `{"stream":"@order","number":2,"position":81,"link":`
+        + `{"stream":"order-1","number":2,"position":28,"gone":true}}`,
+    ]
+  })
+}
+
 test "of several writers who expect the same version, one wins" with scenarios {
   with_orders(() => {
     results = simulate(only: [], () => {
