@@ -1,0 +1,1 @@
+Ä¯.DkeptÉAtC201éGyH
