@@ -31,10 +31,17 @@ pub type Output { file: io.File, stamp: Stamp?, buffer: List<u8> = [], pub reado
 // it was left by a run that didn't commit.
 pub fn Output.open(path: Path, size: Size, stamp: Stamp? = none) -> Output {
   file = io.open_to_write(path, create: size == 0)
+  cut_file(file, size)
+  Output { file, stamp, size }
+}
+
+// Cuts off anything after a file's first `size` bytes. It's damaged if it doesn't have those.
+pub fn cut(path: Path, size: Size) { cut_file(io.open_to_write(path, create: false), size) }
+
+fn cut_file(file: io.File, size: Size) {
   found = file.size()
   if found < size { fail Damaged { file: file.name, offset: found } }
   if found > size { file.resize(size) }
-  Output { file, stamp, size }
 }
 
 pub fn Output.add(edit self, body: [u8], place: Int) {

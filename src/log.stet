@@ -10,13 +10,15 @@ import ./layout { Extent, Layout }
 import ./marks { Marks, bytes_between_marks }
 
 const max_open_segments = 64
+
+// One page of a layout takes up to about this much. So a whole layout that's no larger is as quick
+// to read, and isn't worth rewriting its segment for.
 const max_unpaged_layout_bytes = 1024
 
 pub type Position = Size
 
 // `end` is the position after the segment's last record, and `size` is how many bytes its records
-// take. In a segment that a scavenge wrote, they're followed by a layout, whose bytes include its
-// directory's. Earlier builds saved a layout as one page of any size, with no directory.
+// take. `layout_bytes` is all that follows them in the file, which includes `directory_bytes`.
 pub data Segment {
   id: Size,
   end: Position,
@@ -25,10 +27,29 @@ pub data Segment {
   directory_bytes: Size = 0,
 }
 
-fn Segment.is_scavenged(self) -> Bool { @layout_bytes > 0 }
+type Kind =
+  // Its records have no gaps, so it needs no layout. Only this kind is added to.
+  | unscavenged
+  // An earlier build scavenged it, and saved its layout as one page of any size.
+  | whole_layout
+  // It was scavenged, and its layout is in pages, with a directory of them.
+  | paged_layout
+
+// The manifest only has the sizes, where a part that a segment doesn't have takes no bytes.
+fn Segment.kind(self) -> Kind {
+  if @layout_bytes == 0 {
+    :unscavenged
+  } else if @directory_bytes == 0 {
+    :whole_layout
+  } else {
+    :paged_layout
+  }
+}
+
+fn Segment.file_bytes(self) -> Size { @size + @layout_bytes }
 
 fn Segment.is_slow_to_read(self) -> Bool {
-  @directory_bytes == 0 and @layout_bytes > max_unpaged_layout_bytes
+  @kind() is :whole_layout and @layout_bytes > max_unpaged_layout_bytes
 }
 
 // What the manifest keeps of the log.
@@ -94,7 +115,7 @@ pub fn SharedLog.add(edit self, record: [u8]) -> Position {
 
 fn SharedLog.can_add_to_last(self) -> Bool {
   last = @state.segments.last() else return false
-  last.end == @state.end and not last.is_scavenged() and last.size < @segment_bytes
+  last.end == @state.end and last.kind() is :unscavenged and last.size < @segment_bytes
 }
 
 pub fn SharedLog.sync(edit self) {
@@ -118,7 +139,7 @@ pub fn SharedLog.close_files(edit self) {
 // Cuts off whatever a run that didn't commit added to the last segment.
 pub fn cut_uncommitted(folder: Path, committed: State) {
   last = committed.segments.last() else return
-  _ = disk.Output.open("{folder}/{file_name(last.id)}", last.size + last.layout_bytes)
+  disk.cut("{folder}/{file_name(last.id)}", last.file_bytes())
 }
 
 // Calls `use` with the record at `position`, which has to be there.
@@ -358,32 +379,34 @@ fn Reader.open(
 ) -> Reader {
   claim if succeeds { disk.Input.with_frame never failed }
 
-  var input = disk.Input.open(path, segment.size + segment.layout_bytes, stamp)
-  if segment.directory_bytes == 0 {
-    whole = Page {
-      end: segment.end,
-      offset: 0,
-      frame_at: segment.size,
-      frame_bytes: segment.layout_bytes,
+  id = segment.id
+  var input = disk.Input.open(path, segment.file_bytes(), stamp)
+  match segment.kind() {
+    // There's no layout to load, so it's on its one page already. `catch_up` fills that in.
+    :unscavenged => Reader { id, input, pages: segment.as_one_page(), page: 0 }
+    :whole_layout => Reader { id, input, pages: segment.as_one_page() }
+    :paged_layout => {
+      if not directories.has(id) { directories[id] = read_directory(edit input, segment) }
+      Reader { id, input, pages: directories[id] }
     }
-
-    page: Size? = if segment.is_scavenged() { none } else { 0 }
-    return Reader { id: segment.id, input, pages: Frozen.of([whole]), page }
   }
-
-  if not directories.has(segment.id) {
-    at = input.size - segment.directory_bytes
-    input.preload(at, copy input.size)
-    pages = input.with_frame(at, segment.end, (body, _) => directory.decode(body, segment.size))
-    directories[segment.id] = Frozen.of(pages else fail input.damaged(at))
-  }
-
-  Reader { id: segment.id, input, pages: directories[segment.id] }
 }
 
-// A segment that hasn't been scavenged is one page of one extent, and may have grown.
+// Stands in for the directory of a segment that has none.
+fn Segment.as_one_page(self) -> Frozen<List<Page>> {
+  Frozen.of([Page { end: @end, offset: 0, frame_at: @size, frame_bytes: @layout_bytes }])
+}
+
+fn read_directory(edit input: disk.Input, segment: Segment) -> Frozen<List<Page>> {
+  at = segment.file_bytes() - segment.directory_bytes
+  input.preload(at, segment.file_bytes())
+  pages = input.with_frame(at, segment.end, (body, _) => directory.decode(body, segment.size))
+  Frozen.of(pages else fail input.damaged(at))
+}
+
+// An unscavenged segment is one extent, and may have grown.
 fn Reader.catch_up(edit self, segment: Segment) {
-  if segment.is_scavenged() or segment.size == @layout.size { return }
+  if segment.kind() is not :unscavenged or segment.size == @layout.size { return }
   added = segment.size - @layout.size
   @layout.add(segment.end - added, added)
   @input.size = segment.size
