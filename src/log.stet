@@ -133,7 +133,7 @@ pub fn SharedLog.catch_up(edit self, state: State) {
 }
 
 pub fn SharedLog.close_files(edit self) {
-  for i in 0..@readers.size() { @readers.value(i).input.close() }
+  for i in 0..@readers.size() { @readers.value(i).close() }
 }
 
 // Cuts off whatever a run that didn't commit added to the last segment.
@@ -151,10 +151,7 @@ pub fn SharedLog.with_record<R: Owned, E>(
   segment = @state.segments.get(@state.segments.partition_point(segment => segment.end <= position))
     else fail damaged(position)
 
-  edit reader = @reader_of(copy segment)
-  reader.turn_to(reader.page_for(position))
-  offset = reader.layout.offset_of(position) else fail damaged(position)
-  reader.input.with_frame(offset, position, (record, _) => use(record))
+  @reader_of(copy segment).with_record(position, use)
 }
 
 // Calls `visit` with each record from `start` on, in order. `start` can't be inside a record.
@@ -171,21 +168,7 @@ fn SharedLog.scan_segment<E>(
   start: Position,
   visit: fn(Position, [u8], Size) fails E,
 ) {
-  edit reader = @reader_of(segment)
-  for page in reader.page_for(start)..reader.pages.size {
-    reader.turn_to(page)
-    for extent in reader.layout.extents {
-      var position = max(extent.position, start)
-      while position < extent.end() {
-        offset = extent.offset + position - extent.position
-        position += reader.input.with_frame(offset, position, (record, size) => {
-          visit(position, record, size)
-          size
-        })
-      }
-    }
-  }
-
+  @reader_of(segment).scan(start, visit)
   @forget(segment.id)
 }
 
@@ -219,20 +202,7 @@ fn SharedLog.walk_forward<E>(
   claim if succeeds { disk.Input.with_frame never failed } except [visit]
 
   for at in @state.segments.partition_point(segment => segment.end <= from)..@state.segments.size {
-    edit reader = @reader_of(copy @state.segments[at])
-    for page in reader.page_for(from)..reader.pages.size {
-      reader.turn_to(page)
-      first = reader.layout.extents.partition_point(extent => extent.end() <= from)
-      for i in first..reader.layout.extents.size {
-        extent = copy reader.layout.extents[i]
-        is_whole = reader.walk(edit marks, extent, from, extent.end(), (position, record) => {
-          position < from or visit(position, record)
-        })
-
-        if not is_whole { return }
-      }
-    }
-
+    if not @reader_of(copy @state.segments[at]).walk_forward(edit marks, from, visit) { return }
     @forget(@state.segments[at].id)
   }
 }
@@ -247,12 +217,7 @@ fn SharedLog.walk_backward<E>(
 
   passed = @state.segments.partition_point(segment => segment.end <= from)
   for at in reverse 0..min(passed + 1, @state.segments.size) {
-    edit reader = @reader_of(copy @state.segments[at])
-    for page in reverse 0..=reader.page_for(from) {
-      reader.turn_to(page)
-      if not reader.walk_page_backward(edit marks, from, visit) { return }
-    }
-
+    if not @reader_of(copy @state.segments[at]).walk_backward(edit marks, from, visit) { return }
     @forget(@state.segments[at].id)
   }
 }
@@ -412,6 +377,62 @@ fn Reader.catch_up(edit self, segment: Segment) {
   @input.size = segment.size
 }
 
+// The next read opens the file again.
+fn Reader.close(edit self) { @input.close() }
+
+// Calls `use` with the record at `position`, which has to be there.
+fn Reader.with_record<R: Owned, E>(edit self, position: Position, use: fn([u8]) -> R fails E) -> R {
+  @turn_to(@page_for(position))
+  offset = @layout.offset_of(position) else fail damaged(position)
+  @input.with_frame(offset, position, (record, _) => use(record))
+}
+
+// Calls `visit` with each record from `start` on, and the size of its frame. `start` can't be
+// inside a record.
+fn Reader.scan<E>(edit self, start: Position, visit: fn(Position, [u8], Size) fails E) {
+  _ = @each_extent(start, (edit reader, extent) => {
+    first = max(extent.position, start)
+    reader.each_record(extent, first, extent.end(), (position, record, size) => {
+      visit(position, record, size)
+      true
+    })
+  })
+}
+
+// Calls `visit` with each record at or after `from`, and returns false as soon as that does.
+fn Reader.walk_forward<E>(
+  edit self,
+  edit marks: Marks,
+  from: Position,
+  visit: fn(Position, [u8]) -> Bool fails E,
+) -> Bool {
+  claim if succeeds { disk.Input.with_frame never failed } except [visit]
+
+  @each_extent(from, (edit reader, extent) => {
+    reader.walk_extent(edit marks, extent, from, extent.end(), (position, record) => {
+      position < from or visit(position, record)
+    })
+  })
+}
+
+// Calls `visit` with each record at or before `from`, newest first, and returns false as soon as
+// that does.
+fn Reader.walk_backward<E>(
+  edit self,
+  edit marks: Marks,
+  from: Position,
+  visit: fn(Position, [u8]) -> Bool fails E,
+) -> Bool {
+  claim if succeeds { disk.Input.with_frame never failed } except [visit]
+
+  for page in reverse 0..=@page_for(from) {
+    @turn_to(page)
+    if not @walk_page_backward(edit marks, from, visit) { return false }
+  }
+
+  true
+}
+
 // Returns the first page that goes past `position`, or else the last.
 fn Reader.page_for(self, position: Position) -> Size {
   @pages[..@pages.size - 1].partition_point(page => page.end <= position)
@@ -431,13 +452,51 @@ fn Reader.turn_to(edit self, index: Size) {
   @page = index
 }
 
+// Calls `visit` with each extent that goes past `from`, and returns false as soon as that does.
+fn Reader.each_extent<E>(
+  edit self,
+  from: Position,
+  visit: fn(edit Reader, Extent) -> Bool fails E,
+) -> Bool {
+  for page in @page_for(from)..@pages.size {
+    @turn_to(page)
+    for i in @layout.extents.partition_point(extent => extent.end() <= from)..@layout.extents.size {
+      extent = copy @layout.extents[i]
+      if not visit(edit self, extent) { return false }
+    }
+  }
+
+  true
+}
+
+// Calls `visit` with the extent's records from the one at `start` up to `end`, and with the sizes
+// of their frames. Returns false as soon as that does.
+fn Reader.each_record<E>(
+  edit self,
+  extent: Extent,
+  start: Position,
+  end: Position,
+  visit: fn(Position, [u8], Size) -> Bool fails E,
+) -> Bool {
+  var position = start
+  while position < end {
+    offset = extent.offset + position - extent.position
+    (size, goes_on) =
+      @input.with_frame(offset, position, (record, size) => (size, visit(position, record, size)))
+    if not goes_on { return false }
+    position += size
+  }
+
+  true
+}
+
 // Calls `visit` with the extent's records that start before `end`, and returns false as soon as
 // that does. It begins at the last record that's known to start at or before `near`, or else the
-// first.
+// first, and leaves marks as it goes.
 //
 // Looking for a frame near a position would be quicker. But an event's data can look like one, and
 // so can the next whole frame after a damaged one.
-fn Reader.walk<E>(
+fn Reader.walk_extent<E>(
   edit self,
   edit marks: Marks,
   extent: Extent,
@@ -445,21 +504,17 @@ fn Reader.walk<E>(
   end: Position,
   visit: fn(Position, [u8]) -> Bool fails E,
 ) -> Bool {
-  var position = max(extent.position, marks.at_or_before(@id, near) else 0), marked = position
-  while position < end {
+  id = copy @id
+  start = max(extent.position, marks.at_or_before(id, near) else 0)
+  var marked = start
+  @each_record(extent, start, end, (position, record, _) => {
     if position - marked >= bytes_between_marks {
-      marks.add(@id, position)
+      marks.add(id, position)
       marked = position
     }
 
-    offset = extent.offset + position - extent.position
-    (size, goes_on) =
-      @input.with_frame(offset, position, (record, size) => (size, visit(position, record)))
-    if not goes_on { return false }
-    position += size
-  }
-
-  true
+    visit(position, record)
+  })
 }
 
 // Calls `visit` with the page's records at or before `from`, newest first, and returns false as
@@ -505,7 +560,7 @@ fn Reader.last_positions(
   }
 
   var positions = List<Position>()
-  _ = @walk(edit marks, extent, end - 1, end, (position, _) => {
+  _ = @walk_extent(edit marks, extent, end - 1, end, (position, _) => {
     invariant every found in positions { extent.position <= found < end }
 
     if positions.first() is some(mark) and position - mark >= bytes_between_marks {
