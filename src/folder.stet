@@ -1,8 +1,5 @@
 // A store's folder, and how runs of the program share it.
 //
-//     DIR/manifest   names the files, and how much of each counts. Saving it commits a change
-//     DIR/files/     has the segments and the index files, and a marker until the first commit
-//
 // Writers take turns, by locking DIR. A reader doesn't wait for them: it sees the store as the
 // manifest had it when the reader began. It holds a shared lock on DIR/files/, so that the files of
 // that manifest aren't removed from under it.
@@ -10,6 +7,7 @@ import bytes
 import io
 import json { Json }
 import ./disk { Stamp }
+import ./file_names { file_in, files_in, has_file, manifest_in, marker_name }
 import ./frame
 import ./history { History }
 import ./index_file
@@ -198,10 +196,6 @@ fn first_write_marker(manifest: Manifest) -> Text? {
   marker_name(manifest.settings.stamp)
 }
 
-fn marker_name(stamp: Stamp?) -> Text {
-  if stamp is some(number) { "{number}.first" } else { "unstamped.first" }
-}
-
 // Whether a store with this stamp ever gives a file this name.
 spec fn could_choose(stamp: Stamp?, name: Str) -> Bool {
   name == marker_name(stamp) or any id: Size {
@@ -241,14 +235,12 @@ fn sweep(folder: Path, manifest: Manifest, wait: Duration = 0s) -> Size {
 
   var in_use = manifest.file_names()
   if first_write_marker(manifest) is some(name) { in_use.add(name) }
-  marker = marker_name(manifest.settings.stamp)
-  unused = io.list_names(files_in(folder))
-    .filter(name => not in_use.has(name) and (is_data(name) or name == marker))
+  unused = io.list_names(files_in(folder)).filter(name => not in_use.has(name))
   for name in unused {
-    if is_uncommitted(manifest, name) { remove_file(folder, name) }
+    if why_unused(manifest, name) is :uncommitted { remove_file(folder, name) }
   }
 
-  replaced = unused.filter(name => not is_uncommitted(manifest, name))
+  replaced = unused.filter(name => why_unused(manifest, name) is :replaced)
   if replaced.is_empty() { return 0 }
 
   // The lock needn't be held, since a reader who starts from now on gets this manifest.
@@ -262,41 +254,23 @@ fn sweep(folder: Path, manifest: Manifest, wait: Duration = 0s) -> Size {
   0
 }
 
-// Ids only rise, so no manifest up to this one has named such a file.
-fn is_uncommitted(manifest: Manifest, name: Str) -> Bool {
-  id = number_in(name) else return false
-  name == log.file_name(id) and id >= manifest.log.next_id
-    or name == index_file.file_name(id) and id >= manifest.index.next_id
+type Unused = uncommitted | replaced | not_ours
+
+// Ids only rise, so no manifest up to this one has named a file whose id hasn't been given out.
+fn why_unused(manifest: Manifest, name: Str) -> Unused {
+  match file_names.parse(name) {
+    some(:segment(id)) => if id >= manifest.log.next_id { :uncommitted } else { :replaced }
+    some(:index(id)) => if id >= manifest.index.next_id { :uncommitted } else { :replaced }
+    some(:marker(stamp)) => if stamp == manifest.settings.stamp { :replaced } else { :not_ours }
+    none => :not_ours
+  }
 }
 
 fn remove_file(folder: Path, name: Str) { io.remove(file_in(folder, name), durable: false) }
 
-// Whether this is just the name that some segment or index file would get.
-fn is_data(name: Str) -> Bool {
-  id = number_in(name) else return false
-  id >= 1 and (name == log.file_name(id) or name == index_file.file_name(id))
-}
-
-// Whether this is the marker of a store with any stamp, or with none.
-fn is_marker(name: Str) -> Bool {
-  name == marker_name(if number_in(name) is some(number) { Stamp.of(number) } else { none })
-}
-
-fn number_in(name: Str) -> Size? { Size.of(try name.cut('.').0.parse_digits(10)) }
-
-fn files_in(folder: Path) -> Path { "{folder}/files/" }
-
-fn file_in(folder: Path, name: Str) -> Path { "{folder}/files/{name}" }
-
-fn manifest_in(folder: Path) -> Path { "{folder}/manifest" }
-
 // Either part alone is a damaged store, and a new one mustn't be made over it.
 fn has_store(folder: Path) -> Bool {
-  io.exists(manifest_in(folder)) or has_file(folder, name => is_data(name) or is_marker(name))
-}
-
-fn has_file(folder: Path, is_wanted: fn(Str) -> Bool) -> Bool {
-  io.exists(files_in(folder)) and io.list_names(files_in(folder)).any(name => is_wanted(name))
+  io.exists(manifest_in(folder)) or has_file(folder, _ => true)
 }
 
 fn load_manifest(folder: Path) -> Manifest {
@@ -308,7 +282,7 @@ fn load_manifest(folder: Path) -> Manifest {
 
   // The marker is made before any other file, so a reader has to look for it after them.
   if first_write_marker(manifest) is some(name)
-      and has_file(folder, other => is_data(other))
+      and has_file(folder, file => file is :segment(_) | :index(_))
       and not io.exists(file_in(folder, name)) {
     fail WrongManifest {}
   }
