@@ -72,22 +72,17 @@ pub fn Writer.change<R: Owned, E>(edit self, use: fn(edit Store) -> R fails E | 
   claim if succeeds { commit returned _ }
 
   // What was kept from an earlier turn is only used if the store follows on from it.
-  claim before Store.catch_up(open, saved) {
-    Store.open returned _ or saved.history.follows(open.manifest.history)
-  }
+  claim before Store.catch_up(open, saved) { saved.history.follows(open.manifest.history) }
 
   in_turn(copy @folder, (edit saved) => {
-    if @kept is not none and saved.history.is_empty() { start_history(@folder, edit saved) }
-    if @kept is some(kept) and not saved.history.follows(kept.manifest.history) { @kept = none }
-    var store = @kept.take() else Store.open(files_in(@folder), saved)
-    store.catch_up(saved)
+    @upgrade_older_store(edit saved)
+    @forget_if_restored(saved)
+    var store = @catch_up_or_open(saved)
 
     result = use(edit store)
-    sealed_end = saved.index.end
     _ = commit(@folder, edit saved, store.commit())
-
-    // A merge that didn't fit isn't tried again at each turn, but only once there's a new file.
-    if saved.index.end == sealed_end or merge_if_room(@folder, edit saved, edit store) {
+    matches_saved = merge_if_room(@folder, edit saved, edit store)
+    if matches_saved {
       store.close_files()
       @kept = store
     }
@@ -97,14 +92,27 @@ pub fn Writer.change<R: Owned, E>(edit self, use: fn(edit Store) -> R fails E | 
 }
 
 // Gives an older store a history, without which a batch that only reads would have to open it
-// afresh for each turn. That's still what it does if it can't write.
-fn start_history(folder: Path, edit saved: Manifest) {
+// afresh for each turn. That's still what it does if it can't write. A writer that has kept
+// nothing has no use for one.
+fn Writer.upgrade_older_store(self, edit saved: Manifest) {
+  if @kept is none or not saved.history.is_empty() { return }
   manifest = Manifest { ..saved, history: new_history() }
-  save_manifest(folder, manifest) catch io.Error { reason: :full | :denied | :read_only, .. } {
+  save_manifest(@folder, manifest) catch io.Error { reason: :full | :denied | :read_only, .. } {
     return
   }
 
   saved = manifest
+}
+
+// Drops what was kept unless the history shows that there has been no restore since.
+fn Writer.forget_if_restored(edit self, saved: Manifest) {
+  if @kept is some(kept) and not saved.history.follows(kept.manifest.history) { @kept = none }
+}
+
+fn Writer.catch_up_or_open(edit self, saved: Manifest) -> Store {
+  var store = @kept.take() else return Store.open(files_in(@folder), saved)
+  store.catch_up(saved)
+  store
 }
 
 fn new_history() -> History { History {}.with_commit_by(history.new_writer()) }
@@ -128,7 +136,7 @@ pub fn scavenge(folder: Path) -> Scavenged {
       if commit(folder, edit saved, manifest, wait) > 0 { wait = 0s }
     })
 
-    _ = merge_if_room(folder, edit saved, edit store, is_whole: true)
+    _ = merge_if_room(folder, edit saved, edit store)
 
     // Here removing the old files is the point, so it has to succeed, and to last.
     files_left = sweep(folder, saved, wait: wait_for_followers)
@@ -145,16 +153,11 @@ pub fn reindex(folder: Path) {
   })
 }
 
-// Makes the merges that are due, each in a commit of its own. Returns false at the first that the
-// disk has no room for, and then `store` may be ahead of what's saved.
-fn merge_if_room(
-  folder: Path,
-  edit saved: Manifest,
-  edit store: Store,
-  is_whole: Bool = false,
-) -> Bool {
+// Makes the merges that the store has left, each in a commit of its own. Returns false at the first
+// that the disk has no room for, and then `store` may be ahead of what's saved.
+fn merge_if_room(folder: Path, edit saved: Manifest, edit store: Store) -> Bool {
   {
-    while store.merge_index(is_whole) { _ = commit(folder, edit saved, store.commit()) }
+    while store.merge_index() { _ = commit(folder, edit saved, store.commit()) }
   } catch io.Error { reason: :full, .. } {
     saved = give_back_room(folder)
     return false

@@ -374,7 +374,7 @@ fn World.check_report(edit self, take report: Report) {
 
 fn World.commit(edit self) {
   @saved = @store.commit()
-  while @store.merge_index(is_whole: false) { @saved = @store.commit() }
+  while @store.merge_index() { @saved = @store.commit() }
   @saved_model = @model
 }
 
@@ -397,7 +397,7 @@ fn World.crash_in_scavenge(edit self, commits_made: Size) {
 
 fn World.scavenge(edit self) {
   _ = @store.scavenge(manifest => @saved = manifest)
-  while @store.merge_index(is_whole: true) { @saved = @store.commit() }
+  while @store.merge_index() { @saved = @store.commit() }
   @saved_model = @model
 
   // Just the removed events have left the disk.

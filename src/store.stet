@@ -48,12 +48,19 @@ pub fn Manifest.file_names(self) -> Set<Text> {
   )
 }
 
+// The merges of index files that are left for `merge_index`.
+type PendingMerges =
+  | nothing
+  | due       // Those that a new index file has made due.
+  | into_one  // Those, and then one of all the files.
+
 // `manifest` is the one that it was opened with or last gave out, and `writer` is its id in the
 // store's history. `has_appended` is since that manifest.
 pub type Store {
   pub readonly manifest: Manifest,
   writer: Int,
   has_appended: Bool = false,
+  pending_merges: PendingMerges = :nothing,
   log: SharedLog,
   index: Index,
   encoded: List<u8> = [],
@@ -145,18 +152,12 @@ fn replay(edit index: Index, position: Position, encoded: [u8], may_be_scavenged
 }
 
 // Makes all that has been written durable, and returns the manifest that names it.
-//
-// A merge can take as much room as the whole index, so it mustn't stand in the way of the changes
-// that make room, and after those it's left for `merge_index`. But appends do need theirs to fit.
-// Otherwise they'd go on to fill the disk, and use up the room that a scavenge needs.
 pub fn Store.commit(edit self) -> Manifest {
   // The manifest names all of the log, and is only given out once the log has been synced.
   claim if succeeds { result.log == old @log.state and SharedLog.sync returned _ }
 
   @log.sync()
-  if @log.state.end - @index.sealed_end >= @manifest.settings.tail_bytes {
-    if @has_appended { @index.seal_and_merge(@log.state.end) } else { @index.seal(@log.state.end) }
-  }
+  if @log.state.end - @index.sealed_end >= @manifest.settings.tail_bytes { @seal_tail() }
 
   @has_appended = false
   made = Manifest { ..@manifest, log: @log.state, index: @index.state() }
@@ -167,10 +168,26 @@ pub fn Store.commit(edit self) -> Manifest {
   @manifest
 }
 
-// Makes one merge of index files, or returns false if none is due. With `is_whole`, they go on
-// until there's one file.
-pub fn Store.merge_index(edit self, is_whole: Bool) -> Bool {
-  @index.merge_newest() or is_whole and @index.merge_all()
+// Seals a new index file, and decides when the merges that it calls for are made. There's no other
+// time but a scavenge, so a merge that didn't fit isn't tried again at each commit.
+//
+// A merge can take as much room as the whole index, so it mustn't stand in the way of the changes
+// that make room, and waits until they're committed. But appends do need theirs to fit. Otherwise
+// they'd go on to fill the disk, and use up the room that a scavenge needs.
+fn Store.seal_tail(edit self) {
+  if @has_appended {
+    @index.seal_and_merge(@log.state.end)
+  } else {
+    @index.seal(@log.state.end)
+    @pending_merges = :due
+  }
+}
+
+// Makes one of the merges that a commit or a scavenge left, or returns false if there are no more.
+pub fn Store.merge_index(edit self) -> Bool {
+  if @pending_merges is :nothing { return false }
+  if @index.merge_newest() { return true }
+  if replace(edit @pending_merges, :nothing) is :into_one { @index.merge_all() } else { false }
 }
 
 // Keeps what has been read from the files, and opens them again as they're needed.
@@ -531,7 +548,8 @@ fn wanted_entry(edit index: Index, query: LogQuery, position: Position, encoded:
 
 // Rewrites the log without the records that nobody can read any more, and returns how many bytes
 // those took. It calls `commit` after each new segment, so it needs little spare room on the disk,
-// and a scavenge that's cut short keeps what it has done. For the same reason it merges nothing.
+// and a scavenge that's cut short keeps what it has done. For the same reason it leaves merging for
+// afterward.
 pub fn Store.scavenge<E>(edit self, commit: fn(Manifest) fails E) -> Int {
   // A wrong index can be made again, but a dropped record can't. So the index only gets to say
   // what's dropped once it has been found to agree with the log.
@@ -551,6 +569,7 @@ pub fn Store.scavenge<E>(edit self, commit: fn(Manifest) fails E) -> Int {
   }
 
   commit(@commit())
+  @pending_merges = :into_one
   before - @log_bytes()
 }
 

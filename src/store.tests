@@ -307,7 +307,7 @@ test "a scavenge that's cut short keeps what it has done, and a whole one leaves
   before = store.log_bytes()
   var commits = List<Manifest>()
   _ = store.scavenge(manifest => commits.push(manifest))
-  while store.merge_index(is_whole: true) { commits.push(store.commit()) }
+  while store.merge_index() { commits.push(store.commit()) }
   expect store.log_bytes() < Store.open(".", commits[0]).log_bytes() < before
   expect commits[0].index.files.size > 1 and commits.last()?.index.files.size == 1
   for manifest in commits {
