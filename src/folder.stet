@@ -3,16 +3,17 @@
 // Writers take turns, by locking DIR. A reader doesn't wait for them: it sees the store as the
 // manifest had it when the reader began. It holds a shared lock on DIR/files/, so that the files of
 // that manifest aren't removed from under it.
-import bytes
 import io
 import json { Json }
 import ./disk { Stamp }
 import ./file_names { file_in, files_in, has_file, manifest_in, marker_name }
-import ./frame
 import ./history { History }
 import ./index_file
 import ./log { Position }
-import ./store { Manifest, Settings, Store }
+import ./manifest {
+  Manifest, Settings, first_write_marker, load_manifest, read_manifest, save_manifest,
+}
+import ./store { Store }
 
 // The last commit before a scavenge may have woken a follower, which only reads for a moment.
 const wait_for_followers = 250ms
@@ -26,14 +27,6 @@ pub Problem is Shown {
       :exists => "there's a store in that folder already"
       :not_folder => "that isn't a folder"
     }
-  }
-}
-
-pub data WrongManifest {}
-
-pub WrongManifest is Shown {
-  fn text(self) -> LogLine {
-    "the manifest is an empty store's, and doesn't belong to these files"
   }
 }
 
@@ -192,13 +185,6 @@ fn give_back_room(folder: Path) -> Manifest {
   manifest
 }
 
-// Another store's manifest is found out by the stamp in the files that it names, but a new store's
-// names none. So its first writer leaves a file with this name, to say whose files the others are.
-fn first_write_marker(manifest: Manifest) -> Text? {
-  if manifest.log.end > 0 { return none }
-  marker_name(manifest.settings.stamp)
-}
-
 // Whether a store with this stamp ever gives a file this name.
 spec fn could_choose(stamp: Stamp?, name: Str) -> Bool {
   name == marker_name(stamp) or any id: Size {
@@ -274,35 +260,4 @@ fn remove_file(folder: Path, name: Str) { io.remove(file_in(folder, name), durab
 // Either part alone is a damaged store, and a new one mustn't be made over it.
 fn has_store(folder: Path) -> Bool {
   io.exists(manifest_in(folder)) or has_file(folder, _ => true)
-}
-
-fn load_manifest(folder: Path) -> Manifest {
-  manifest = read_manifest(folder)
-
-  // Whoever saved it may have been killed before it was durable. If we showed or built on a commit
-  // that a power cut then undid, its event numbers would be used again.
-  io.sync(folder)
-
-  // The marker is made before any other file, so a reader has to look for it after them.
-  if first_write_marker(manifest) is some(name)
-      and has_file(folder, file => file is :segment(_) | :index(_))
-      and not io.exists(file_in(folder, name)) {
-    fail WrongManifest {}
-  }
-
-  manifest
-}
-
-fn read_manifest(folder: Path) -> Manifest {
-  saved = io.read(manifest_in(folder))
-  body = frame.body_of(saved, 0) else fail disk.Damaged { file: "the manifest", offset: 0 }
-  bytes.try_decode<Manifest>(body) else fail disk.Damaged { file: "the manifest", offset: 0 }
-}
-
-fn save_manifest(folder: Path, manifest: Manifest) {
-  claim if succeeds { io.save(path: manifest_in(folder), durable: true) returned _ }
-
-  var framed = List<u8>()
-  frame.put(edit framed, bytes.encode(manifest), 0)
-  io.save(manifest_in(folder), framed)
 }

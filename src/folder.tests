@@ -1,6 +1,7 @@
 import random
 import system { FakeDisk }
 import ./disk { bytes_read, bytes_written }
+import ./manifest { ByteCount }
 import ./record { Payload }
 
 with Fs, Disk, FileInfo, FileControl = FakeDisk.new()
@@ -10,7 +11,7 @@ fn add_stream(edit store: Store, name: Str) {
 }
 
 // Returns writers that have each had a turn, on a store that takes over 40 KB of reading to open.
-fn start_writers(count: Size, tail_bytes: store.ByteCount) -> List<Writer> {
+fn start_writers(count: Size, tail_bytes: ByteCount) -> List<Writer> {
   create("db", Settings { segment_bytes: 1 << 30, tail_bytes })
 
   // Opening reads about 50 bytes for a stream in the tail, and 2 for one that's been sealed.

@@ -9,9 +9,9 @@ import ./disk
 import ./folder
 import ./follow
 import ./log_query { LogQuery }
+import ./manifest { ByteCount, Settings }
 import ./output
 import ./record { Payload }
-import ./store { ByteCount, Settings }
 import ./stream { Change, Name, Number, Query, Refusal }
 
 // Keeps many streams of events in one log, in the folder DIR.

@@ -4,8 +4,9 @@ import io
 import random
 import system { FakeDisk }
 import ./log_query { LogQuery }
+import ./manifest { Manifest, Settings }
 import ./record { Address, Entry, Item, Payload }
-import ./store { Manifest, Settings, Store }
+import ./store { Store }
 import ./stream { Change, Query }
 
 with Fs, Disk, FileInfo, FileControl = FakeDisk.new()
@@ -153,6 +154,7 @@ type World {
 
 fn World.new(segment_bytes: u8, tail_bytes: u8, scale: Size = 1) -> World {
   settings = Settings { segment_bytes: segment_bytes * scale + 1, tail_bytes: tail_bytes + Size(1) }
+
   saved = Manifest { settings }
   World { scale, store: Store.open(".", saved), idle: Store.open(".", saved), saved }
 }

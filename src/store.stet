@@ -12,6 +12,7 @@ import ./index { Index }
 import ./index_file
 import ./log { Position, SharedLog }
 import ./log_query { LogQuery, Page }
+import ./manifest { Manifest }
 import ./marks { Marks }
 import ./record { Address, Entry, Item, Payload, Record }
 import ./scavenge { Sieve }
@@ -19,34 +20,6 @@ import ./stream { Change, Head, Query, Refusal, after_append, after_change }
 
 // Nobody opens an index while it's being rebuilt, so its tail can be longer than usual.
 const tails_per_rebuilt_file = 32
-
-pub type ByteCount = Size where it >= 1
-
-// `segment_bytes` is the size at which a segment is full. `tail_bytes` is how much of the log it
-// takes for a commit to seal a new index file, and so bounds what opening a store has to replay.
-// `stamp` tells this store's files from another's.
-pub data Settings { segment_bytes: ByteCount, tail_bytes: ByteCount, stamp: Stamp? = none }
-
-// Names all the files of a store, and how much of each counts.
-pub data Manifest {
-  settings: Settings,
-  log: log.State = log.State {},
-  index: index.State = index.State {},
-  history: History = History {},
-}
-
-pub Manifest is Bytes { is_saved = true }
-
-pub fn Manifest.file_names(self) -> Set<Text> {
-  // A file that was left out would be removed.
-  claim every segment in @log.segments { result.has(log.file_name(segment.id)) }
-  claim every file in @index.files { result.has(index_file.file_name(file.id)) }
-
-  Set.of(
-    @log.segments.map(segment => log.file_name(segment.id))
-      + @index.files.map(file => index_file.file_name(file.id))
-  )
-}
 
 // The merges of index files that are left for `merge_index`.
 type PendingMerges =
@@ -168,8 +141,8 @@ pub fn Store.commit(edit self) -> Manifest {
   @manifest
 }
 
-// Seals a new index file, and decides when the merges that it calls for are made. There's no other
-// time but a scavenge, so a merge that didn't fit isn't tried again at each commit.
+// Seals a new index file, and decides when the merges that it calls for are made. A commit that
+// seals nothing starts none, so a merge that didn't fit isn't tried again at each turn.
 //
 // A merge can take as much room as the whole index, so it mustn't stand in the way of the changes
 // that make room, and waits until they're committed. But appends do need theirs to fit. Otherwise

@@ -1,5 +1,6 @@
 import system { FakeDisk }
 import tasks
+import ./manifest { ByteCount, Settings }
 import ./stream { head_after }
 
 with Fs, Disk, FileInfo, FileControl = FakeDisk.new()

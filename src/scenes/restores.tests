@@ -5,7 +5,7 @@ import server/scenarios { run_command }
 import ../frame
 import ../history
 import ../main { with_machine }
-import ../store { Manifest }
+import ../manifest { Manifest }
 import ./helpers/commands { ok }
 import ./helpers/files { Backup, Restore, back_up, restore, saved_manifest, set_free_bytes }
 import ./helpers/requests { append_request, ask, expect_end }

@@ -3,7 +3,7 @@ import bytes
 import io
 import server/scenarios
 import ../../frame
-import ../../store { Manifest }
+import ../../manifest { Manifest }
 
 pub fn stored_files(folder: Str = "db") -> List<Text> {
   scenarios.main_host()
