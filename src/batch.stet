@@ -2,9 +2,9 @@
 // is printed before its commit. Between commits, other writers can have their turns.
 import io
 import tasks
-import ./folder { Writer }
 import ./request
 import ./store { Store }
+import ./writer { Writer }
 
 // A group ends once it has about this much input, or this much in replies.
 const group_bytes = 4 << 20

@@ -19,6 +19,9 @@ pub data Commit { writer: Int, number: Size }
 // been written to since there were histories.
 pub data History { commits: List<Commit> = [] }
 
+// The history of a new store, or of an older one that is being given one.
+pub fn History.first() -> History { History {}.with_commit_by(new_writer()) }
+
 pub fn History.is_empty(self) -> Bool { @commits.is_empty() }
 
 pub fn History.with_commit_by(self, writer: Int) -> History {

@@ -13,6 +13,7 @@ import ./manifest { ByteCount, Settings }
 import ./output
 import ./record { Payload }
 import ./stream { Change, Name, Number, Query, Refusal }
+import ./writer
 
 // Keeps many streams of events in one log, in the folder DIR.
 data Options { folder: cli.File, command: Command }
@@ -91,7 +92,7 @@ fn run(path: Path, command: Command) {
     :append(name, append) => {
       stream = exact(name)
       events = append.events.map(((kind, data)) => Payload { kind: exact(kind), data: exact(data) })
-      head = folder.change(path, (edit store) => store.append(stream, append.expected, events))
+      head = writer.change_once(path, (edit store) => store.append(stream, append.expected, events))
       Console.print(output.head_line(stream, head))
     }
     :read(name, read) => {
@@ -121,9 +122,9 @@ fn run(path: Path, command: Command) {
       count = batch.run(path)
       if count > 0 { fail RequestsFailed { count } }
     }
-    :scavenge => Console.print(json.encode(folder.scavenge(path)))
+    :scavenge => Console.print(json.encode(writer.scavenge(path)))
     :verify => Console.print(json.encode(folder.inspect(path, (edit store) => store.verify())))
-    :reindex => folder.reindex(path)
+    :reindex => writer.reindex(path)
   }
 }
 
@@ -145,7 +146,7 @@ fn print_log(path: Path, read: ReadLog) {
 }
 
 fn change_stream(path: Path, stream: Str, change: Change) {
-  head = folder.change(path, (edit store) => store.change(stream, change))
+  head = writer.change_once(path, (edit store) => store.change(stream, change))
   Console.print(output.head_line(stream, head))
 }
 

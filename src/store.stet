@@ -1,7 +1,7 @@
 // The storage engine: streams of events, kept in one log and found through an index.
 //
 // Nothing that's written counts until `commit` has returned the state for the manifest, and that
-// has been saved (see folder.stet). After any failure but a `Refusal`, a Store has to be dropped.
+// has been saved (see writer.stet). After any failure but a `Refusal`, a Store has to be dropped.
 import bytes { Bytes }
 import json { Json }
 import ./audit { Audit }

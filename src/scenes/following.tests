@@ -2,9 +2,9 @@
 import sim
 import tasks
 import server/scenarios { run_command }
-import ../folder
 import ../main { with_machine }
 import ../record { Payload }
+import ../writer
 import ./helpers/commands { Example, ok, positions, start_follower, with_orders, write_and_give_up }
 import ./helpers/files { disk_has }
 import ./helpers/shop { remove_from_shop, shop, with_shop }
@@ -129,7 +129,7 @@ test "a follower fails at damage, and doesn't go on past it" with scenarios {
     if each(false, true) {
       scenarios.write_file("db/manifest", "damaged")
     } else {
-      scenarios.main_host().run_function(() => folder.change("db", (edit store) => {
+      scenarios.main_host().run_function(() => writer.change_once("db", (edit store) => {
         _ = store.append("a", 0, ["harmed", "whole"].map(data => Payload { kind: "t", data }))
         _ = store.commit()
         scenarios.main_host().edit_disk(

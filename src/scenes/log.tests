@@ -1,8 +1,8 @@
 // Reading the events of all streams, by `log` and by a batch's `log` requests.
 import server/scenarios { run_command }
-import ../folder
 import ../main { with_machine }
 import ../record { Payload }
+import ../writer
 import ./helpers/commands { failure, ok, positions, start_follower, with_orders }
 import ./helpers/files { disk_has }
 import ./helpers/requests { append_request, ask, expect_end }
@@ -47,7 +47,7 @@ test "log leaves out removed events, and gives the same after a scavenge or a re
 test "log doesn't wait for a writer, or show what that hasn't committed" with scenarios {
   with_orders(() => {
     before = ok("log")
-    scenarios.main_host().run_function(() => folder.change("db", (edit store) => {
+    scenarios.main_host().run_function(() => writer.change_once("db", (edit store) => {
       _ = store.append("a", 0, [Payload { kind: "t", data: "uncommitted" }])
       _ = store.commit()
       expect disk_has("uncommitted") and ok("log") == before

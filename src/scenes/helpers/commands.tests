@@ -1,8 +1,8 @@
 // Runs commands on the store in db/, and has the small store that most scenes start from.
 import server/scenarios { CommandResult, run_command }
-import ../../folder
 import ../../main { with_machine }
 import ../../store { Store }
+import ../../writer
 import ./files { disk_has, index_files }
 
 // Runs a command on the store, expects it to succeed, and returns what it printed.
@@ -75,7 +75,7 @@ pub fn read_all(commands: [Text] = reads) -> List<Text> {
 // Takes a writer's turn, and gives up just short of saving the manifest. `write` has to put the
 // word "uncommitted" in the log. Meanwhile `log --changes` has to print just `committed`.
 pub fn write_and_give_up<E>(committed: Str, write: fn(edit Store) fails E) {
-  folder.change("db", (edit store) => {
+  writer.change_once("db", (edit store) => {
     write(edit store)
     _ = store.commit()
     scenarios.wait(2s)

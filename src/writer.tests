@@ -1,7 +1,8 @@
 import random
 import system { FakeDisk }
 import ./disk { bytes_read, bytes_written }
-import ./manifest { ByteCount }
+import ./folder
+import ./manifest { ByteCount, Settings }
 import ./record { Payload }
 
 with Fs, Disk, FileInfo, FileControl = FakeDisk.new()
@@ -12,11 +13,11 @@ fn add_stream(edit store: Store, name: Str) {
 
 // Returns writers that have each had a turn, on a store that takes over 40 KB of reading to open.
 fn start_writers(count: Size, tail_bytes: ByteCount) -> List<Writer> {
-  create("db", Settings { segment_bytes: 1 << 30, tail_bytes })
+  folder.create("db", Settings { segment_bytes: 1 << 30, tail_bytes })
 
   // Opening reads about 50 bytes for a stream in the tail, and 2 for one that's been sealed.
   streams = if tail_bytes > 1 << 20 { 2000 } else { 20_000 }
-  change("db", (edit store) => for i in 0..streams { add_stream(edit store, "old-{i}") })
+  change_once("db", (edit store) => for i in 0..streams { add_stream(edit store, "old-{i}") })
   var writers = List.filled_by(count, _ => Writer.new("db"))
   for edit writer in writers {
     writer.change(_ => {})
