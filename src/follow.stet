@@ -20,10 +20,7 @@ pub fn run(path: Path, take query: LogQuery) {
   var marks = Marks.new()
   loop {
     page = folder.inspect(path, (edit store) => {
-      swap(edit store.marks, edit marks)
-      read = store.read_log(query, entry => Console.print(output.entry_line(entry)))
-      swap(edit store.marks, edit marks)
-      read
+      store.read_log_with_marks(edit marks, query, entry => Console.print(output.entry_line(entry)))
     })
 
     query.resume_after(page)

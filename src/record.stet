@@ -12,6 +12,11 @@ pub type Record =
 
 pub Record is Bytes
 
+// Decodes the log's record at `position`. It's damage if the bytes there aren't one.
+pub fn Record.decode(position: Position, encoded: [u8]) -> Record {
+  bytes.try_decode<Record>(encoded) else fail log.damaged(position)
+}
+
 pub fn Record.stream(self) -> Str {
   match self {
     :event(stream, _, _, _) | :link(stream, _, _, _, _) | :changed(stream, _) => stream

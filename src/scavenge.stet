@@ -1,5 +1,4 @@
 // Decides which records the scavenger keeps.
-import bytes
 import ./log { Position }
 import ./record { Record }
 import ./stream { Head }
@@ -30,7 +29,7 @@ pub fn Sieve.note(edit self, stream: Str, head: Head) {
 }
 
 pub fn Sieve.keeps(self, position: Position, encoded: [u8]) -> Bool {
-  record = bytes.try_decode<Record>(encoded) else fail log.damaged(position)
+  record = Record.decode(position, encoded)
   head = @heads.get(record.stream()) else return true
   is_wanted(record, head)
 }

@@ -37,7 +37,7 @@ pub type Store {
   log: SharedLog,
   index: Index,
   encoded: List<u8> = [],
-  pub marks: Marks = Marks.new(),
+  marks: Marks = Marks.new(),
 }
 
 pub fn Store.open(files: Path, manifest: Manifest) -> Store {
@@ -114,14 +114,21 @@ fn replay(edit index: Index, position: Position, encoded: [u8], may_be_scavenged
     }
   }
 
-  record = bytes.try_decode<Record>(encoded) else fail log.damaged(position)
+  record = Record.decode(position, encoded)
   var head = index.head(record.stream())
   version = head.version
   if not record.replay(edit head) { fail log.damaged(position) }
 
-  added = if record is :changed(_, _) { 0 } else { 1 }
-  if head.version != version + added and not may_be_scavenged { fail log.damaged(position) }
-  index.put(record.stream(), head, [position][..added])
+  is_change = record is :changed(_, _)
+  next_version = if is_change { version } else { version + 1 }
+  if head.version != next_version and not may_be_scavenged { fail log.damaged(position) }
+
+  // A change has no number in its stream, so the index keeps no position for it.
+  if is_change {
+    index.put(record.stream(), head, [])
+  } else {
+    index.put(record.stream(), head, [position])
+  }
 }
 
 // Makes all that has been written durable, and returns the manifest that names it.
@@ -417,7 +424,7 @@ fn Store.target_at(edit self, address: Address) -> Address {
 
 // It's damage if `find` doesn't find what it's looking for.
 fn Store.find_in_record<R: Owned>(edit self, position: Position, find: fn(Record) -> R?) -> R {
-  @log.with_record(position, encoded => find(try bytes.try_decode<Record>(encoded)))
+  @log.with_record(position, encoded => find(Record.decode(position, encoded)))
     else fail log.damaged(position)
 }
 
@@ -467,6 +474,21 @@ pub fn Store.read_log<E>(edit self, query: LogQuery, visit: fn(Entry) fails E) -
   if query.limit == page.count { page } else { Page { ..page, next: @log.state.end } }
 }
 
+// Reads the log with the caller's marks in place of this store's. It's for a follower, which opens
+// the store afresh for each commit, and would otherwise read the last segment from its start each
+// time.
+pub fn Store.read_log_with_marks<E>(
+  edit self,
+  edit marks: Marks,
+  query: LogQuery,
+  visit: fn(Entry) fails E,
+) -> Page {
+  swap(edit @marks, edit marks)
+  page = @read_log(query, visit)
+  swap(edit @marks, edit marks)
+  page
+}
+
 // As with a link, the event's own stream says whether it's gone, so a scavenge changes no answer.
 // For the same reason only a stream's latest change is wanted, since a scavenge drops the others.
 fn wanted_entry(edit index: Index, query: LogQuery, position: Position, encoded: [u8]) -> Entry? {
@@ -501,7 +523,7 @@ fn wanted_entry(edit index: Index, query: LogQuery, position: Position, encoded:
       and scavenge.is_wanted(picked, head)
   }
 
-  record = bytes.try_decode<Record>(encoded) else fail log.damaged(position)
+  record = Record.decode(position, encoded)
   match record {
     :event(stream, number, kind, data) if query.matches(stream, kind) => {
       head = index.head(stream)
@@ -557,7 +579,7 @@ pub fn Store.verify(edit self) -> Verified {
   var audit = Audit.new(), records = 0
   @index.verify((stream, run) => audit.note_run(stream, run))
   @log.scan(0, (position, encoded) => {
-    record = bytes.try_decode<Record>(encoded) else fail log.damaged(position)
+    record = Record.decode(position, encoded)
     if position < @index.sealed_end { audit.note_record(position, record) }
     records += 1
   })
