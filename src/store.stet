@@ -5,12 +5,11 @@
 part store/opening, store/writing, store/reading_streams, store/reading_log
 part store/scavenging, store/verifying
 
-import bytes { Bytes }
+import bytes
 import json { Json }
 import ./audit { Audit }
 import ./category
-import ./disk { Stamp }
-import ./history { History }
+import ./history
 import ./index { Index }
 import ./index_file
 import ./log { Position, SharedLog }

@@ -1,5 +1,6 @@
 import system { FakeDisk }
 import tasks
+import ./disk
 import ./manifest { ByteCount, Settings }
 import ./stream { head_after }
 
