@@ -4,15 +4,14 @@ import io
 import json
 import system
 import ./batch
-import ./category
 import ./disk
 import ./folder
 import ./follow
-import ./log_query { LogQuery }
 import ./manifest { ByteCount, Settings }
 import ./output
+import ./read_options { LogOptions, ReadOptions }
 import ./record { Payload }
-import ./stream { Change, Name, Number, Query, Refusal }
+import ./stream { Change, Name, Number, Refusal }
 import ./writer
 
 // Keeps many streams of events in one log, in the folder DIR.
@@ -21,8 +20,8 @@ data Options { folder: cli.File, command: Command }
 type Command =
   | init(Init)  // make a new store
   | append(stream: Name, Append)  // add events to a stream, all or none
-  | read(stream: Name, Read)  // print a stream's events
-  | log(ReadLog)  // print the events of all streams, in the order that they happened
+  | read(ReadOptions)  // print a stream's events
+  | log(LogOptions)  // print the events of all streams, in the order that they happened
   | info(stream: Name)  // print a stream's version, and how many events it has
   | cap(stream: Name, count: Number)  // keep only a stream's newest events, from now on
   | uncap(stream: Name)  // lift a stream's cap
@@ -43,30 +42,10 @@ data Append {
   events: List<(Text, Text)>,  // an event to add. Repeat it for more
 } where not events.is_empty(), "at least one --event is needed"
 
-data Read {
-  from: Size?,     // start at this event
-  backward: Bool,  // go from newer to older
-  limit: Size?,    // print at most this many
-}
-
-data ReadLog {
-  from: u64?,                       // start at this position, or the nearest event past it
-  backward: Bool,                   // go from newer to older
-  limit: Size?,                     // print at most this many
-  categories: List<category.Name>,  // keep only this category's events. Repeat it for more
-  kinds: List<Text>,                // keep only events of this type. Repeat it for more
-  changes: Bool,                    // also print each stream's latest cap, truncation or close
-  follow: Bool,                     // wait for new events, and print them as they're committed
-} where not (follow and backward), "--follow can't go with --backward"
-
 Options is cli.Cli { folder as "DIR", command as "COMMAND" }
 
 Append is cli.Cli {
   expected as "--expect VERSION", events as "-e --event TYPE DATA"
-}
-
-ReadLog is cli.Cli {
-  from as "--from POSITION", categories as "--category NAME", kinds as "--type TYPE"
 }
 
 const exit_refused: u8 = 1
@@ -95,19 +74,8 @@ fn run(path: Path, command: Command) {
       head = writer.change_once(path, (edit store) => store.append(stream, append.expected, events))
       Console.print(output.head_line(stream, head))
     }
-    :read(name, read) => {
-      stream = exact(name)
-      query = Query { from: read.from, is_backward: read.backward, limit: read.limit }
-      folder.inspect(
-        path,
-        (edit store) => store.read(
-          stream,
-          query,
-          (at, item) => Console.print(output.item_line(at, item)),
-        ),
-      )
-    }
-    :log(read) => print_log(path, read)
+    :read(options) => print_stream(path, options)
+    :log(options) => print_log(path, options)
     :info(name) => {
       stream = exact(name)
       Console.print(
@@ -128,17 +96,16 @@ fn run(path: Path, command: Command) {
   }
 }
 
-fn print_log(path: Path, read: ReadLog) {
-  query = LogQuery {
-    from: read.from,
-    is_backward: read.backward,
-    limit: read.limit,
-    categories: Set.of(read.categories.map(name => exact(name))),
-    kinds: Set.of(read.kinds.map(kind => exact(kind))),
-    has_changes: read.changes,
-  }
+fn print_stream(path: Path, options: ReadOptions) {
+  stream = exact(options.stream)
+  folder.inspect(path, (edit store) => {
+    store.read(stream, options.query(), (at, item) => Console.print(output.item_line(at, item)))
+  })
+}
 
-  if read.follow { return follow.run(path, query) }
+fn print_log(path: Path, options: LogOptions) {
+  query = options.query(name => exact(name))
+  if options.follow { return follow.run(path, query) }
   _ = folder.inspect(
     path,
     (edit store) => store.read_log(query, entry => Console.print(output.entry_line(entry))),

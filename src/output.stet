@@ -63,6 +63,12 @@ fn event_line(at: Address, payload: read Payload?) -> EventLine {
   }
 }
 
+// A batch's reply to `read` or `log`. `lines` are what the command itself would print.
+pub fn events_line(lines: [Text], next: Int? = none) -> Text {
+  next_member = if next is some(position) { ",\"next\":{position}" } else { "" }
+  "\{\"events\":[{lines.join(",")}]{next_member}}"
+}
+
 data ErrorLine is Json { error: Str, version: Int? = none, end: Int? = none, message: Str? = none }
 
 pub fn refusal_line(refusal: Refusal) -> Text {

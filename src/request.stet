@@ -1,16 +1,15 @@
 // The requests that `batch` takes, each a line of JSON, and their replies.
 import json { Json }
-import ./category
-import ./log_query { LogQuery }
 import ./output
+import ./read_options { LogOptions, ReadOptions }
 import ./record { Payload }
 import ./store { Store }
-import ./stream { Name, Number, Query, Refusal }
+import ./stream { Name, Number, Refusal }
 
 type Request =
   | append(Append)
-  | read(Read)
-  | log(ReadLog)
+  | read(ReadOptions)
+  | log(LogOptions)
   | info(OfStream)
   | cap(Cap)
   | uncap(OfStream)
@@ -24,22 +23,6 @@ type Events = List<Payload> where not it.is_empty(), "can't be empty"
 data Append { stream: Name, expected: Size, events: Events }
 
 Append is Json { expected as "expect" }
-
-data Read { stream: Name, from: Size?, backward: Bool = false, limit: Size? }
-
-type Categories = List<category.Name> where not it.is_empty(), "can't be empty"
-type Kinds = List<Text> where not it.is_empty(), "can't be empty"
-
-data ReadLog {
-  from: u64?,
-  backward: Bool = false,
-  limit: Size?,
-  categories: Categories?,
-  kinds: Kinds?,
-  changes: Bool = false,
-}
-
-ReadLog is Json { kinds as "types" }
 
 data OfStream { stream: Name }
 data Cap { stream: Name, count: Number }
@@ -75,29 +58,14 @@ fn carry_out(edit store: Store, request: Request) -> Text {
   }
 }
 
-fn read_events(edit store: Store, read: Read) -> Text {
-  var items = List<Text>()
-  query = Query { from: read.from, is_backward: read.backward, limit: read.limit }
-  store.read(read.stream, query, (at, item) => items.push(output.item_line(at, item)))
-  "\{\"events\":[{items.join(",")}]}"
+fn read_events(edit store: Store, options: ReadOptions) -> Text {
+  var lines = List<Text>()
+  store.read(options.stream, options.query(), (at, item) => lines.push(output.item_line(at, item)))
+  output.events_line(lines)
 }
 
-fn read_log(edit store: Store, read: ReadLog) -> Text {
-  query = LogQuery {
-    from: read.from,
-    is_backward: read.backward,
-    limit: read.limit,
-    categories: if read.categories is some(names) {
-      Set.of(names.map(name => Text(name)))
-    } else {
-      Set()
-    },
-    kinds: if read.kinds is some(kinds) { Set.of(kinds) } else { Set() },
-    has_changes: read.changes,
-  }
-
-  var items = List<Text>()
-  page = store.read_log(query, entry => items.push(output.entry_line(entry)))
-  next = if read.backward { "" } else { ",\"next\":{page.next}" }
-  "\{\"events\":[{items.join(",")}]{next}}"
+fn read_log(edit store: Store, options: LogOptions) -> Text {
+  var lines = List<Text>()
+  page = store.read_log(options.query(name => name), entry => lines.push(output.entry_line(entry)))
+  output.events_line(lines, next: if options.backward { none } else { page.next })
 }
