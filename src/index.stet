@@ -5,7 +5,7 @@
 // opened. The newest of these that has a stream has its current head.
 import ./disk { Stamp }
 import ./filter
-import ./index_file { IndexFile, Lost, Run, Sealed, Writer }
+import ./index_file { IndexFile, IndexFileBuilder, Lost, Run, Sealed }
 import ./log { Position }
 import ./merge
 import ./stream { Head, Number }
@@ -116,13 +116,13 @@ pub fn Index.seal(edit self, end: Position) {
   if @tail.is_empty() { return }
   for _, edit run in @tail { run.drop_through(run.head.removed) }
 
-  var writer = @new_file(@tail.size)
+  var builder = @new_file(@tail.size)
   var runs = List<(Str, read Run)>()
   for stream, run in @tail { runs.push((stream, run)) }
   runs.sort_by(((stream, _)) => stream)
-  for (stream, run) in runs { writer.add(stream, run) }
+  for (stream, run) in runs { builder.add(stream, run) }
 
-  @files.push(IndexFile.open(@folder, writer.finish(level: 0), @stamp))
+  @files.push(IndexFile.open(@folder, builder.finish(level: 0), @stamp))
   @tail.clear()
   @sealed_end = end
 }
@@ -169,13 +169,13 @@ pub fn Index.verify<E>(edit self, visit: fn(Str, Run) fails E) {
 
 // Replaces the files from `start` on with one.
 fn Index.merge_from(edit self, start: Size, level: Size) {
-  var writer = @new_file(@files[start..].sum(file => file.sealed.streams))
-  merge.each_run(edit @files[start..], (stream, run) => writer.add(stream, run))
+  var builder = @new_file(@files[start..].sum(file => file.sealed.streams))
+  merge.each_run(edit @files[start..], (stream, run) => builder.add(stream, run))
   @files.truncate(start)
-  @files.push(IndexFile.open(@folder, writer.finish(level), @stamp))
+  @files.push(IndexFile.open(@folder, builder.finish(level), @stamp))
 }
 
-fn Index.new_file(edit self, max_streams: Size) -> Writer {
+fn Index.new_file(edit self, max_streams: Size) -> IndexFileBuilder {
   @next_id += 1
-  Writer.new(@folder, @next_id - 1, max_streams, @stamp)
+  IndexFileBuilder.new(@folder, @next_id - 1, max_streams, @stamp)
 }

@@ -82,7 +82,7 @@ Value is Bytes
 // Makes a frame's checksum depend on which file it's in.
 fn place_of(id: Size, offset: Size) -> Int { offset ^ (Int(u32.wrap(id)) << 30) }
 
-pub type Writer {
+pub type IndexFileBuilder {
   id: Size,
   output: disk.Output,
   summary: Summary,
@@ -92,13 +92,18 @@ pub type Writer {
   value: List<u8> = [],
 }
 
-pub fn Writer.new(folder: Path, id: Size, max_streams: Size, stamp: Stamp? = none) -> Writer {
+pub fn IndexFileBuilder.new(
+  folder: Path,
+  id: Size,
+  max_streams: Size,
+  stamp: Stamp? = none,
+) -> IndexFileBuilder {
   output = disk.Output.open("{folder}/{file_name(id)}", 0, stamp)
-  Writer { id, output, summary: Summary { fences: [], filter: Filter.new(max_streams) } }
+  IndexFileBuilder { id, output, summary: Summary { fences: [], filter: Filter.new(max_streams) } }
 }
 
 // Runs have to be added in order. A long one is split.
-pub fn Writer.add(edit self, stream: Str, run: Run) {
+pub fn IndexFileBuilder.add(edit self, stream: Str, run: Run) {
   if @last_stream != stream {
     @last_stream = Text(stream)
     @summary.filter.add(filter.hash_of(stream))
@@ -123,13 +128,13 @@ pub fn Writer.add(edit self, stream: Str, run: Run) {
   }
 }
 
-fn Writer.end_block(edit self) {
+fn IndexFileBuilder.end_block(edit self) {
   @output.add(@block, place_of(@id, @output.size))
   @block.clear()
 }
 
 // Makes the file durable.
-pub fn Writer.finish(take self, level: Size) -> Sealed {
+pub fn IndexFileBuilder.finish(take self, level: Size) -> Sealed {
   claim if succeeds { io.File.sync returned _ }
 
   if not @block.is_empty() { @end_block() }
@@ -141,18 +146,18 @@ pub fn Writer.finish(take self, level: Size) -> Sealed {
 }
 
 // A run in a block, with its value still encoded.
-data Entry { stream: [u8], first: Size, value: [u8] }
+data EncodedRun { stream: [u8], first: Size, value: [u8] }
 
-fn next_entry(edit block: cursor.Cursor) -> Entry {
+fn next_run(edit block: cursor.Cursor) -> EncodedRun {
   stream = block.length_prefixed()
   first = block.varint_size()
-  Entry { stream, first, value: block.length_prefixed() }
+  EncodedRun { stream, first, value: block.length_prefixed() }
 }
 
 // A block whose checksum is right doesn't hold runs.
 data Malformed {}
 
-fn Entry.run(self) -> Run {
+fn EncodedRun.decode(self) -> Run {
   :run(head, positions) = bytes.try_decode<Value>(@value) else fail Malformed {}
   Run { head, first: Number.of(@first) else fail Malformed {}, positions }
 }
@@ -181,17 +186,17 @@ pub fn IndexFile.find(edit self, stream: Str, hash: u64, number: Int) -> Run? {
   end = @summary.fences.get(blocks)?.offset else @sealed.summary_at
   @input.preload(@summary.fences[blocks - 1].offset, end)
   @with_block(blocks - 1, (edit block) => {
-    var found: Entry? = none
+    var found: EncodedRun? = none
     while not block.is_at_end() {
-      entry = next_entry(edit block)
-      if entry.stream == stream.bytes and entry.first <= number {
-        found = entry
+      encoded = next_run(edit block)
+      if encoded.stream == stream.bytes and encoded.first <= number {
+        found = encoded
       } else if found is not none {
         break
       }
     }
 
-    if found is some(entry) { entry.run() } else { none }
+    if found is some(encoded) { encoded.decode() } else { none }
   })
 }
 
@@ -201,8 +206,8 @@ pub fn IndexFile.runs_in(edit self, block: Size) -> List<(Text, Run)> {
   @with_block(block, (edit reader) => {
     var runs = List<(Text, Run)>()
     while not reader.is_at_end() {
-      entry = next_entry(edit reader)
-      runs.push((entry.stream.utf8() else fail Malformed {}, entry.run()))
+      encoded = next_run(edit reader)
+      runs.push((encoded.stream.utf8() else fail Malformed {}, encoded.decode()))
     }
 
     runs
@@ -221,13 +226,13 @@ pub fn IndexFile.verify(edit self) {
       fail @input.damaged(fence.offset)
     }
 
-    for entry in take runs {
-      if not @summary.filter.may_have(filter.hash_of(entry.0))
-          or (previous is some(earlier) and not can_follow(earlier, entry)) {
+    for current in take runs {
+      if not @summary.filter.may_have(filter.hash_of(current.0))
+          or (previous is some(earlier) and not can_follow(earlier, current)) {
         fail @input.damaged(fence.offset)
       }
 
-      previous = entry
+      previous = current
     }
   }
 }

@@ -9,9 +9,9 @@ fn run_of(count: Size, first_position: Position) -> Run {
 }
 
 fn write(id: Size, runs: [(Text, Run)]) -> Sealed {
-  var writer = Writer.new(".", id, runs.size)
-  for (stream, run) in runs { writer.add(stream, run) }
-  writer.finish(level: 0)
+  var builder = IndexFileBuilder.new(".", id, runs.size)
+  for (stream, run) in runs { builder.add(stream, run) }
+  builder.finish(level: 0)
 }
 
 fn IndexFile.position(edit self, stream: Str, number: Int) -> Position? {

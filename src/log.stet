@@ -5,9 +5,9 @@
 // stays the same when a scavenge moves the record to another file, and is never used again.
 import io
 import lru
-import ./directory { Page }
 import ./disk { Stamp }
 import ./layout { Layout }
+import ./layout_pages { LayoutPage }
 import ./marks { Marks }
 import ./segment { Reader, Segment }
 
@@ -27,7 +27,7 @@ pub type SharedLog {
   pub readonly state: State,
   output: disk.Output? = none,
   readers: lru.Lru<Size, Reader>,
-  directories: Map<Size, Frozen<List<Page>>> = Map(),
+  directories: Map<Size, Frozen<List<LayoutPage>>> = Map(),
 }
 
 pub fn SharedLog.new(
@@ -257,12 +257,12 @@ fn SharedLog.copy_wanted<E>(
 
     @scan_segment(segment, 0, (position, record, size) => if is_wanted(position, record) {
       output.add(record, position)
-      directory.add(edit pages, position, size)
+      layout_pages.add(edit pages, position, size)
     })
   }
 
   last = pages.last() else panic("only a group with wanted records is copied")
-  directory_bytes = directory.write(edit output, pages)
+  directory_bytes = layout_pages.write(edit output, pages)
   layout_bytes = output.size - last.size
   output.finish()
   Segment { id, end: last.end, size: last.size, layout_bytes, directory_bytes }

@@ -58,10 +58,10 @@ pub fn LogQuery.start_in(self, end: Position) -> Position {
 }
 
 // How many entries a read gave. If it went forward, `next` is the `from` to resume with.
-pub data Page { count: Size, next: Position }
+pub data LogPage { count: Size, next: Position }
 
 // Makes a forward query ask for what's left after one of its pages.
-pub fn LogQuery.resume_after(edit self, page: Page) {
+pub fn LogQuery.resume_after(edit self, page: LogPage) {
   @from = u64(page.next)
   if @limit is some(limit) { @limit = limit - page.count }
 }

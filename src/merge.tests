@@ -1,5 +1,5 @@
 import system { FakeDisk }
-import ./index_file { Writer }
+import ./index_file { IndexFileBuilder }
 import ./log { Position }
 import ./stream { Head }
 
@@ -15,7 +15,7 @@ data Growth { appended: Count, truncated: Count = 0 }
 data Whole { head: Head = Head.new(), positions: List<Position> = [] }
 
 fn write_file(id: Size, growths: Map<Name, Growth>, edit streams: Map<Text, Whole>) -> IndexFile {
-  var writer = Writer.new(".", id, growths.size)
+  var builder = IndexFileBuilder.new(".", id, growths.size)
   for name in Name.all {
     growth = growths.get(name) else continue
     edit whole = streams.get_or_insert(name.name, Whole {})
@@ -24,10 +24,10 @@ fn write_file(id: Size, growths: Map<Name, Growth>, edit streams: Map<Text, Whol
     whole.positions.extend(positions)
     whole.head.append(whole.head.version, growth.appended)
     whole.head.change(:truncate(min(whole.head.removed + growth.truncated, whole.head.version)))
-    writer.add(name.name, Run { head: whole.head, first, positions })
+    builder.add(name.name, Run { head: whole.head, first, positions })
   }
 
-  IndexFile.open(".", writer.finish(level: 0))
+  IndexFile.open(".", builder.finish(level: 0))
 }
 
 // Returns how many runs the merge made.

@@ -5,7 +5,7 @@ import random
 import system { FakeDisk }
 import ./log_query { LogQuery }
 import ./manifest { Manifest, Settings }
-import ./record { Address, Entry, Item, Payload }
+import ./record { Address, Item, LogEntry, Payload }
 import ./store { Store }
 import ./stream { Change, Query }
 
@@ -83,7 +83,7 @@ data Line { stream: Text, position: Int, body: LineBody }
 
 type LineBody = event(number: Int, Payload) | change(Info)
 
-fn line_for(entry: Entry) -> Line {
+fn line_for(entry: LogEntry) -> Line {
   match entry {
     :event(at, payload) => Line {
       stream: at.stream,

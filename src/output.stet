@@ -1,6 +1,6 @@
 // The lines of JSON that the command prints.
 import json { Json }
-import ./record { Address, Entry, Item, Payload }
+import ./record { Address, Item, LogEntry, Payload }
 import ./stream { Head, Refusal }
 
 // Inside a change's line, it has no `stream`.
@@ -38,7 +38,7 @@ pub fn item_line(at: Address, item: Item) -> Text {
 
 data ChangeLine is Json { stream: Str, position: Int, change: HeadLine }
 
-pub fn entry_line(entry: Entry) -> Text {
+pub fn entry_line(entry: LogEntry) -> Text {
   match entry {
     :event(at, payload) => json.encode(event_line(at, payload))
     :change(stream, position, head) =>

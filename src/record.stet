@@ -55,7 +55,7 @@ pub data Address { stream: Text, number: Number, position: Position }
 pub type Item = event(Payload) | link(to: Address, payload: Payload?)
 
 // What a read of the whole log gives. A change has the head that it left its stream with.
-pub type Entry = event(Address, Payload) | change(stream: Text, position: Position, head: Head)
+pub type LogEntry = event(Address, Payload) | change(stream: Text, position: Position, head: Head)
 
 // Returns the record's payload, but only if it's the very event that `address` names.
 pub fn Record.payload_for(self, address: Address) -> Payload? {

@@ -1,7 +1,7 @@
 // One file of the log, and reading the records in it.
-import ./directory { Page }
 import ./disk { Stamp }
 import ./layout { Extent, Layout }
+import ./layout_pages { LayoutPage }
 import ./log { Position }
 import ./marks { Marks, bytes_between_marks }
 
@@ -49,7 +49,7 @@ pub fn Segment.is_slow_to_read(self) -> Bool {
 pub type Reader {
   id: Size,
   input: disk.Input,
-  pages: Frozen<List<Page>>,
+  pages: Frozen<List<LayoutPage>>,
   page: Size? = none,
   layout: Layout = Layout.new(),
 }
@@ -58,7 +58,7 @@ pub fn Reader.open(
   path: Path,
   segment: Segment,
   stamp: Stamp?,
-  edit directories: Map<Size, Frozen<List<Page>>>,
+  edit directories: Map<Size, Frozen<List<LayoutPage>>>,
 ) -> Reader {
   claim if succeeds { disk.Input.with_frame never failed }
 
@@ -76,14 +76,14 @@ pub fn Reader.open(
 }
 
 // Stands in for the directory of a segment that has none.
-fn Segment.as_one_page(self) -> Frozen<List<Page>> {
-  Frozen.of([Page { end: @end, offset: 0, frame_at: @size, frame_bytes: @layout_bytes }])
+fn Segment.as_one_page(self) -> Frozen<List<LayoutPage>> {
+  Frozen.of([LayoutPage { end: @end, offset: 0, frame_at: @size, frame_bytes: @layout_bytes }])
 }
 
-fn read_directory(edit input: disk.Input, segment: Segment) -> Frozen<List<Page>> {
+fn read_directory(edit input: disk.Input, segment: Segment) -> Frozen<List<LayoutPage>> {
   at = segment.file_bytes() - segment.directory_bytes
   input.preload(at, segment.file_bytes())
-  pages = input.with_frame(at, segment.end, (body, _) => directory.decode(body, segment.size))
+  pages = input.with_frame(at, segment.end, (body, _) => layout_pages.decode(body, segment.size))
   Frozen.of(pages else fail input.damaged(at))
 }
 

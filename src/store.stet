@@ -13,10 +13,10 @@ import ./history
 import ./index { Index }
 import ./index_file
 import ./log { Position, SharedLog }
-import ./log_query { LogQuery, Page }
+import ./log_query { LogPage, LogQuery }
 import ./manifest { Manifest }
 import ./marks { Marks }
-import ./record { Address, Entry, Item, Payload, Record }
+import ./record { Address, Item, LogEntry, Payload, Record }
 import ./scavenge { Sieve }
 import ./stream { Change, Head, Query, Refusal, after_append, after_change }
 

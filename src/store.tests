@@ -126,7 +126,7 @@ test "a link that leads to another event is damage" {
   _ = store.add("order-1", 0, ["a", "b"])
   _ = store.add("order-2", 0, ["c"])
   (stream, number) = each(("order-1", 2), ("order-2", 1))
-  expect store.follow(Address { stream, number, position: 0 }) fails disk.Damaged { .. }
+  expect store.linked_payload(Address { stream, number, position: 0 }) fails disk.Damaged { .. }
 }
 
 test "an index that leads to any record but the one that's wanted is damage" {

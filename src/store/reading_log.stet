@@ -3,7 +3,7 @@ part of store
 
 // Calls `visit` with each event or change of any stream that the query asks for, in order of
 // position. It reads no further than the one that reaches the limit.
-pub fn Store.read_log<E>(edit self, query: LogQuery, visit: fn(Entry) fails E) -> Page {
+pub fn Store.read_log<E>(edit self, query: LogQuery, visit: fn(LogEntry) fails E) -> LogPage {
   // It looks at no record on the wrong side of `from`, so resuming repeats nothing from before it.
   claim before wanted_entry(_, asked, position, _) {
     identical(asked, query)
@@ -30,7 +30,7 @@ pub fn Store.read_log<E>(edit self, query: LogQuery, visit: fn(Entry) fails E) -
   claim if succeeds { SharedLog.walk never failed }
 
   from = query.start_in(@log.state.end)
-  var page = Page { count: 0, next: from }
+  var page = LogPage { count: 0, next: from }
   if query.limit == 0 { return page }
 
   @log.walk(edit @marks, from, query.is_backward, (position, encoded) => {
@@ -38,13 +38,13 @@ pub fn Store.read_log<E>(edit self, query: LogQuery, visit: fn(Entry) fails E) -
 
     if wanted_entry(edit @index, query, position, encoded) is some(entry) {
       visit(entry)
-      page = Page { count: page.count + 1, next: position + 1 }
+      page = LogPage { count: page.count + 1, next: position + 1 }
     }
 
     query.limit != page.count
   })
 
-  if query.limit == page.count { page } else { Page { ..page, next: @log.state.end } }
+  if query.limit == page.count { page } else { LogPage { ..page, next: @log.state.end } }
 }
 
 // Reads the log with the caller's marks in place of this store's. It's for a follower, which opens
@@ -54,8 +54,8 @@ pub fn Store.read_log_with_marks<E>(
   edit self,
   edit marks: Marks,
   query: LogQuery,
-  visit: fn(Entry) fails E,
-) -> Page {
+  visit: fn(LogEntry) fails E,
+) -> LogPage {
   swap(edit @marks, edit marks)
   page = @read_log(query, visit)
   swap(edit @marks, edit marks)
@@ -64,7 +64,12 @@ pub fn Store.read_log_with_marks<E>(
 
 // As with a link, the event's own stream says whether it's gone, so a scavenge changes no answer.
 // For the same reason only a stream's latest change is wanted, since a scavenge drops the others.
-fn wanted_entry(edit index: Index, query: LogQuery, position: Position, encoded: [u8]) -> Entry? {
+fn wanted_entry(
+  edit index: Index,
+  query: LogQuery,
+  position: Position,
+  encoded: [u8],
+) -> LogEntry? {
   // It's left out just if it's a link, doesn't match, or has been removed or replaced.
   claim if succeeds {
     match bytes.try_decode<Record>(encoded) {
@@ -74,7 +79,7 @@ fn wanted_entry(edit index: Index, query: LogQuery, position: Position, encoded:
         and if number <= head.removed {
           result is none
         } else {
-          result == Entry.event(Address { stream, number, position }, Payload { kind, data })
+          result == LogEntry.event(Address { stream, number, position }, Payload { kind, data })
         }
       some(:changed(stream, saved)) if query.matches_change(stream) => last Index.head(
         _, stream,
@@ -82,7 +87,7 @@ fn wanted_entry(edit index: Index, query: LogQuery, position: Position, encoded:
         and if saved.revision < head.revision {
           result is none
         } else {
-          result == Entry.change(stream, position, saved)
+          result == LogEntry.change(stream, position, saved)
         }
       some(_) => result is none
       none => false

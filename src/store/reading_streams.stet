@@ -46,20 +46,20 @@ fn Store.item_at(edit self, address: Address) -> Item {
       :link(to, payload) => category.is_category(address.stream)
         and last Store.target_at(_, address) returned target
         and target == to
-        and last Store.follow(_, to) returned followed
-        and followed == payload
+        and last Store.linked_payload(_, to) returned linked
+        and linked == payload
     }
   }
 
   if not category.is_category(address.stream) { return :event(@payload_at(address)) }
   target = @target_at(address)
-  payload = @follow(target)
+  payload = @linked_payload(target)
   :link(target, payload)
 }
 
 // The event's own stream says whether it's gone. So the answer is the same before and after a
 // scavenge, and an event that's missing by mistake is damage.
-fn Store.follow(edit self, target: Address) -> Payload? {
+fn Store.linked_payload(edit self, target: Address) -> Payload? {
   claim if succeeds {
     last Store.head(_, target.stream) returned head
       and (result is none) == not head.has(target.number)

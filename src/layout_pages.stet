@@ -12,7 +12,7 @@ const extents_per_page = 128
 
 // A page's records start at `offset` in the file, and `end` is the position after the last of them.
 // Its own frame is at `frame_at`.
-pub data Page { end: Position, offset: Size, frame_at: Size, frame_bytes: Size }
+pub data LayoutPage { end: Position, offset: Size, frame_at: Size, frame_bytes: Size }
 
 // Notes that the file's next `size` bytes are those of the log from `position` on.
 pub fn add(edit pages: List<Layout>, position: Position, size: Size) {
@@ -46,15 +46,15 @@ pub fn write(edit output: disk.Output, pages: [Layout]) -> Size {
 }
 
 // The first page's frame is at `first_frame_at`.
-pub fn decode(encoded: [u8], first_frame_at: Size) -> List<Page>? {
+pub fn decode(encoded: [u8], first_frame_at: Size) -> List<LayoutPage>? {
   saved = try bytes.try_decode<Saved>(encoded)
   count = saved.spans.size
   if count == 0 or saved.sizes.size != count or saved.frames.size != count { return none }
-  var pages = List<Page>(), end: Size = 0, offset: Size = 0, frame_at = first_frame_at
+  var pages = List<LayoutPage>(), end: Size = 0, offset: Size = 0, frame_at = first_frame_at
   pages.reserve(count)
   for i, frame_bytes in saved.frames {
     end = try Size.of(end + saved.spans[i])
-    pages.push(Page { end, offset, frame_at, frame_bytes })
+    pages.push(LayoutPage { end, offset, frame_at, frame_bytes })
     offset = try Size.of(offset + saved.sizes[i])
     frame_at = try Size.of(frame_at + frame_bytes)
   }
