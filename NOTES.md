@@ -1,5 +1,11 @@
 # Notes
 
+## Open question
+
+Should an append check that the newest segment is this store's? If a longer segment from another store
+has taken its place, and all of the log is indexed, an append writes over part of that file and exits
+with 0. `verify` does report it. This falls short of the rule below on files from another store.
+
 ## Rules that must always hold
 
 1. My append succeeds only if the stream is open and at the version that I expected. Of several
@@ -26,24 +32,34 @@
 
 ## Other rules
 
+### Streams and categories
+
 - A stream's name is any UTF-8 text but the empty one, and an event's type and data are any UTF-8.
   A name has no limit, though each event and its link hold it two or three times.
-- Every append gives the version that it expects.
-- Only the store writes links.
-- Closing a stream keeps its events. To be rid of them, truncate it too.
-- Raising or lifting a cap brings nothing back. A link is gone from the moment that its event is capped
-  or truncated away, whether or not that has been scavenged.
+- A stream that was never used reads as empty. It can be capped or closed before it has any events, and
+  any stream can be capped or truncated once closed.
+- A cap is at least 1. To empty a stream, truncate it. Truncating past its version is refused.
+- A read that starts outside the stream's events gives those that lie in its direction.
+- Positions rise through the log, but they aren't consecutive.
+- A removed event's data stays on the disk until a scavenge. A stream's name and version stay for good.
 - A category is the part of a name before its first `-`. A name with nothing there, or with no `-`,
-  has none. Names that start with `@` can't be appended to.
+  has none. Only the store writes links, so names that start with `@` can't be appended to.
 - Capping, truncating or closing a category affects only its links. Once it's closed, its streams
   still take appends, and those get no links.
-- A link stays after its event is gone, until the category itself is capped or truncated.
-- A cap is at least 1. To empty a stream, truncate it. Truncating past its version is refused.
-- A stream can be capped or closed before it has any events, and capped or truncated once closed.
-- A stream that was never used is at version 0, and reads as empty.
-- A read that starts outside the stream's events gives those that lie in its direction.
-- Positions rise through the log and are never reused, but they aren't consecutive.
-- A removed event's data stays on the disk until a scavenge. A stream's name and version stay for good.
+- A link is gone from the moment that its event is capped or truncated away, whether or not that has been
+  scavenged. The link itself stays until the category is capped or truncated.
+
+### Reading the log
+
+- `log` refuses a `from` past the log's end even with a limit of 0, or with `--follow`.
+- `log` gives 100 events within a second, but that doesn't cover reading past what it leaves out.
+- To find where it starts, in either direction, `log` may read that segment from its beginning. So it
+  can report damage that lies before the events that were asked for.
+- `log --changes` has no line for a request that changed nothing, or for an append that pushes events out.
+- A follower only notices that its pipe was closed when it next has a line to print.
+
+### Sharing a store
+
 - Writers take turns, and a scavenge, a reindex or a merge of index files is all in one turn, so other
   writers wait for it. `read`, `log`, `info` and `verify` don't wait, and see the store as it was when
   they began. A follower sees it afresh each time that the log has grown.
@@ -52,31 +68,23 @@
   again at its end. It then reports how many as `files_left`.
   A follower is reading until it has caught up, even while its pipe is full.
 - Each request in a batch stands alone, so a refusal doesn't undo or stop the others. Blank lines get
-  no reply. A batch's `read` or `log` takes a writer's turn and holds its reply in memory, so give it a
-  `limit` if there are many events.
-- `log` refuses a `from` past the log's end even with a limit of 0, or with `--follow`.
-- To find where it starts, in either direction, `log` may read that segment from its beginning. So it
-  can report damage that lies before the events that were asked for.
-- `log` gives 100 events within a second, but that doesn't cover reading past what it leaves out.
-- With `--changes`, `log` has a line for each stream's latest cap, uncap, truncation or close, with what
-  `info` would have printed just after it. A request that changed nothing doesn't count, nor does an
-  append that pushes events out, and a category stream has no line.
-- `--category` picks those lines by their stream, and `--type` doesn't apply to them. For `--from`,
-  `--backward`, `--limit`, `--follow` and `next`, they count as events do.
-- A follower only notices that its pipe was closed when it next has a line to print.
-- A damaged segment or manifest can't be repaired. Any command that needs the damaged part fails,
-  and for the manifest or the part of the log that isn't indexed yet, that's every command.
-- A folder with a manifest but no files, or files but no manifest, is a damaged store, unless nothing
-  has been written to it yet. `init` refuses it.
+  no reply.
+
+### Files and damage
+
+- The sizes that are given to `init` can't be changed later.
 - A command that finds the disk full frees all that it or a killed run hadn't committed. It fails,
   unless all that it lacked was room to merge index files and it appended nothing. In a batch, that
   goes for requests that arrive together. The next scavenge that has the room merges them all.
+- A damaged manifest can't be repaired, any more than a segment can. Any command that needs the damaged
+  part fails, and for the manifest or the part of the log that isn't indexed yet, that's every command.
+- A folder with a manifest but no files, or files but no manifest, is a damaged store, unless nothing
+  has been written to it yet. `init` refuses it.
 - A store with no records yet may have a file that ends in `.first`. Without it, what a failed first
   write left is taken for another store's.
 - A manifest, segment or index file from another store is damage, and a command that needs it fails. That
   rests on a random stamp that `init` chooses, which a copy of a store shares, and which stores made
   before there were stamps don't have. Among those, only `verify` notices such a file, and only if it
-  makes the index and the log disagree. So restore a backup as a whole folder.
-- Stores from earlier builds still work. But once this one has written to a store, or a `batch` has
-  answered a request from it, an earlier build refuses it, and says that its manifest is damaged.
-- The sizes that are given to `init` can't be changed later.
+  makes the index and the log disagree.
+- Once this build has written to a store, or a `batch` has answered a request from it, a build from before
+  open batches noticed restores refuses it, and says that its manifest is damaged.
